@@ -1,0 +1,3 @@
+# coldsurvey
+
+Chooses whole dormant branches of a folder to send to cold storage.
