@@ -1,0 +1,89 @@
+// Adds up each branch, which is a folder with everything below it.
+import ./tree { Space, Tree, is_no_later, later }
+
+pub data Branch {
+  end: Size,  // the position after its last folder
+  files: Int,
+  space: Space,
+  last_active: Moment?,
+  is_doubtful: Bool,
+}
+
+spec fn Branch.covers(self, inner: Branch) -> Bool {
+  inner.end <= @end
+    and is_no_later(inner.last_active, @last_active)
+    and (@is_doubtful or not inner.is_doubtful)
+}
+
+fn Branch.joined(self, inner: Branch) -> Branch {
+  Branch {
+    end: max(@end, inner.end),
+    files: @files + inner.files,
+    space: @space.plus(inner.space),
+    last_active: later(@last_active, inner.last_active),
+    is_doubtful: @is_doubtful or inner.is_doubtful,
+  }
+}
+
+// Whether each branch allows for what's directly in its own folder.
+spec fn cover_own_folders(tree: Tree, branches: [Branch]) -> Bool {
+  branches.size == tree.folders.size
+    and every at in 0..branches.size {
+      at < branches[at].end <= branches.size
+        and is_no_later(tree.folders[at].last_active, branches[at].last_active)
+    }
+    and every doubt in tree.doubts { branches[doubt.folder].is_doubtful }
+}
+
+// Whether each branch allows for everything in it, however deep.
+pub spec fn summarizes(tree: Tree, branches: [Branch]) -> Bool {
+  cover_own_folders(tree, branches)
+    and every at in 1..branches.size { branches[tree.folders[at].parent].covers(branches[at]) }
+}
+
+fn own_folders(tree: Tree) -> List<Branch> {
+  claim cover_own_folders(tree, result)
+
+  doubtful = Set.of(tree.doubts.map(doubt => doubt.folder))
+  List.filled_by(tree.folders.size, at => {
+    folder = tree.folders[at]
+    Branch {
+      end: at + 1,
+      files: folder.files,
+      space: folder.space,
+      last_active: folder.last_active,
+      is_doubtful: doubtful.has(at),
+    }
+  })
+}
+
+// Returns the branch of each folder. It doesn't recurse, since a tree can be of any depth.
+pub fn summarize(tree: Tree) -> List<Branch> {
+  claim summarizes(tree, result)
+
+  var branches = own_folders(tree)
+  for at in reverse 1..branches.size {
+    invariant cover_own_folders(tree, branches)
+    invariant every done in at..branches.size {
+      branches[tree.folders[done].parent].covers(branches[done])
+    }
+
+    parent = tree.folders[at].parent
+    branches[parent] = branches[parent].joined(branches[at])
+  }
+
+  branches
+}
+
+pub proof fn reaches_any_depth(tree: Tree, branches: [Branch], inner: Int, outer: Int) {
+  require summarizes(tree, branches), 0 <= outer < branches.size
+  claim if tree.is_within(inner, outer) {
+    outer <= inner < branches[outer].end and branches[outer].covers(branches[inner])
+  }
+
+  decreases inner
+
+  if inner != outer and 0 < inner < branches.size {
+    reaches_any_depth(tree, branches, tree.folders[inner].parent, outer)
+  }
+}

@@ -1,0 +1,104 @@
+// What a walk found: each folder, with a total of the files directly in it.
+import system
+import ./terms { ByteCount }
+
+// Anything that isn't a folder. `allocated` is its space on this disk, and `size` is its length,
+// which is what a bundle has to hold.
+pub data File { size: ByteCount, allocated: ByteCount, active: Moment }
+
+// These are i128s because a few sparse files can be longer, together, than an Int can count.
+pub data Space { stored: i128 = 0, freed: i128 = 0 }
+
+pub fn Space.plus(self, other: Space) -> Space {
+  Space { stored: @stored + other.stored, freed: @freed + other.freed }
+}
+
+pub data Folder {
+  parent: Size,  // The top folder is its own parent.
+  name: Text,
+  files: Int = 0,
+  space: Space = Space {},
+  last_active: Moment? = none,
+}
+
+pub type Reason = unreadable(system.FsError) | future_date(Moment)
+
+// Something that stops every branch around it from being called dormant. `name` is an entry of
+// `folder`, or is empty for the folder itself.
+pub data Doubt { folder: Size, name: Text, reason: Reason }
+
+// Folders are added in the order of a depth-first walk, and the top one is at position 0.
+pub type Tree { pub readonly folders: List<Folder>, pub readonly doubts: List<Doubt> = [] }
+  claim @folders.size > 0
+  claim every at in 1..@folders.size { @folders[at].parent < at }
+  claim every doubt in @doubts { doubt.folder < @folders.size }
+
+// Whether the folder `inner` is `outer`, or is anywhere below it.
+pub spec fn Tree.is_within(self, inner: Int, outer: Int) -> Bool {
+  decreases inner
+
+  inner == outer or (0 < inner < @folders.size and @is_within(@folders[inner].parent, outer))
+}
+
+pub spec fn is_no_later(date: Moment?, limit: Moment?) -> Bool {
+  if date is some(moment) { limit is some(last) and moment <= last } else { true }
+}
+
+pub fn later(a: Moment?, b: Moment?) -> Moment? {
+  claim is_no_later(a, result) and is_no_later(b, result) and (result == a or result == b)
+
+  if a is some(first) and b is some(second) { max(first, second) } else { a else b }
+}
+
+pub fn Tree.new(top_name: Str) -> Tree { Tree { folders: [Folder { parent: 0, name: top_name }] } }
+
+// Returns the new folder's position.
+pub fn Tree.add_folder(edit self, parent: Size, name: Str) -> Size {
+  require parent < @folders.size
+
+  @folders.push(Folder { parent, name })
+  @folders.size - 1
+}
+
+pub fn Tree.add_file(edit self, at: Size, file: File) {
+  require at < @folders.size
+  claim is_no_later(file.active, @folders[at].last_active)
+
+  edit folder = @folders[at]
+  folder.files += 1
+  folder.space = folder.space.plus(Space { stored: file.size, freed: file.allocated })
+  folder.last_active = later(folder.last_active, file.active)
+}
+
+pub fn Tree.add_doubt(edit self, take doubt: Doubt) {
+  require doubt.folder < @folders.size
+
+  @doubts.push(doubt)
+}
+
+// Returns the path of a folder, or of the entry `name` in it, starting with the top's name.
+pub fn Tree.path(self, folder: Size, name: Str = "") -> Text {
+  var names = List<Str>(), at = folder
+  if not name.is_empty() { names.push(name) }
+  while at > 0 {
+    names.push(@folders[at].name)
+    at = @folders[at].parent
+  }
+
+  var path = copy @folders[0].name
+  for each_name in names.reversed() {
+    if not path.ends_with("/") { path.push('/') }
+    path.add(each_name)
+  }
+
+  path
+}
+
+test "a path starts with the top as it was given" {
+  (top, expected) = each(("lab", "lab/a/b"), ("lab/", "lab/a/b"), ("/", "/a/b"))
+  var tree = Tree.new(top)
+  a = tree.add_folder(0, "a")
+  b = tree.add_folder(a, "b")
+  expect tree.path(0) == top
+  expect tree.path(b) == expected and tree.path(a, "b") == expected
+}
