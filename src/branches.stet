@@ -9,7 +9,7 @@ pub data Branch {
   is_doubtful: Bool,
 }
 
-spec fn Branch.covers(self, inner: Branch) -> Bool {
+pub spec fn Branch.covers(self, inner: Branch) -> Bool {
   inner.end <= @end
     and is_no_later(inner.last_active, @last_active)
     and (@is_doubtful or not inner.is_doubtful)

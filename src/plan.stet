@@ -1,0 +1,118 @@
+// Prices every branch of a tree, and decides which to send.
+import ./branches { Branch, reaches_any_depth, summarize, summarizes }
+import ./choose { Offer }
+import ./terms { ByteCount, Cents, Odds, Terms }
+import ./tree { Space, Tree }
+
+// What sending a branch whole would do.
+pub data Quote {
+  stored: ByteCount,
+  freed: ByteCount,
+  last_active: Moment,
+  odds: Odds,
+  saving: Cents,
+}
+
+// Whether a branch can be sent whole, and if not, why.
+pub type Standing = quoted(Quote) | doubtful | undated | recent | too_large
+
+pub fn idle_days(last_active: Moment, now: Moment) -> Int {
+  claim result * 86_400 <= now.seconds() - last_active.seconds() < (result + 1) * 86_400
+
+  (now.seconds() - last_active.seconds()).floor_div(86_400)
+}
+
+// Whether the quote has the branch's own figures, and the saving that the terms give for them.
+pub spec fn Quote.is_right(self, branch: Branch, terms: Terms, now: Moment) -> Bool {
+  not branch.is_doubtful
+    and branch.last_active == @last_active
+    and @stored == branch.space.stored
+    and @freed == branch.space.freed
+    and terms.odds_after(idle_days(@last_active, now)) == @odds
+    and @saving == terms.saving(@freed, @stored, @odds)
+}
+
+pub fn assess(branch: Branch, terms: Terms, now: Moment) -> Standing {
+  claim if result is :quoted(quote) { quote.is_right(branch, terms, now) }
+
+  if branch.is_doubtful { return :doubtful }
+  last_active = branch.last_active else return :undated
+  odds = terms.odds_after(idle_days(last_active, now)) else return :recent
+  if max(branch.space.stored, branch.space.freed) > Int.max_value() { return :too_large }
+
+  (stored, freed) = (Int(branch.space.stored), Int(branch.space.freed))
+  :quoted(Quote { stored, freed, last_active, odds, saving: terms.saving(freed, stored, odds) })
+}
+
+// A branch with no quote is offered at no saving, so it's never chosen.
+fn Standing.saving(self) -> Cents {
+  if self is :quoted(quote) { quote.saving } else { 0 }
+}
+
+pub data Bundle { folder: Size, quote: Quote }
+
+pub data Plan {
+  branches: List<Branch>,
+  standings: List<Standing>,  // one for each branch
+  bundles: List<Bundle>,      // in the order of the walk
+}
+
+pub fn make(tree: Tree, terms: Terms, now: Moment) -> Plan {
+  claim result.branches.size == tree.folders.size
+
+  // No folder is in two bundles.
+  claim every i in 0..result.bundles.size {
+    every j in i + 1..result.bundles.size {
+      every folder in 0..tree.folders.size {
+        not (tree.is_within(folder, result.bundles[i].folder)
+          and tree.is_within(folder, result.bundles[j].folder))
+      }
+    }
+  }
+
+  // Every bundle saves at least a cent, under the terms.
+  claim every bundle in result.bundles {
+    bundle.folder < tree.folders.size
+      and bundle.quote.is_right(result.branches[bundle.folder], terms, now)
+      and bundle.quote.saving > 0
+  }
+
+  // No bundle has a doubt anywhere in it.
+  claim every bundle in result.bundles {
+    every doubt in tree.doubts { not tree.is_within(doubt.folder, bundle.folder) }
+  }
+
+  // Nothing in a bundle was active after the date that it's priced by, or after now.
+  claim every bundle in result.bundles {
+    every at, folder in tree.folders {
+      if tree.is_within(at, bundle.folder) and folder.last_active is some(active) {
+        active <= bundle.quote.last_active and active.seconds() <= now.seconds()
+      }
+    }
+  }
+
+  branches = summarize(tree)
+  standings = branches.map(branch => assess(branch, terms, now))
+  offers = List.filled_by(branches.size, at => {
+    Offer { end: branches[at].end, saving: standings[at].saving() }
+  })
+
+  choice = choose.choose(offers)
+  bundles = choice.picks.map(folder => {
+    :quoted(quote) = standings[folder] else panic("only a branch with a quote saves anything")
+    Bundle { folder, quote }
+  })
+
+  prove every bundle in bundles {
+    every at in 0..tree.folders.size {
+      if tree.is_within(at, bundle.folder) {
+        bundle.folder <= at < branches[bundle.folder].end
+          and branches[bundle.folder].covers(branches[at])
+      }
+    }
+  } by {
+    reaches_any_depth(tree, branches, at, bundle.folder)
+  }
+
+  Plan { branches, standings, bundles }
+}
