@@ -1,25 +1,44 @@
-// coldsurvey --terms FILE
+// coldsurvey --terms FILE FOLDER
 import cli
 import io
 import system
+import ./plan
+import ./report
+import ./scan
 import ./terms
 
-// Chooses dormant branches of a folder to send to cold storage.
+// Chooses dormant branches of a folder to send to cold storage. It changes nothing.
 data Options {
+  folder: cli.File,
   terms: cli.File,  // the prices and recall odds, as JSON
 }
 
-Options is cli.Cli { terms as "-t --terms FILE" }
+Options is cli.Cli { folder as "FOLDER", terms as "-t --terms FILE" }
 
+const partly_unreadable: u8 = 1
 const cannot_start: u8 = 2
+const output_lost: u8 = 3
 
 fn stop(exit_code: u8, message: Str) -> u8 {
   io.report(exit_code, "coldsurvey: {system.unquoted_line(message)}")
 }
 
 fn main() -> u8 {
+  claim never uses files except [files.read]
+
   options = cli.read<Options>("coldsurvey") catch e { return cli.report(e) }
   source = io.read(options.terms.path()) catch e { return stop(cannot_start, "{e}") }
-  _ = terms.parse(source) catch e { return stop(cannot_start, "{options.terms.text()}: {e}") }
-  0
+  figures = terms.parse(source) catch e { return stop(cannot_start, "{options.terms.text()}: {e}") }
+  tree = scan.read_tree(options.folder.path(), options.folder.text()) catch e {
+    return stop(cannot_start, "{e}")
+  }
+
+  chosen = plan.make(tree, figures, Clock.now())
+  io.with_stdout(print => print(report.summary(tree, chosen, figures))) catch e {
+    return stop(output_lost, "the output is incomplete: {e}")
+  }
+
+  unreadable = tree.doubts.count(doubt => doubt.reason is :unreadable(_))
+  if unreadable == 0 { return 0 }
+  stop(partly_unreadable, "{unreadable.with_noun("entry", "entries")} couldn't be read")
 }

@@ -1,13 +1,91 @@
 // These tests run the real main on a simulated machine.
-import server/scenarios { CommandResult, run_command }
+import file_details
+import system { FileTime }
+import server/scenarios { CommandResult, run_command, start_command, write_file }
 
-test "terms that are missing or wrong stop the survey" with scenarios {
-  scenarios.run(main, autostart: false, files: [("bad.json", `{"months": 0}`)], () => {
-    expect run_command("-t x")
-      == CommandResult { exit_code: 2, stderr: "coldsurvey: \"x\": no such file or folder\n" }
-    expect run_command("-t bad.json") == CommandResult {
-      exit_code: 2,
-      stderr: "coldsurvey: bad.json: \"months\": must be 1 to 1200\n",
+// A kB saves 1.00. A bundle costs 7.00 once it has been idle for 100 days, and 3.00 after 1,000.
+const terms_json = `
+  {
+    "months": 1, "hot_per_gb_month": 1000000, "cold_per_gb_month": 0,
+    "store_per_bundle": 2, "recall_per_bundle": 10, "recall_per_gb": 0,
+    "recall_odds": [{"idle_days": 100, "odds": 0.5}, {"idle_days": 1000, "odds": 0.1}]
+  }
+  `
+
+// Runs a scene on a machine with these files below lab. Each has a name, a size in blocks of 4,096
+// bytes, and the days since it was changed.
+fn with_lab(files: [(Str, Int, Int)], scene: fn()) {
+  scenarios.run(main, autostart: false, files: [("terms", terms_json)], () => {
+    for (name, blocks, idle_days) in files {
+      write_file("lab/{name}", List.filled(blocks * 4096, u8(1)))
+      date = FileTime.of(Clock.now() - 24h * idle_days)
+      file_details.set_times(system.any_path("lab/{name}"), date, date)
     }
+
+    scene()
+  })
+}
+
+fn survey(options: Str = "") -> CommandResult { run_command("-t terms lab {options}") }
+
+test "bundles are listed with the best first" with scenarios {
+  with_lab([("a/x", 5, 2000), ("b/c/y", 10, 200), ("b/z", 10, 300), ("d/new", 50, 1)], () => {
+    expect survey() == CommandResult {
+      stdout: """
+        Surveyed 4 files in 5 folders.
+
+        Send 2 bundles, to save 92.40 over 1 month:
+        SAVES    FREES   STORES  FILES  ODDS  LAST ACTIVE  BRANCH
+        74.92  81.9 kB  81.9 kB      2   0.5  2026-08-13   lab/b
+        17.48  20.5 kB  20.5 kB      1   0.1  2021-09-08   lab/a
+
+        """,
+    }
+  })
+}
+
+test "an unreadable part is listed, and the exit code is 1" with scenarios {
+  with_lab([("a/x", 5, 2000), ("a/secret/y", 5, 2000), ("b/z", 5, 2000), ("b/soon", 0, -3)], () => {
+    file_details.chmod("lab/a/secret", 0)
+    expect survey() == CommandResult {
+      exit_code: 1,
+      stderr: "coldsurvey: 1 entry couldn't be read\n",
+      stdout: """
+        Surveyed 3 files in 3 folders.
+
+        No branch is worth sending.
+
+        No branch that holds one of these is sent:
+        WHY                              PATH
+        unreadable: access is denied     lab/a/secret
+        dated in the future: 2027-03-04  lab/b/soon
+
+        """,
+    }
+  })
+}
+
+test "a survey that can't start exits with 2" with scenarios {
+  with_lab([("x", 1, 1)], () => {
+    write_file("bad", `{"months": 0}`)
+    for (arguments, message) in [
+      ("-t x lab", `"x": no such file or folder`),
+      ("-t bad lab", `bad: "months": must be 1 to 1200`),
+      ("-t terms x", `"x": no such file or folder`),
+      ("-t terms lab/x", `"lab/x": it isn't a folder`),
+    ] {
+      expect run_command(arguments)
+        == CommandResult { exit_code: 2, stderr: "coldsurvey: {message}\n" }
+    }
+
+    expect run_command("lab").exit_code == 2
+  })
+}
+
+test "a reader that goes away ends the tool with 141" with scenarios {
+  with_lab([("x", 1, 1)], () => {
+    process = start_command("-t terms lab")
+    process.close_output()
+    expect process.wait_for_exit(1m) == 141
   })
 }

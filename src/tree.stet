@@ -21,7 +21,7 @@ pub data Folder {
   last_active: Moment? = none,
 }
 
-pub type Reason = unreadable(system.FsError) | future_date(Moment)
+pub type Reason = unreadable(system.FsError) | future_date(Moment) | mount_point
 
 // Something that stops every branch around it from being called dormant. `name` is an entry of
 // `folder`, or is empty for the folder itself.

@@ -1,0 +1,86 @@
+// Puts a plan into words.
+import printf
+import system
+import time
+import unicode
+import ./plan { Plan }
+import ./terms { Cents, Terms }
+import ./tree { Reason, Tree }
+
+fn money(cents: Cents) -> Text {
+  sign = if cents < 0 { "-" } else { "" }
+  "{sign}{cents.abs() / 100}.{Int(cents.abs() % 100).zero_pad(2)}"
+}
+
+fn size(bytes: Int) -> Text { printf.format_size(bytes, :decimal) }
+
+// Shows a path so that no name can forge a line or steer the terminal, and no two look the same.
+fn shown(path: Str) -> Text {
+  var text = ""
+  for char in path.chars {
+    if char == '\\' {
+      text.add(`\\`)
+    } else if char.is_unsafe_to_print() {
+      for byte in system.raw_name_bytes("{char}") { text.add("\\x{Int(byte).hex(2)}") }
+    } else {
+      text.push_char(char)
+    }
+  }
+
+  text
+}
+
+// Lines up a table whose first `numbers` columns hold numbers.
+fn lined_up(header: [Text], numbers: Size, take rows: List<List<Text>>) -> Text {
+  rows.insert(0, copy header)
+  unicode.format_table(rows, List.filled(numbers, unicode.Align.right))
+}
+
+fn bundles(tree: Tree, plan: Plan, terms: Terms) -> Text {
+  if plan.bundles.is_empty() { return "No branch is worth sending.\n" }
+
+  rows: List<List<Text>> = plan.bundles.sorted_by(bundle => -bundle.quote.saving).map(bundle => [
+    money(bundle.quote.saving),
+    size(bundle.quote.freed),
+    size(bundle.quote.stored),
+    "{plan.branches[bundle.folder].files}",
+    "{bundle.quote.odds.text().without_trailing_zeros()}",
+    "{time.date(bundle.quote.last_active)}",
+    shown(tree.path(bundle.folder)),
+  ])
+  count = plan.bundles.size.with_noun("bundle", "bundles")
+  total = money(plan.bundles.sum(bundle => bundle.quote.saving))
+
+  "Send {count}, to save {total} over {terms.months.with_noun("month", "months")}:\n"
+    + lined_up(["SAVES", "FREES", "STORES", "FILES", "ODDS", "LAST ACTIVE", "BRANCH"], 5, rows)
+}
+
+fn explain(reason: Reason) -> Text {
+  match reason {
+    :unreadable(:missing) => "vanished during the survey"
+    :unreadable(error) => "unreadable: {error}"
+    :future_date(date) => "dated in the future: {time.date(date)}"
+    :mount_point => "mount point"
+  }
+}
+
+fn doubts(tree: Tree) -> Text {
+  rows: List<List<Text>> = tree.doubts.map(doubt => {
+    [explain(doubt.reason), shown(tree.path(doubt.folder, doubt.name))]
+  })
+
+  "No branch that holds one of these is sent:\n" + lined_up(["WHY", "PATH"], 0, rows)
+}
+
+pub fn summary(tree: Tree, plan: Plan, terms: Terms) -> Text {
+  files = plan.branches[0].files.with_noun("file", "files")
+  folders = tree.folders.size.with_noun("folder", "folders")
+  var sections: List<Text> = ["Surveyed {files} in {folders}.\n", bundles(tree, plan, terms)]
+  if tree.doubts.size > 0 { sections.push(doubts(tree)) }
+
+  sections.join("\n")
+}
+
+expect money(5) == "0.05" and money(123_400) == "1234.00" and money(-5) == "-0.05"
+expect shown("é a\nb\\c\u{1b}") == `é a\x0ab\\c\x1b`
+expect shown(system.decode_file_name([0xff, 'a'])) == `\xffa`

@@ -1,0 +1,128 @@
+// Walks a folder on the disk. Whatever can't be examined is recorded as a doubt, and never skipped.
+import file_details
+import file_trees { WalkAction, WalkEntry }
+import io
+import system
+import unix { FileInfo, Metadata }
+import ./terms { ByteCount }
+import ./tree { Doubt, File, Reason, Tree }
+
+const bytes_per_block = 512  // the unit of st_blocks, on every file system
+
+type Scan {
+  tree: Tree,
+  // The folders that lead down to the current entry, by depth.
+  trail: List<Size> = [0],
+  device: Int,
+  mount: Int?,
+  now: Moment,
+}
+
+// A bind mount can have the same device as its surroundings, so only this number gives it away.
+// It's none before Linux 5.8.
+fn mount_of(handle: system.OpenFile, name: Str) -> Int? {
+  match FileInfo.id_of(handle) {
+    :ok(identity) => identity.mount
+    :unsupported => none
+    :failed(reason) => fail io.Error { path: name, reason }
+  }
+}
+
+// A walk can take hours, and a file that's saved meanwhile isn't from the future. So the clock is
+// read again before a date is doubted.
+fn Scan.check_date(edit self, folder: Size, name: Str, date: Moment) {
+  if date.seconds() <= @now.seconds() { return }
+  @now = Clock.now()
+  if date.seconds() > @now.seconds() {
+    @tree.add_doubt(Doubt { folder, name, reason: :future_date(date) })
+  }
+}
+
+// Returns an entry's metadata, or fails with the reason that it can't be part of a bundle.
+fn Scan.examine(self, entry: WalkEntry) -> Metadata {
+  {
+    details = file_trees.metadata_of(entry) else fail Reason.unreadable(:missing)
+
+    // On an overlay, files have other devices than their folders, so only folders are compared.
+    if details.kind is :folder and details.device != @device { fail Reason.mount_point }
+
+    // Opening is the one sure test of permission. Nothing is read, so no file's dates change.
+    if details.kind is :file | :folder {
+      opened = file_trees.open_entry(entry) else fail Reason.unreadable(:missing)
+      if mount_of(opened.handle, opened.name) != @mount { fail Reason.mount_point }
+    }
+
+    details
+  } catch io.Error(e) {
+    fail Reason.unreadable(e.reason)
+  }
+}
+
+// Returns none if the file system reports sizes that no file could have.
+fn file_of(details: Metadata) -> File? {
+  File {
+    size: try ByteCount.of(details.size),
+    allocated: try ByteCount.of(try details.blocks.checked_mul(bytes_per_block)),
+    active: details.modified.moment(),
+  }
+}
+
+fn Scan.add_entry(edit self, entry: WalkEntry, parent: Size, name: Str) -> WalkAction {
+  details = @examine(entry)
+  if details.kind is :folder {
+    folder = @tree.add_folder(parent, name)
+    @trail.push(folder)
+    @check_date(folder, "", details.modified.moment())
+    return :enter
+  }
+
+  file = file_of(details) else fail Reason.unreadable(:invalid)
+  @check_date(parent, name, file.active)
+  @tree.add_file(parent, file)
+  :skip
+}
+
+// The walk failed either on a folder that's been added, or on an entry that it never reported.
+fn Scan.add_failure(edit self, depth: Int, name: Str, reason: Reason) {
+  if @trail.get(depth) is some(folder) and (depth == 0 or @tree.folders[folder].name == name) {
+    @tree.add_doubt(Doubt { folder, name: "", reason })
+  } else {
+    @tree.add_doubt(Doubt { folder: @trail[depth - 1], name, reason })
+  }
+}
+
+fn Scan.visit(edit self, entry: WalkEntry) -> WalkAction {
+  name = system.decode_file_name(entry.name)
+  match entry.event {
+    :found(_) => {
+      @trail.truncate(entry.depth)
+      parent = @trail[entry.depth - 1]
+      @add_entry(entry, parent, name) catch reason {
+        @tree.add_doubt(Doubt { folder: parent, name, reason })
+        :skip
+      }
+    }
+    :failed(error) => {
+      @add_failure(entry.depth, name, :unreadable(error))
+      :skip
+    }
+    :leaving(_) => :skip
+  }
+}
+
+// Walks the folder at `path`, which the tree calls `name`. It follows no link below it, and stays
+// on its file system. It fails only if that folder itself can't be listed.
+pub fn read_tree(path: Path, name: Str) -> Tree {
+  top = io.Folder.open_to_read(path)
+  details = file_details.metadata_of(top)
+  var scan = Scan {
+    tree: Tree.new(name),
+    device: details.device,
+    mount: mount_of(top.handle, top.name),
+    now: Clock.now(),
+  }
+
+  scan.check_date(0, "", details.modified.moment())
+  file_trees.walk_in(top, entry => scan.visit(entry))
+  scan.tree
+}

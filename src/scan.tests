@@ -1,0 +1,110 @@
+import system { FakeDisk, FileTime }
+import tasks
+import unix { FileControl }
+
+with Fs, Disk, FileInfo, FileControl = FakeDisk.new()
+
+fn set_date(path: Path, date: Moment) {
+  file_details.set_times(path, FileTime.of(date), FileTime.of(date))
+}
+
+// Makes top/a/deep/x, top/a/y and top/b/z, which were last changed 10, 20 and 30 days ago.
+fn make_sample() {
+  Fs.time = Clock.now().micros() * 1000
+  for (name, days) in [("a/deep/x", 10), ("a/y", 20), ("b/z", 30)] {
+    Fs.write_file("top/{name}", "12345")
+    set_date(system.any_path("top/{name}"), Clock.now() - 24h * days)
+  }
+}
+
+fn doubts() -> List<(Text, Reason)> {
+  found = read_tree("top", "top")
+  found.doubts.map(doubt => (found.path(doubt.folder, doubt.name), doubt.reason))
+}
+
+test "files are counted in their own folders, whose dates are ignored" {
+  make_sample()
+  found = read_tree("top", "top")
+  expect found.folders.map(folder => folder.name) == ["top", "a", "deep", "b"]
+  expect found.folders.map(folder => folder.parent) == [0, 0, 1, 0]
+  expect found.folders.map(folder => folder.space.stored) == [0, 5, 5, 5]
+  expect found.folders[0].last_active is none
+  expect found.folders[1].last_active == Clock.now() - 24h * 20
+  expect found.doubts.is_empty()
+}
+
+test "a symbolic link isn't followed" {
+  make_sample()
+  file_details.make_symlink("../a", "top/b/link")
+  found = read_tree("top", "top")
+  expect found.folders.size == 4 and found.folders[3].files == 2
+}
+
+test "an unreadable file or folder is a doubt" {
+  make_sample()
+  name = each("top/a/deep", "top/a/y")
+  file_details.chmod(system.any_path(name), 0)
+  expect doubts() == [(name, :unreadable(:denied))]
+}
+
+test "a folder that can be listed but not entered is a doubt" {
+  make_sample()
+  file_details.chmod("top/b", 0o400)
+  expect doubts() == [("top/b/z", :unreadable(:denied))]
+}
+
+test "a folder whose listing fails is a doubt itself" {
+  make_sample()
+  FileInfo.read_folder.answer_next(:ok([unix.Entry { name: "b".bytes, kind: :folder }]))
+
+  // The walk tries a second way to list a subfolder if the first fails.
+  FileInfo.read_names.answer_next(:failed(:other))
+  FileInfo.read_folder.answer_next(:failed(:other))
+  expect read_tree("top", "top").doubts
+    == [Doubt { folder: 1, name: "", reason: :unreadable(:other) }]
+}
+
+test "whichever call fails, nothing is left out without a doubt" {
+  make_sample()
+  Fs.failing_calls = [each(0..60)]
+  found = read_tree("top", "top") catch _ { return }
+  expect found.folders.sum(folder => folder.files) == 3 or found.doubts.size > 0
+  for doubt in found.doubts { expect doubt.reason is :unreadable(_) }
+}
+
+test "a file that vanishes during the walk is a doubt" {
+  make_sample()
+  FileInfo.read_folder.answer_next(:ok([unix.Entry { name: "gone".bytes, kind: :file }]))
+  expect doubts() == [("top/gone", :unreadable(:missing))]
+}
+
+test "a future date on a file or a folder is a doubt" {
+  make_sample()
+  name = each("top", "top/a/deep", "top/a/y")
+  date = Clock.now() + each(1s, 24h * 70_000)
+  set_date(system.any_path(name), date)
+  expect doubts() == [(name, :future_date(date))]
+}
+
+test "a file that's saved during the walk isn't from the future" {
+  var scan = Scan { tree: Tree.new("top"), device: 0, mount: none, now: Clock.now() }
+  _ = tasks.sleep(1h)
+  scan.check_date(0, "x", Clock.now())
+  expect scan.tree.doubts.is_empty()
+}
+
+test "another disk isn't entered" {
+  make_sample()
+  Fs.mount("top/a")
+  expect doubts() == [("top/a", :mount_point)]
+  expect read_tree("top", "top").folders.size == 2
+}
+
+test "a bind mount isn't entered" {
+  make_sample()
+  for mount in [1, 2, 1, 1] {
+    FileInfo.id_of.answer_next(:ok(unix.FileIdentity { mount, created: none }))
+  }
+
+  expect doubts() == [("top/a", :mount_point)]
+}
