@@ -10,10 +10,15 @@ import ./terms
 // Chooses dormant branches of a folder to send to cold storage. It changes nothing.
 data Options {
   folder: cli.File,
-  terms: cli.File,  // the prices and recall odds, as JSON
+  terms: cli.File,     // the prices and recall odds, as JSON
+  litter: List<Text>,  // also ignore the dates of files with such names, as in '*.pek'
+  atime: Bool,         // count reading a file as activity
+  ctime: Bool,         // count copying a file in, renaming it or changing its mode as activity
 }
 
-Options is cli.Cli { folder as "FOLDER", terms as "-t --terms FILE" }
+Options is cli.Cli {
+  folder as "FOLDER", terms as "-t --terms FILE", litter as "--litter PATTERN"
+}
 
 const partly_unreadable: u8 = 1
 const cannot_start: u8 = 2
@@ -29,7 +34,13 @@ fn main() -> u8 {
   options = cli.read<Options>("coldsurvey") catch e { return cli.report(e) }
   source = io.read(options.terms.path()) catch e { return stop(cannot_start, "{e}") }
   figures = terms.parse(source) catch e { return stop(cannot_start, "{options.terms.text()}: {e}") }
-  tree = scan.read_tree(options.folder.path(), options.folder.text()) catch e {
+  policy = scan.Policy {
+    litter_patterns: options.litter,
+    counts_atime: options.atime,
+    counts_ctime: options.ctime,
+  }
+
+  tree = scan.read_tree(options.folder.path(), options.folder.text(), policy) catch e {
     return stop(cannot_start, "{e}")
   }
 

@@ -44,6 +44,18 @@ test "bundles are listed with the best first" with scenarios {
   })
 }
 
+test "the options say what counts as activity" with scenarios {
+  with_lab([("x", 5, 2000), (".DS_Store", 0, 1), ("x.pek", 0, 1)], () => {
+    expect survey().stdout.contains("No branch is worth sending")
+    expect survey("--litter *.pek").stdout.contains("Send 1 bundle, to save 17.48")
+    expect survey("--litter *.pek --ctime").stdout.contains("No branch is worth sending")
+
+    file_details.set_times("lab/x", FileTime.from_seconds(0), FileTime.of(Clock.now()))
+    expect survey("--litter *.pek").stdout.contains("Send 1 bundle")
+    expect survey("--litter *.pek --atime").stdout.contains("No branch is worth sending")
+  })
+}
+
 test "an unreadable part is listed, and the exit code is 1" with scenarios {
   with_lab([("a/x", 5, 2000), ("a/secret/y", 5, 2000), ("b/z", 5, 2000), ("b/soon", 0, -3)], () => {
     file_details.chmod("lab/a/secret", 0)

@@ -4,15 +4,36 @@ import file_trees { WalkAction, WalkEntry }
 import io
 import system
 import unix { FileInfo, Metadata }
+import ./litter
 import ./terms { ByteCount }
 import ./tree { Doubt, File, Reason, Tree }
 
 const bytes_per_block = 512  // the unit of st_blocks, on every file system
 
+// What counts as activity, beyond changes to the contents of files that aren't known litter.
+pub data Policy {
+  litter_patterns: List<Text> = [],
+  counts_atime: Bool = false,
+  counts_ctime: Bool = false,
+}
+
+fn Policy.date_of(self, details: Metadata) -> Moment {
+  var date = details.modified.moment()
+  if @counts_ctime { date = max(date, details.changed.moment()) }
+
+  // Listing a folder reads its symbolic links, so only a regular file's access time means anything.
+  if @counts_atime and details.kind is :file { date = max(date, details.accessed.moment()) }
+
+  date
+}
+
+data Level { folder: Size, is_litter: Bool }
+
 type Scan {
+  policy: Policy,
   tree: Tree,
   // The folders that lead down to the current entry, by depth.
-  trail: List<Size> = [0],
+  trail: List<Level> = [Level { folder: 0, is_litter: false }],
   device: Int,
   mount: Int?,
   now: Moment,
@@ -59,35 +80,38 @@ fn Scan.examine(self, entry: WalkEntry) -> Metadata {
 }
 
 // Returns none if the file system reports sizes that no file could have.
-fn file_of(details: Metadata) -> File? {
+fn file_of(details: Metadata, active: Moment?) -> File? {
   File {
     size: try ByteCount.of(details.size),
     allocated: try ByteCount.of(try details.blocks.checked_mul(bytes_per_block)),
-    active: details.modified.moment(),
+    active,
   }
 }
 
-fn Scan.add_entry(edit self, entry: WalkEntry, parent: Size, name: Str) -> WalkAction {
+fn Scan.add_entry(edit self, entry: WalkEntry, parent: Level, name: Str) -> WalkAction {
   details = @examine(entry)
   if details.kind is :folder {
-    folder = @tree.add_folder(parent, name)
-    @trail.push(folder)
+    folder = @tree.add_folder(parent.folder, name)
+    @trail.push(Level { folder, is_litter: parent.is_litter or litter.is_litter_folder(name) })
     @check_date(folder, "", details.modified.moment())
     return :enter
   }
 
-  file = file_of(details) else fail Reason.unreadable(:invalid)
-  @check_date(parent, name, file.active)
-  @tree.add_file(parent, file)
+  date = @policy.date_of(details)
+  is_litter = parent.is_litter or litter.is_litter_file(name, @policy.litter_patterns)
+  file = file_of(details, if is_litter { none } else { date }) else fail Reason.unreadable(:invalid)
+  @check_date(parent.folder, name, date)
+  @tree.add_file(parent.folder, file)
   :skip
 }
 
 // The walk failed either on a folder that's been added, or on an entry that it never reported.
 fn Scan.add_failure(edit self, depth: Int, name: Str, reason: Reason) {
-  if @trail.get(depth) is some(folder) and (depth == 0 or @tree.folders[folder].name == name) {
+  if @trail.get(depth)?.folder is some(folder)
+      and (depth == 0 or @tree.folders[folder].name == name) {
     @tree.add_doubt(Doubt { folder, name: "", reason })
   } else {
-    @tree.add_doubt(Doubt { folder: @trail[depth - 1], name, reason })
+    @tree.add_doubt(Doubt { folder: @trail[depth - 1].folder, name, reason })
   }
 }
 
@@ -98,7 +122,7 @@ fn Scan.visit(edit self, entry: WalkEntry) -> WalkAction {
       @trail.truncate(entry.depth)
       parent = @trail[entry.depth - 1]
       @add_entry(entry, parent, name) catch reason {
-        @tree.add_doubt(Doubt { folder: parent, name, reason })
+        @tree.add_doubt(Doubt { folder: parent.folder, name, reason })
         :skip
       }
     }
@@ -112,10 +136,11 @@ fn Scan.visit(edit self, entry: WalkEntry) -> WalkAction {
 
 // Walks the folder at `path`, which the tree calls `name`. It follows no link below it, and stays
 // on its file system. It fails only if that folder itself can't be listed.
-pub fn read_tree(path: Path, name: Str) -> Tree {
+pub fn read_tree(path: Path, name: Str, policy: Policy = Policy {}) -> Tree {
   top = io.Folder.open_to_read(path)
   details = file_details.metadata_of(top)
   var scan = Scan {
+    policy,
     tree: Tree.new(name),
     device: details.device,
     mount: mount_of(top.handle, top.name),

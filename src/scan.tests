@@ -33,6 +33,39 @@ test "files are counted in their own folders, whose dates are ignored" {
   expect found.doubts.is_empty()
 }
 
+test "litter takes up space, but isn't activity" {
+  make_sample()
+  Fs.write_file("top/b/{each(".DS_Store", "@eaDir/z/small.jpg", "z.pek")}", "123")
+  found = read_tree("top", "top", Policy { litter_patterns: ["*.pek"] })
+  expect found.folders.sum(folder => folder.space.stored) == 18
+  expect found.folders[3..].filter_map(folder => folder.last_active) == [Clock.now() - 24h * 30]
+}
+
+test "a folder that's named like a litter file isn't litter" {
+  make_sample()
+  Fs.write_file("top/b/Thumbs.db/paper", "123")
+  expect read_tree("top", "top").folders[4].last_active == Clock.now()
+}
+
+test "litter from the future is still a doubt" {
+  make_sample()
+  Fs.write_file("top/b/.DS_Store", "")
+  set_date("top/b/.DS_Store", Clock.now() + 1h)
+  expect doubts() == [("top/b/.DS_Store", :future_date(Clock.now() + 1h))]
+}
+
+test "a file's other dates count only if they're asked for" {
+  make_sample()
+  now = Clock.now()
+  file_details.set_times("top/b/z", FileTime.of(now - 9h), FileTime.of(now - 5h))
+  (policy, expected) = each(
+    (Policy {}, now - 9h),
+    (Policy { counts_atime: true }, now - 5h),
+    (Policy { counts_ctime: true }, now),
+  )
+  expect read_tree("top", "top", policy).folders[3].last_active == expected
+}
+
 test "a symbolic link isn't followed" {
   make_sample()
   file_details.make_symlink("../a", "top/b/link")
@@ -87,7 +120,14 @@ test "a future date on a file or a folder is a doubt" {
 }
 
 test "a file that's saved during the walk isn't from the future" {
-  var scan = Scan { tree: Tree.new("top"), device: 0, mount: none, now: Clock.now() }
+  var scan = Scan {
+    policy: Policy {},
+    tree: Tree.new("top"),
+    device: 0,
+    mount: none,
+    now: Clock.now(),
+  }
+
   _ = tasks.sleep(1h)
   scan.check_date(0, "x", Clock.now())
   expect scan.tree.doubts.is_empty()

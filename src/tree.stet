@@ -3,8 +3,8 @@ import system
 import ./terms { ByteCount }
 
 // Anything that isn't a folder. `allocated` is its space on this disk, and `size` is its length,
-// which is what a bundle has to hold.
-pub data File { size: ByteCount, allocated: ByteCount, active: Moment }
+// which is what a bundle has to hold. `active` is none for litter.
+pub data File { size: ByteCount, allocated: ByteCount, active: Moment? }
 
 // These are i128s because a few sparse files can be longer, together, than an Int can count.
 pub data Space { stored: i128 = 0, freed: i128 = 0 }
