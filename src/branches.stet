@@ -1,4 +1,5 @@
 // Adds up each branch, which is a folder with everything below it.
+import ./links
 import ./tree { Space, Tree, is_no_later, later }
 
 pub data Branch {
@@ -44,13 +45,14 @@ pub spec fn summarizes(tree: Tree, branches: [Branch]) -> Bool {
 fn own_folders(tree: Tree) -> List<Branch> {
   claim cover_own_folders(tree, result)
 
+  shares = links.shares(tree)
   doubtful = Set.of(tree.doubts.map(doubt => doubt.folder))
   List.filled_by(tree.folders.size, at => {
     folder = tree.folders[at]
     Branch {
       end: at + 1,
       files: folder.files,
-      space: folder.space,
+      space: folder.space.plus(shares[at]),
       last_active: folder.last_active,
       is_doubtful: doubtful.has(at),
     }

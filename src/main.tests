@@ -56,6 +56,16 @@ test "the options say what counts as activity" with scenarios {
   })
 }
 
+test "data that's hard-linked outside a bundle saves nothing" with scenarios {
+  with_lab([("a/x", 5, 2000), ("a/big", 50, 2000), ("new", 1, 1)], () => {
+    file_details.make_hard_link("lab/a/big", "lab/a/again")
+    expect survey().stdout.contains("222.28  225.3 kB  225.3 kB      3")
+
+    file_details.make_hard_link("lab/a/big", system.any_path(each("lab/kept", "elsewhere")))
+    expect survey().stdout.contains("17.48  20.5 kB  225.3 kB      3")
+  })
+}
+
 test "an unreadable part is listed, and the exit code is 1" with scenarios {
   with_lab([("a/x", 5, 2000), ("a/secret/y", 5, 2000), ("b/z", 5, 2000), ("b/soon", 0, -3)], () => {
     file_details.chmod("lab/a/secret", 0)

@@ -1,6 +1,6 @@
 // Terms, dates and files that the tests share.
 import ./terms { Terms }
-import ./tree { File }
+import ./tree { File, Inode }
 
 pub const gb = 1_000_000_000
 pub const now = Moment.from_seconds(1_800_000_000)
@@ -26,4 +26,8 @@ pub fn days_ago(days: Int) -> Moment { now - 24h * days }
 
 pub fn file(gigabytes: Int, idle_days: Int) -> File {
   File { size: gigabytes * gb, allocated: gigabytes * gb, active: days_ago(idle_days) }
+}
+
+pub fn linked(alone: File, number: Int, name_count: Int) -> File {
+  File { ..alone, inode: Inode { device: 1, number, name_count, changed: now } }
 }

@@ -6,7 +6,7 @@ import system
 import unix { FileInfo, Metadata }
 import ./litter
 import ./terms { ByteCount }
-import ./tree { Doubt, File, Reason, Tree }
+import ./tree { Doubt, File, Inode, Reason, Tree }
 
 const bytes_per_block = 512  // the unit of st_blocks, on every file system
 
@@ -79,12 +79,24 @@ fn Scan.examine(self, entry: WalkEntry) -> Metadata {
   }
 }
 
+fn inode_of(details: Metadata) -> Inode? {
+  if details.links <= 1 { return none }
+
+  Inode {
+    device: details.device,
+    number: details.inode,
+    name_count: details.links,
+    changed: details.changed.moment(),
+  }
+}
+
 // Returns none if the file system reports sizes that no file could have.
 fn file_of(details: Metadata, active: Moment?) -> File? {
   File {
     size: try ByteCount.of(details.size),
     allocated: try ByteCount.of(try details.blocks.checked_mul(bytes_per_block)),
     active,
+    inode: inode_of(details),
   }
 }
 

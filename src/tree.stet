@@ -2,9 +2,22 @@
 import system
 import ./terms { ByteCount }
 
+// Identifies a file that has several names. Linking or renaming one changes `name_count` or
+// `changed`. So if that happens during the walk, it's taken for two files that each have a name
+// missing, and neither is counted as freed.
+pub data Inode { device: Int, number: Int, name_count: Int, changed: Moment }
+
 // Anything that isn't a folder. `allocated` is its space on this disk, and `size` is its length,
 // which is what a bundle has to hold. `active` is none for litter.
-pub data File { size: ByteCount, allocated: ByteCount, active: Moment? }
+pub data File { size: ByteCount, allocated: ByteCount, active: Moment?, inode: Inode? = none }
+
+// `folders` has the folder of each name that was found.
+pub data LinkedFile {
+  size: ByteCount,
+  allocated: ByteCount,
+  name_count: Int,
+  folders: List<Size> = [],
+}
 
 // These are i128s because a few sparse files can be longer, together, than an Int can count.
 pub data Space { stored: i128 = 0, freed: i128 = 0 }
@@ -17,7 +30,7 @@ pub data Folder {
   parent: Size,  // The top folder is its own parent.
   name: Text,
   files: Int = 0,
-  space: Space = Space {},
+  space: Space = Space {},  // of the files that have only one name
   last_active: Moment? = none,
 }
 
@@ -28,7 +41,11 @@ pub type Reason = unreadable(system.FsError) | future_date(Moment) | mount_point
 pub data Doubt { folder: Size, name: Text, reason: Reason }
 
 // Folders are added in the order of a depth-first walk, and the top one is at position 0.
-pub type Tree { pub readonly folders: List<Folder>, pub readonly doubts: List<Doubt> = [] }
+pub type Tree {
+  pub readonly folders: List<Folder>,
+  pub readonly linked: Map<Inode, LinkedFile> = Map(),
+  pub readonly doubts: List<Doubt> = [],
+}
   claim @folders.size > 0
   claim every at in 1..@folders.size { @folders[at].parent < at }
   claim every doubt in @doubts { doubt.folder < @folders.size }
@@ -66,8 +83,13 @@ pub fn Tree.add_file(edit self, at: Size, file: File) {
 
   edit folder = @folders[at]
   folder.files += 1
-  folder.space = folder.space.plus(Space { stored: file.size, freed: file.allocated })
   folder.last_active = later(folder.last_active, file.active)
+  if file.inode is some(inode) {
+    unseen = LinkedFile { size: file.size, allocated: file.allocated, name_count: inode.name_count }
+    @linked.get_or_insert(inode, unseen).folders.push(at)
+  } else {
+    folder.space = folder.space.plus(Space { stored: file.size, freed: file.allocated })
+  }
 }
 
 pub fn Tree.add_doubt(edit self, take doubt: Doubt) {
