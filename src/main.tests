@@ -63,6 +63,19 @@ test "data that's hard-linked outside a bundle saves nothing" with scenarios {
 
     file_details.make_hard_link("lab/a/big", system.any_path(each("lab/kept", "elsewhere")))
     expect survey().stdout.contains("17.48  20.5 kB  225.3 kB      3")
+    expect survey().stdout
+      .ends_with("204.8 kB stays hard-linked outside them, and saves nothing.\n")
+  })
+}
+
+test "data that's linked between bundles is reported apart from their savings" with scenarios {
+  with_lab([("a/x", 5, 2000), ("a/big", 50, 2000), ("b/y", 5, 2000), ("new", 1, 1)], () => {
+    file_details.make_hard_link("lab/a/big", "lab/b/big")
+    report = survey().stdout
+    expect report.contains("Send 2 bundles, to save 34.96")
+    expect report.ends_with(
+      "204.8 kB is hard-linked between these bundles. Sending them all saves 204.80 more.\n"
+    )
   })
 }
 

@@ -116,3 +116,31 @@ pub fn make(tree: Tree, terms: Terms, now: Moment) -> Plan {
 
   Plan { branches, standings, bundles }
 }
+
+// Returns the folder of the bundle that holds this folder, if any does.
+pub fn Plan.bundle_around(self, folder: Size) -> Size? {
+  started = @bundles.partition_point(bundle => bundle.folder <= folder)
+  latest = (try @bundles.get(started - 1)).folder
+  if folder < @branches[latest].end { latest } else { none }
+}
+
+// The bytes of hard-linked data that bundles hold, but that none of them counts as freed.
+pub data Uncounted {
+  between_bundles: i128 = 0,  // freed once all the bundles are sent
+  kept_outside: i128 = 0,     // never freed
+}
+
+pub fn Plan.uncounted(self, tree: Tree) -> Uncounted {
+  var uncounted = Uncounted {}
+  for _, file in tree.linked {
+    holders = file.folders.filter_map(folder => @bundle_around(folder))
+    first = holders.first() else continue
+    if holders.size != file.name_count or holders.size != file.folders.size {
+      uncounted.kept_outside += file.allocated
+    } else if holders.any(holder => holder != first) {
+      uncounted.between_bundles += file.allocated
+    }
+  }
+
+  uncounted
+}

@@ -12,7 +12,9 @@ fn money(cents: Cents) -> Text {
   "{sign}{cents.abs() / 100}.{Int(cents.abs() % 100).zero_pad(2)}"
 }
 
-fn size(bytes: Int) -> Text { printf.format_size(bytes, :decimal) }
+fn size(bytes: i128) -> Text {
+  printf.format_size(Int.of(bytes) else return "{bytes} B", :decimal)
+}
 
 // Shows a path so that no name can forge a line or steer the terminal, and no two look the same.
 fn shown(path: Str) -> Text {
@@ -53,6 +55,22 @@ fn bundles(tree: Tree, plan: Plan, terms: Terms) -> Text {
 
   "Send {count}, to save {total} over {terms.months.with_noun("month", "months")}:\n"
     + lined_up(["SAVES", "FREES", "STORES", "FILES", "ODDS", "LAST ACTIVE", "BRANCH"], 5, rows)
+    + linked_data(tree, plan, terms)
+}
+
+fn linked_data(tree: Tree, plan: Plan, terms: Terms) -> Text {
+  uncounted = plan.uncounted(tree)
+  var text = ""
+  if uncounted.between_bundles > 0 {
+    text.add("{size(uncounted.between_bundles)} is hard-linked between these bundles. ")
+    text.add("Sending them all saves {money(terms.hot_rent(uncounted.between_bundles))} more.\n")
+  }
+
+  if uncounted.kept_outside > 0 {
+    text.add("{size(uncounted.kept_outside)} stays hard-linked outside them, and saves nothing.\n")
+  }
+
+  text
 }
 
 fn explain(reason: Reason) -> Text {

@@ -77,3 +77,8 @@ pub fn Terms.saving(self, freed: ByteCount, stored: ByteCount, odds: Odds) -> Ce
 
   (hot_rent - cold_rent - storing - likely_recall).floor_div(units_per_cent)
 }
+
+// Returns what it costs to keep this many bytes here, rounded down.
+pub fn Terms.hot_rent(self, bytes: i128) -> Cents {
+  (bytes * @hot_per_gb_month.units * @months).floor_div(units_per_cent)
+}
