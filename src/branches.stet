@@ -1,18 +1,19 @@
 // Adds up each branch, which is a folder with everything below it.
+import ./activity { Activity, combined, is_no_later }
 import ./links
-import ./tree { Space, Tree, is_no_later, later }
+import ./tree { Space, Tree }
 
 pub data Branch {
   end: Size,  // the position after its last folder
   files: Int,
   space: Space,
-  last_active: Moment?,
+  activity: Activity?,
   is_doubtful: Bool,
 }
 
 pub spec fn Branch.covers(self, inner: Branch) -> Bool {
   inner.end <= @end
-    and is_no_later(inner.last_active, @last_active)
+    and is_no_later(inner.activity?.last, @activity?.last)
     and (@is_doubtful or not inner.is_doubtful)
 }
 
@@ -21,7 +22,7 @@ fn Branch.joined(self, inner: Branch) -> Branch {
     end: max(@end, inner.end),
     files: @files + inner.files,
     space: @space.plus(inner.space),
-    last_active: later(@last_active, inner.last_active),
+    activity: combined(@activity, inner.activity),
     is_doubtful: @is_doubtful or inner.is_doubtful,
   }
 }
@@ -31,7 +32,7 @@ spec fn cover_own_folders(tree: Tree, branches: [Branch]) -> Bool {
   branches.size == tree.folders.size
     and every at in 0..branches.size {
       at < branches[at].end <= branches.size
-        and is_no_later(tree.folders[at].last_active, branches[at].last_active)
+        and is_no_later(tree.folders[at].activity?.last, branches[at].activity?.last)
     }
     and every doubt in tree.doubts { branches[doubt.folder].is_doubtful }
 }
@@ -53,7 +54,7 @@ fn own_folders(tree: Tree) -> List<Branch> {
       end: at + 1,
       files: folder.files,
       space: folder.space.plus(shares[at]),
-      last_active: folder.last_active,
+      activity: folder.activity,
       is_doubtful: doubtful.has(at),
     }
   })

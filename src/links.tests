@@ -9,7 +9,9 @@ fn spaces(name_count: Int, folders: [Size]) -> List<(Int, Int)> {
     _ = found.add_folder(parent, name)
   }
 
-  for folder in folders { found.add_file(folder, linked(file(1, 2000), 7, name_count)) }
+  for i, folder in folders {
+    found.add_file(folder, "{i}", linked(file(1, 2000), 7, name_count))
+  }
 
   branches.summarize(found).map(b => (Int(b.space.stored / gb), Int(b.space.freed / gb)))
 }

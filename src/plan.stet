@@ -25,7 +25,7 @@ pub fn idle_days(last_active: Moment, now: Moment) -> Int {
 // Whether the quote has the branch's own figures, and the saving that the terms give for them.
 pub spec fn Quote.is_right(self, branch: Branch, terms: Terms, now: Moment) -> Bool {
   not branch.is_doubtful
-    and branch.last_active == @last_active
+    and branch.activity?.last == @last_active
     and @stored == branch.space.stored
     and @freed == branch.space.freed
     and terms.odds_after(idle_days(@last_active, now)) == @odds
@@ -36,7 +36,7 @@ pub fn assess(branch: Branch, terms: Terms, now: Moment) -> Standing {
   claim if result is :quoted(quote) { quote.is_right(branch, terms, now) }
 
   if branch.is_doubtful { return :doubtful }
-  last_active = branch.last_active else return :undated
+  last_active = branch.activity?.last else return :undated
   odds = terms.odds_after(idle_days(last_active, now)) else return :recent
   if max(branch.space.stored, branch.space.freed) > Int.max_value() { return :too_large }
 
@@ -85,7 +85,7 @@ pub fn make(tree: Tree, terms: Terms, now: Moment) -> Plan {
   // Nothing in a bundle was active after the date that it's priced by, or after now.
   claim every bundle in result.bundles {
     every at, folder in tree.folders {
-      if tree.is_within(at, bundle.folder) and folder.last_active is some(active) {
+      if tree.is_within(at, bundle.folder) and folder.activity?.last is some(active) {
         active <= bundle.quote.last_active and active.seconds() <= now.seconds()
       }
     }

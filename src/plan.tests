@@ -4,7 +4,7 @@ import ./tree { Doubt, File }
 // The top folder, with a subfolder for each of these files.
 fn tree_of(files: [File]) -> Tree {
   var found = Tree.new("top")
-  for i, each_file in files { found.add_file(found.add_folder(0, "{i}"), each_file) }
+  for i, each_file in files { found.add_file(found.add_folder(0, "{i}"), "f", each_file) }
   found
 }
 

@@ -113,7 +113,7 @@ fn Scan.add_entry(edit self, entry: WalkEntry, parent: Level, name: Str) -> Walk
   is_litter = parent.is_litter or litter.is_litter_file(name, @policy.litter_patterns)
   file = file_of(details, if is_litter { none } else { date }) else fail Reason.unreadable(:invalid)
   @check_date(parent.folder, name, date)
-  @tree.add_file(parent.folder, file)
+  @tree.add_file(parent.folder, name, file)
   :skip
 }
 

@@ -28,8 +28,8 @@ test "files are counted in their own folders, whose dates are ignored" {
   expect found.folders.map(folder => folder.name) == ["top", "a", "deep", "b"]
   expect found.folders.map(folder => folder.parent) == [0, 0, 1, 0]
   expect found.folders.map(folder => folder.space.stored) == [0, 5, 5, 5]
-  expect found.folders[0].last_active is none
-  expect found.folders[1].last_active == Clock.now() - 24h * 20
+  expect found.folders[0].activity?.last is none
+  expect found.folders[1].activity?.last == Clock.now() - 24h * 20
   expect found.doubts.is_empty()
 }
 
@@ -38,13 +38,13 @@ test "litter takes up space, but isn't activity" {
   Fs.write_file("top/b/{each(".DS_Store", "@eaDir/z/small.jpg", "z.pek")}", "123")
   found = read_tree("top", "top", Policy { litter_patterns: ["*.pek"] })
   expect found.folders.sum(folder => folder.space.stored) == 18
-  expect found.folders[3..].filter_map(folder => folder.last_active) == [Clock.now() - 24h * 30]
+  expect found.folders[3..].filter_map(folder => folder.activity?.last) == [Clock.now() - 24h * 30]
 }
 
 test "a folder that's named like a litter file isn't litter" {
   make_sample()
   Fs.write_file("top/b/Thumbs.db/paper", "123")
-  expect read_tree("top", "top").folders[4].last_active == Clock.now()
+  expect read_tree("top", "top").folders[4].activity?.last == Clock.now()
 }
 
 test "litter from the future is still a doubt" {
@@ -63,7 +63,7 @@ test "a file's other dates count only if they're asked for" {
     (Policy { counts_atime: true }, now - 5h),
     (Policy { counts_ctime: true }, now),
   )
-  expect read_tree("top", "top", policy).folders[3].last_active == expected
+  expect read_tree("top", "top", policy).folders[3].activity?.last == expected
 }
 
 test "a symbolic link isn't followed" {

@@ -1,5 +1,6 @@
 // What a walk found: each folder, with a total of the files directly in it.
 import system
+import ./activity { Activity, combined, is_no_later }
 import ./terms { ByteCount }
 
 // Identifies a file that has several names. Linking or renaming one changes `name_count` or
@@ -31,7 +32,7 @@ pub data Folder {
   name: Text,
   files: Int = 0,
   space: Space = Space {},  // of the files that have only one name
-  last_active: Moment? = none,
+  activity: Activity? = none,
 }
 
 pub type Reason = unreadable(system.FsError) | future_date(Moment) | mount_point
@@ -57,16 +58,6 @@ pub spec fn Tree.is_within(self, inner: Int, outer: Int) -> Bool {
   inner == outer or (0 < inner < @folders.size and @is_within(@folders[inner].parent, outer))
 }
 
-pub spec fn is_no_later(date: Moment?, limit: Moment?) -> Bool {
-  if date is some(moment) { limit is some(last) and moment <= last } else { true }
-}
-
-pub fn later(a: Moment?, b: Moment?) -> Moment? {
-  claim is_no_later(a, result) and is_no_later(b, result) and (result == a or result == b)
-
-  if a is some(first) and b is some(second) { max(first, second) } else { a else b }
-}
-
 pub fn Tree.new(top_name: Str) -> Tree { Tree { folders: [Folder { parent: 0, name: top_name }] } }
 
 // Returns the new folder's position.
@@ -77,13 +68,16 @@ pub fn Tree.add_folder(edit self, parent: Size, name: Str) -> Size {
   @folders.size - 1
 }
 
-pub fn Tree.add_file(edit self, at: Size, file: File) {
+pub fn Tree.add_file(edit self, at: Size, name: Str, file: File) {
   require at < @folders.size
-  claim is_no_later(file.active, @folders[at].last_active)
+  claim is_no_later(file.active, @folders[at].activity?.last)
 
   edit folder = @folders[at]
   folder.files += 1
-  folder.last_active = later(folder.last_active, file.active)
+  if file.active is some(last) {
+    folder.activity = combined(folder.activity, Activity { last, file, folder: at, name })
+  }
+
   if file.inode is some(inode) {
     unseen = LinkedFile { size: file.size, allocated: file.allocated, name_count: inode.name_count }
     @linked.get_or_insert(inode, unseen).folders.push(at)
