@@ -5,6 +5,7 @@ import system
 import ./plan
 import ./report
 import ./scan
+import ./spoilers
 import ./terms
 
 // Chooses dormant branches of a folder to send to cold storage. It changes nothing.
@@ -44,8 +45,10 @@ fn main() -> u8 {
     return stop(cannot_start, "{e}")
   }
 
-  chosen = plan.make(tree, figures, Clock.now())
-  io.with_stdout(print => print(report.summary(tree, chosen, figures))) catch e {
+  now = Clock.now()
+  chosen = plan.make(tree, figures, now)
+  text = report.summary(tree, chosen, figures, spoilers.find(tree, chosen, figures, now))
+  io.with_stdout(print => print(text)) catch e {
     return stop(output_lost, "the output is incomplete: {e}")
   }
 

@@ -28,7 +28,7 @@ fn with_lab(files: [(Str, Int, Int)], scene: fn()) {
 
 fn survey(options: Str = "") -> CommandResult { run_command("-t terms lab {options}") }
 
-test "bundles are listed with the best first" with scenarios {
+test "bundles are listed with the best first, and then spoilers" with scenarios {
   with_lab([("a/x", 5, 2000), ("b/c/y", 10, 200), ("b/z", 10, 300), ("d/new", 50, 1)], () => {
     expect survey() == CommandResult {
       stdout: """
@@ -38,6 +38,10 @@ test "bundles are listed with the best first" with scenarios {
         SAVES    FREES   STORES  FILES  ODDS  LAST ACTIVE  BRANCH
         74.92  81.9 kB  81.9 kB      2   0.5  2026-08-13   lab/b
         17.48  20.5 kB  20.5 kB      1   0.1  2021-09-08   lab/a
+
+        Each of these branches could go whole, and save more, but for one recent file:
+        GAINS     FREES  FILE'S DATE  BRANCH  FILE
+         3.00  102.4 kB  2027-02-28   lab     lab/d/new
 
         """,
     }
@@ -63,8 +67,7 @@ test "data that's hard-linked outside a bundle saves nothing" with scenarios {
 
     file_details.make_hard_link("lab/a/big", system.any_path(each("lab/kept", "elsewhere")))
     expect survey().stdout.contains("17.48  20.5 kB  225.3 kB      3")
-    expect survey().stdout
-      .ends_with("204.8 kB stays hard-linked outside them, and saves nothing.\n")
+    expect survey().stdout.contains("204.8 kB stays hard-linked outside them, and saves nothing.\n")
   })
 }
 
@@ -73,7 +76,7 @@ test "data that's linked between bundles is reported apart from their savings" w
     file_details.make_hard_link("lab/a/big", "lab/b/big")
     report = survey().stdout
     expect report.contains("Send 2 bundles, to save 34.96")
-    expect report.ends_with(
+    expect report.contains(
       "204.8 kB is hard-linked between these bundles. Sending them all saves 204.80 more.\n"
     )
   })

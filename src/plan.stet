@@ -1,6 +1,6 @@
 // Prices every branch of a tree, and decides which to send.
 import ./branches { Branch, reaches_any_depth, summarize, summarizes }
-import ./choose { Offer }
+import ./choose { Choice, Offer }
 import ./terms { ByteCount, Cents, Odds, Terms }
 import ./tree { Space, Tree }
 
@@ -55,6 +55,7 @@ pub data Plan {
   branches: List<Branch>,
   standings: List<Standing>,  // one for each branch
   bundles: List<Bundle>,      // in the order of the walk
+  choice: Choice,
 }
 
 pub fn make(tree: Tree, terms: Terms, now: Moment) -> Plan {
@@ -114,7 +115,12 @@ pub fn make(tree: Tree, terms: Terms, now: Moment) -> Plan {
     reaches_any_depth(tree, branches, at, bundle.folder)
   }
 
-  Plan { branches, standings, bundles }
+  Plan { branches, standings, bundles, choice }
+}
+
+// Returns what the bundles in this branch save, if it isn't part of a larger bundle.
+pub fn Plan.saving_within(self, folder: Size) -> Cents {
+  @choice.saving_within(folder, @branches[folder].end)
 }
 
 // Returns the folder of the bundle that holds this folder, if any does.

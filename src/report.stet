@@ -4,6 +4,7 @@ import system
 import time
 import unicode
 import ./plan { Plan }
+import ./spoilers { Spoiler }
 import ./terms { Cents, Terms }
 import ./tree { Reason, Tree }
 
@@ -73,6 +74,19 @@ fn linked_data(tree: Tree, plan: Plan, terms: Terms) -> Text {
   text
 }
 
+fn lone_files(tree: Tree, found: [Spoiler]) -> Text {
+  rows: List<List<Text>> = found.map(spoiler => [
+    money(spoiler.gain),
+    size(spoiler.quote.freed),
+    "{time.date(spoiler.culprit.last)}",
+    shown(tree.path(spoiler.folder)),
+    shown(tree.path(spoiler.culprit.folder, spoiler.culprit.name)),
+  ])
+
+  "Each of these branches could go whole, and save more, but for one recent file:\n"
+    + lined_up(["GAINS", "FREES", "FILE'S DATE", "BRANCH", "FILE"], 2, rows)
+}
+
 fn explain(reason: Reason) -> Text {
   match reason {
     :unreadable(:missing) => "vanished during the survey"
@@ -90,10 +104,11 @@ fn doubts(tree: Tree) -> Text {
   "No branch that holds one of these is sent:\n" + lined_up(["WHY", "PATH"], 0, rows)
 }
 
-pub fn summary(tree: Tree, plan: Plan, terms: Terms) -> Text {
+pub fn summary(tree: Tree, plan: Plan, terms: Terms, found: [Spoiler]) -> Text {
   files = plan.branches[0].files.with_noun("file", "files")
   folders = tree.folders.size.with_noun("folder", "folders")
   var sections: List<Text> = ["Surveyed {files} in {folders}.\n", bundles(tree, plan, terms)]
+  if found.size > 0 { sections.push(lone_files(tree, found)) }
   if tree.doubts.size > 0 { sections.push(doubts(tree)) }
 
   sections.join("\n")

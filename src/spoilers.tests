@@ -1,0 +1,54 @@
+import ./samples { file, linked, now, simple_terms }
+import ./tree { Doubt, File }
+
+// Makes top, top/a, top/a/b and top/c, with each file in the folder at its position.
+fn tree_of(files: [(Size, File)]) -> Tree {
+  var found = Tree.new("top")
+  for (parent, name) in [(0, "a"), (1, "b"), (0, "c")] { _ = found.add_folder(parent, name) }
+  for i, (folder, each_file) in files { found.add_file(folder, "{i}", each_file) }
+  found
+}
+
+fn listed(found: Tree) -> List<Text> {
+  find(found, plan.make(found, simple_terms(), now), simple_terms(), now).map(spoiler => {
+    culprit = found.path(spoiler.culprit.folder, spoiler.culprit.name)
+    "{culprit} spoils {found.path(spoiler.folder)} by {spoiler.gain}"
+  })
+}
+
+test "a file is listed once, with the branch where it costs most" {
+  files: List<(Size, File)> = [(2, file(1, 5)), (2, file(10, 2000)), (1, file(20, 2000))]
+  expect listed(tree_of(files + [(3, file(1, 7))])) == ["top/a/b/0 spoils top/a by 2700"]
+
+  // top/c is sent already, so taking it along only spares its fee.
+  expect listed(tree_of(files + [(3, file(40, 2000))])) == ["top/a/b/0 spoils top by 3000"]
+}
+
+test "each branch can have its own, and the costliest comes first" {
+  found = tree_of([(1, file(1, 5)), (1, file(10, 2000)), (3, file(1, 5)), (3, file(20, 2000))])
+  expect listed(found) == ["top/c/2 spoils top/c by 1700", "top/a/0 spoils top/a by 700"]
+}
+
+test "a recent file isn't listed unless moving it alone would pay" {
+  expect listed(tree_of([(1, file(1, 5)), (1, file(1, 6)), (1, file(10, 2000))])).is_empty()
+  expect listed(tree_of([(1, file(900, 5)), (1, file(1, 2000))])).is_empty()
+  expect listed(tree_of([(1, file(900, 5))])).is_empty()
+
+  var found = tree_of([(1, file(1, 5)), (1, file(10, 2000))])
+  found.add_doubt(Doubt { folder: 2, name: "", reason: :mount_point })
+  expect listed(found).is_empty()
+}
+
+test "a file that only makes the odds worse can spoil a branch" {
+  expect listed(tree_of([(0, file(0, 200)), (0, file(5, 2000))])) == ["top/0 spoils top by 200"]
+}
+
+test "a file that's costly but not recent isn't listed" {
+  sparse = File { ..file(900, 1500), allocated: 0 }
+  expect listed(tree_of([(0, sparse), (0, file(10, 2000))])).is_empty()
+}
+
+test "a file with two names is still lone" {
+  twin = linked(file(50, 5), 1, each(2, 3))
+  expect listed(tree_of([(0, twin), (1, twin), (0, file(10, 2000))])) == ["top/0 spoils top by 700"]
+}
