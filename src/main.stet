@@ -11,14 +11,17 @@ import ./terms
 // Chooses dormant branches of a folder to send to cold storage. It changes nothing.
 data Options {
   folder: cli.File,
-  terms: cli.File,     // the prices and recall odds, as JSON
-  litter: List<Text>,  // also ignore the dates of files with such names, as in '*.pek'
-  atime: Bool,         // count reading a file as activity
-  ctime: Bool,         // count copying a file in, renaming it or changing its mode as activity
+  terms: cli.File,        // the prices and recall odds, as JSON
+  show: Show = :summary,  // what to print
+  litter: List<Text>,     // also ignore the dates of files with such names, as in '*.pek'
+  atime: Bool,            // count reading a file as activity
+  ctime: Bool,            // count copying a file in, renaming it or changing its mode as activity
 }
 
+type Show = summary | decisions | paths0
+
 Options is cli.Cli {
-  folder as "FOLDER", terms as "-t --terms FILE", litter as "--litter PATTERN"
+  folder as "FOLDER", terms as "-t --terms FILE", show as "--show", litter as "--litter PATTERN"
 }
 
 const partly_unreadable: u8 = 1
@@ -47,8 +50,15 @@ fn main() -> u8 {
 
   now = Clock.now()
   chosen = plan.make(tree, figures, now)
-  text = report.summary(tree, chosen, figures, spoilers.find(tree, chosen, figures, now))
-  io.with_stdout(print => print(text)) catch e {
+  output = match options.show {
+    :summary => {
+      report.summary(tree, chosen, figures, spoilers.find(tree, chosen, figures, now)).into_bytes()
+    }
+    :decisions => report.decisions(tree, chosen).into_bytes()
+    :paths0 => report.raw_paths(tree, chosen)
+  }
+
+  io.with_stdout(print => print(output)) catch e {
     return stop(output_lost, "the output is incomplete: {e}")
   }
 

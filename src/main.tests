@@ -48,6 +48,35 @@ test "bundles are listed with the best first, and then spoilers" with scenarios 
   })
 }
 
+test "the decision at each level, and the paths for a program" with scenarios {
+  files: [(Str, Int, Int); 7] = [
+    ("a/b/x", 5, 2000),
+    ("a/c/y", 1, 200),
+    ("a/new", 1, 1),
+    ("d/e/z", 5, 2000),
+    ("f/.DS_Store", 9, 2000),
+    ("g/h/new", 9, 1),
+    ("i/soon", 9, -1),
+  ]
+  with_lab(files, () => {
+    expect survey("--show paths0") == CommandResult { stdout: "lab/a/b\0lab/d\0" }
+    expect survey("--show decisions") == CommandResult {
+      stdout: """
+        SAVES    IF WHOLE  DECISION  LAST ACTIVE  BRANCH
+        34.96   held back  divide    2027-03-02   lab
+        17.48  too recent  divide    2027-02-28   lab/a
+        17.48       17.48  send      2021-09-08   lab/a/b
+         0.00       -2.91  leave     2026-08-13   lab/a/c
+        17.48       17.48  send      2021-09-08   lab/d
+         0.00     no date  leave     -            lab/f
+         0.00  too recent  leave     2027-02-28   lab/g
+         0.00   held back  leave     2027-03-02   lab/i
+
+        """,
+    }
+  })
+}
+
 test "the options say what counts as activity" with scenarios {
   with_lab([("x", 5, 2000), (".DS_Store", 0, 1), ("x.pek", 0, 1)], () => {
     expect survey().stdout.contains("No branch is worth sending")

@@ -3,7 +3,7 @@ import printf
 import system
 import time
 import unicode
-import ./plan { Plan }
+import ./plan { Plan, Standing }
 import ./spoilers { Spoiler }
 import ./terms { Cents, Terms }
 import ./tree { Reason, Tree }
@@ -102,6 +102,43 @@ fn doubts(tree: Tree) -> Text {
   })
 
   "No branch that holds one of these is sent:\n" + lined_up(["WHY", "PATH"], 0, rows)
+}
+
+// Says what sending a branch whole would do.
+fn if_whole(standing: Standing) -> Text {
+  match standing {
+    :quoted(quote) => money(quote.saving)
+    :doubtful => "held back"
+    :undated => "no date"
+    :recent => "too recent"
+    :too_large => "too large"
+  }
+}
+
+// Lists the decision for the top folder, and for each subfolder of a branch that's divided.
+pub fn decisions(tree: Tree, plan: Plan) -> Text {
+  var rows = List<List<Text>>(), at: Size = 0
+  while at < plan.branches.size {
+    branch = plan.branches[at]
+    saving = plan.saving_within(at)
+    is_sent = plan.bundle_around(at) is not none
+    is_divided = not is_sent and saving > 0
+    rows.push([
+      money(saving),
+      if_whole(plan.standings[at]),
+      if is_sent { "send" } else if is_divided { "divide" } else { "leave" },
+      if branch.activity is some(activity) { "{time.date(activity.last)}" } else { "-" },
+      shown(tree.path(at)),
+    ])
+    at = if is_divided { at + 1 } else { branch.end }
+  }
+
+  lined_up(["SAVES", "IF WHOLE", "DECISION", "LAST ACTIVE", "BRANCH"], 2, rows)
+}
+
+// Returns the bundles' paths as the disk spells them, each ended by a zero byte.
+pub fn raw_paths(tree: Tree, plan: Plan) -> List<u8> {
+  plan.bundles.flat_map(bundle => system.raw_name_bytes(tree.path(bundle.folder) + "\0"))
 }
 
 pub fn summary(tree: Tree, plan: Plan, terms: Terms, found: [Spoiler]) -> Text {
