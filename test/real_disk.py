@@ -1,0 +1,141 @@
+#!/usr/bin/env python3
+"""Runs the built program on a real disk, for what a simulated one can't show."""
+import json
+import os
+import subprocess
+import time
+
+BLOCKS = 65536  # a whole number of blocks on any usual disk
+
+# A kB saves 1.00, and a bundle costs 3.00.
+with open("terms", "w") as terms:
+    json.dump({
+        "months": 1, "hot_per_gb_month": 1000000, "cold_per_gb_month": 0,
+        "store_per_bundle": 2, "recall_per_bundle": 10, "recall_per_gb": 0,
+        "recall_odds": [{"idle_days": 365, "odds": 0.1}],
+    }, terms)
+
+
+def age(path, days=1000, **where):
+    date = time.time() - days * 86400
+    os.utime(path, (date, date), follow_symlinks=False, **where)
+
+
+def make(path, days=1000, size=BLOCKS):
+    os.makedirs(os.path.dirname(path), exist_ok=True)
+    with open(path, "wb") as file:
+        file.write(os.urandom(size))
+        file.flush()
+        os.fsync(file.fileno())
+    age(path, days)
+
+
+def survey(folder, *options, exit_code=0):
+    done = subprocess.run(
+        [os.environ["PROGRAM"], "-t", "terms", folder, *options], capture_output=True, timeout=60)
+    assert done.returncode == exit_code, done
+    return done.stdout
+
+
+def sent(folder, **expected):
+    return survey(folder, "--show", "paths0", **expected).split(b"\0")[:-1]
+
+
+def test_litter_links_and_dates():
+    make("lab/browsed/data")
+    make("lab/browsed/.DS_Store", days=0)
+    make("lab/future/data")
+    make("lab/future/below/soon", days=-2)
+    make("lab/linked/data")
+    os.link("lab/linked/data", "outside")
+    make("lab/spoiled/data")
+    make("lab/spoiled/note", days=3)
+    assert sent("lab") == [b"lab/browsed"]
+
+    report = survey("lab").decode()
+    assert "lab/spoiled/note" in report and "lab/future/below/soon" in report, report
+
+    os.remove("outside")
+    assert sent("lab") == [b"lab/browsed", b"lab/linked"]
+
+
+def test_holes_save_nothing():
+    make("holes/sparse", size=0)
+    os.truncate("holes/sparse", 1 << 32)
+    age("holes/sparse")
+    assert sent("holes") == []
+
+
+def test_pipes_and_symbolic_links_are_not_opened():
+    make("special/data")
+    make("active/new", days=0)
+    os.mkfifo("special/pipe")
+    age("special/pipe")
+    for name, target in [("loop", "."), ("out", "../active"), ("dangling", "nowhere")]:
+        os.symlink(target, f"special/{name}")
+        age(f"special/{name}")
+    assert sent("special") == [b"special"]
+
+    os.symlink("special", "alias")
+    assert sent("alias") == [b"alias"]
+
+
+def test_odd_names():
+    make("odd/new", days=0)
+    make(b"odd/a\nb\xff\x1b/data")
+    assert sent("odd") == [b"odd/a\nb\xff\x1b"]
+    assert rb"odd/a\x0ab\xff\x1b" in survey("odd")
+
+
+def test_files_are_left_as_they_were():
+    make("still/data")
+    dates = lambda stat: (stat.st_atime_ns, stat.st_mtime_ns, stat.st_ctime_ns)
+    before = dates(os.stat("still/data"))
+    assert sent("still") == [b"still"]
+    assert dates(os.stat("still/data")) == before and os.listdir("still") == ["data"]
+
+
+def test_unreadable_parts():
+    if os.geteuid() == 0:
+        return  # Root can read anything. The simulated disk covers this too.
+    make("locked/a/data")
+    make("locked/a/secret/data")
+    make("locked/b/data")
+    os.chmod("locked/a/secret", 0)
+    try:
+        assert sent("locked", exit_code=1) == [b"locked/b"]
+    finally:
+        os.chmod("locked/a/secret", 0o700)
+
+
+def test_deeper_than_a_path_can_be():
+    make("deep/data")
+    start = os.open(".", os.O_RDONLY)
+    os.chdir("deep")
+    for _ in range(3000):
+        os.mkdir("dd")
+        os.chdir("dd")
+    make("./new", days=0)
+    os.fchdir(start)
+    try:
+        assert sent("deep") == []
+        assert b"deep" + b"/dd" * 3000 + b"/new\n" in survey("deep")
+    finally:
+        subprocess.run(["rm", "-rf", "deep"], check=True)
+
+
+def test_many_files():
+    make("many/new", days=0)
+    for project in range(200):
+        make(f"many/{project}/data")
+        for run in range(10):
+            folder = f"many/{project}/{run}"
+            os.mkdir(folder)
+            for copy in range(25):
+                os.link(f"many/{project}/data", f"{folder}/{copy}")
+    assert sorted(sent("many")) == sorted(b"many/%d" % project for project in range(200))
+
+
+for name, test in list(globals().items()):
+    if name.startswith("test_"):
+        test()
