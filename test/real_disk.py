@@ -112,14 +112,14 @@ def test_deeper_than_a_path_can_be():
     make("deep/data")
     start = os.open(".", os.O_RDONLY)
     os.chdir("deep")
-    for _ in range(3000):
+    for _ in range(20000):
         os.mkdir("dd")
         os.chdir("dd")
     make("./new", days=0)
     os.fchdir(start)
     try:
         assert sent("deep") == []
-        assert b"deep" + b"/dd" * 3000 + b"/new\n" in survey("deep")
+        assert b"deep" + b"/dd" * 20000 + b"/new\n" in survey("deep")
     finally:
         subprocess.run(["rm", "-rf", "deep"], check=True)
 
