@@ -35,6 +35,16 @@ pub spec fn Quote.is_right(self, branch: Branch, terms: Terms, now: Moment) -> B
 pub fn assess(branch: Branch, terms: Terms, now: Moment) -> Standing {
   claim if result is :quoted(quote) { quote.is_right(branch, terms, now) }
 
+  // A branch is passed over only for one of these reasons.
+  claim match result {
+    :quoted(_) => true
+    :doubtful => branch.is_doubtful
+    :undated => branch.activity is none
+    :recent => branch.activity is some(activity)
+      and every band in terms.recall_odds { idle_days(activity.last, now) < band.idle_days }
+    :too_large => branch.space.stored >= 1 << 62 or branch.space.freed >= 1 << 62
+  }
+
   if branch.is_doubtful { return :doubtful }
   last_active = branch.activity?.last else return :undated
   odds = terms.odds_after(idle_days(last_active, now)) else return :recent
@@ -76,6 +86,12 @@ pub fn make(tree: Tree, terms: Terms, now: Moment) -> Plan {
     bundle.folder < tree.folders.size
       and bundle.quote.is_right(result.branches[bundle.folder], terms, now)
       and bundle.quote.saving > 0
+  }
+
+  // Sending a bundle never loses money or frees nothing, with nothing rounded.
+  claim every bundle in result.bundles {
+    bundle.quote.freed > 0
+      and terms.exact_saving(bundle.quote.freed, bundle.quote.stored, bundle.quote.odds) > 0
   }
 
   // No bundle has a doubt anywhere in it.
