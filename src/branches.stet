@@ -67,6 +67,8 @@ pub fn summarize(tree: Tree) -> List<Branch> {
   var branches = own_folders(tree)
   for at in reverse 1..branches.size {
     invariant cover_own_folders(tree, branches)
+
+    // A folder comes after its parent, so each branch is complete before it's added.
     invariant every done in at..branches.size {
       branches[tree.folders[done].parent].covers(branches[done])
     }

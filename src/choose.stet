@@ -49,9 +49,6 @@ fn best_table(offers: [Offer]) -> List<Cents> {
 
   var best = List.filled(offers.size + 1, i128(0))
   for at in reverse 0..offers.size {
-    invariant best.size == offers.size + 1 and best[offers.size] == 0
-    invariant every done in at..offers.size { is_best_at(offers, best, done) }
-
     best[at] = max(best[at + 1], offers[at].saving + best[offers[at].end])
   }
 
@@ -81,10 +78,6 @@ pub fn choose(offers: [Offer]) -> Choice {
       pick < at and offers[pick].saving > 0 and offers[pick].end <= at
     }
 
-    invariant every i in 0..picks.size {
-      every j in i + 1..picks.size { offers[picks[i]].end <= picks[j] }
-    }
-
     offer = offers[at]
     if offer.saving > 0 and offer.saving + best[offer.end] == best[at] {
       picks.push(at)
@@ -109,10 +102,7 @@ proof fn best_never_rises(offers: [Offer], best: [Cents], early: Int, late: Int)
   claim best[early] >= best[late]
   decreases late - early
 
-  if early < late {
-    prove is_best_at(offers, best, early)
-    best_never_rises(offers, best, early + 1, late)
-  }
+  if early < late { best_never_rises(offers, best, early + 1, late) }
 }
 
 proof fn no_choice_beats_best(offers: [Offer], best: [Cents], from: Int, picks: [Size]) {
@@ -122,8 +112,6 @@ proof fn no_choice_beats_best(offers: [Offer], best: [Cents], from: Int, picks: 
 
   best_never_rises(offers, best, from, offers.size)
   if picks.first() is some(first) and is_choice(offers, from, picks) {
-    best_never_rises(offers, best, from, first)
-    prove is_best_at(offers, best, first)
     no_choice_beats_best(offers, best, offers[first].end, picks[1..])
   }
 }

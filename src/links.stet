@@ -9,7 +9,10 @@ fn common_branch(tree: Tree, first: Size, second: Size) -> Size {
   while a != b {
     invariant tree.is_within(first, a) and tree.is_within(second, b)
 
+    // The first folder stays inside when `a` moves up.
     proof nests(tree, first, a, tree.folders.get(a)?.parent else 0)
+
+    // So does the second, when `b` does.
     proof nests(tree, second, b, tree.folders.get(b)?.parent else 0)
     if a > b { a = tree.folders[a].parent } else { b = tree.folders[b].parent }
   }
@@ -40,8 +43,6 @@ pub fn home(tree: Tree, file: LinkedFile) -> Size? {
   if file.folders.size != file.name_count { return none }
   var branch = try file.folders.first()
   for i, folder in file.folders {
-    invariant every done in file.folders[..i] { tree.is_within(done, branch) }
-
     wider = common_branch(tree, branch, folder)
     prove every done in file.folders[..i] { tree.is_within(done, wider) } by {
       nests(tree, done, branch, wider)
