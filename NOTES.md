@@ -17,3 +17,28 @@
 5. A branch is as recent as its newest real file. Litter and folder dates don't make it recent.
 6. No other choice of whole branches saves more.
 7. The survey never changes my files.
+
+## Other rules
+- A bundle frees its files' allocated blocks, and stores their full lengths, so holes cost and don't
+  save. Folders' own blocks aren't counted. Snapshots and reflinked copies can't be seen.
+- A hard-linked file is stored once in each bundle that has a name of it. Data that's linked only
+  between chosen bundles is reported on a line of its own, and isn't in any saving or in the total.
+- A recall costs its fees, and nothing else: the model has no rent for data that has come back.
+- If sending a branch whole saves the same as dividing it, it's sent whole. The top folder can be a
+  bundle too.
+- Litter goes with its bundle and counts toward its size. A branch with nothing but litter, or
+  nothing at all, has no date, and only goes as part of a larger one.
+- Symbolic links, pipes and devices count as files, by their own dates. No link is followed, unless
+  it's the folder on the command line.
+- A file is unreadable if it can't be opened. Each regular file is opened, but none is read. Listing a
+  folder may update that folder's access time.
+- An entry that vanishes while it's being examined counts as unreadable. The survey isn't a snapshot,
+  so it doesn't see a change to something that it has already passed.
+- A mount point isn't entered, and holds back the branches around it. So does a Btrfs subvolume.
+- A date is in the future if it's a later second than this machine's clock. Only modification times
+  are checked, and those that `--atime` and `--ctime` add. Dates are shown in UTC.
+- A branch of 2^63 bytes or more is too large to send whole, though its parts may go.
+- A lone recent file is one whose date alone worsens its branch's odds or makes it too recent, where
+  moving it out would let that branch go whole and save more than the plan does there. It's listed
+  with the branch that would gain most. The gains of nested branches don't add up.
+- In a path that's shown, a backslash is doubled, and a byte that's unsafe or isn't UTF-8 is `\xNN`.
