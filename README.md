@@ -53,7 +53,8 @@ Proved, for any tree that the walk records and any terms:
   rounded down, with the odds for the bundle's age.
 - No bundle holds anything that the walk recorded as unreadable, dated in the future or a mount point,
   or any activity later than the date that the bundle shows.
-- Given each branch's saving and extent, no other choice without overlaps saves more.
+- Of the savings and extents that it's given, the chooser picks a set that no other without overlaps
+  beats. That it's given the right ones is only tested.
 - The branch that's picked to free a hard-linked file holds all its names, and none is picked if a
   name wasn't found.
 
