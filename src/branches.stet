@@ -1,7 +1,7 @@
 // Adds up each branch, which is a folder with everything below it.
 import ./activity { Activity, combined, is_no_later }
 import ./links
-import ./tree { Space, Tree }
+import ./tree { Space, Tree, has_no_gaps, within_parent }
 
 pub data Branch {
   end: Size,  // the position after its last folder
@@ -37,14 +37,24 @@ spec fn cover_own_folders(tree: Tree, branches: [Branch]) -> Bool {
     and every doubt in tree.doubts { branches[doubt.folder].is_doubtful }
 }
 
-// Whether each branch allows for everything in it, however deep.
+// Whether the branch of the folder `at` takes in nothing from outside it.
+spec fn Branch.stays_inside(self, tree: Tree, at: Int) -> Bool {
+  tree.is_within(@end - 1, at)
+    and if @is_doubtful {
+      any doubt in tree.doubts { tree.is_within(doubt.folder, at) }
+    }
+}
+
+// Whether each branch allows for everything in it, however deep, and for nothing else.
 pub spec fn summarizes(tree: Tree, branches: [Branch]) -> Bool {
   cover_own_folders(tree, branches)
+    and every at, branch in branches { branch.stays_inside(tree, at) }
     and every at in 1..branches.size { branches[tree.folders[at].parent].covers(branches[at]) }
 }
 
 fn own_folders(tree: Tree) -> List<Branch> {
   claim cover_own_folders(tree, result)
+  claim every at, branch in result { branch.stays_inside(tree, at) }
 
   shares = links.shares(tree)
   doubtful = Set.of(tree.doubts.map(doubt => doubt.folder))
@@ -67,6 +77,7 @@ pub fn summarize(tree: Tree) -> List<Branch> {
   var branches = own_folders(tree)
   for at in reverse 1..branches.size {
     invariant cover_own_folders(tree, branches)
+    invariant every i, branch in branches { branch.stays_inside(tree, i) }
 
     // A folder comes after its parent, so each branch is complete before it's added.
     invariant every done in at..branches.size {
@@ -74,6 +85,7 @@ pub fn summarize(tree: Tree) -> List<Branch> {
     }
 
     parent = tree.folders[at].parent
+    proof within_parent(tree, at)
     branches[parent] = branches[parent].joined(branches[at])
   }
 
@@ -90,5 +102,16 @@ pub proof fn reaches_any_depth(tree: Tree, branches: [Branch], inner: Int, outer
 
   if inner != outer and 0 < inner < branches.size {
     reaches_any_depth(tree, branches, tree.folders[inner].parent, outer)
+  }
+}
+
+// A branch's run of positions holds its own folders, and no others.
+pub proof fn run_is_exact(tree: Tree, branches: [Branch], inner: Int, outer: Int) {
+  require summarizes(tree, branches), 0 <= outer < branches.size
+  claim tree.is_within(inner, outer) == (outer <= inner < branches[outer].end)
+
+  reaches_any_depth(tree, branches, inner, outer)
+  if outer <= inner < branches[outer].end {
+    has_no_gaps(tree, outer, inner, branches[outer].end - 1)
   }
 }

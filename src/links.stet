@@ -1,5 +1,5 @@
 // Works out which branches store a file that has several names, and which of them free it.
-import ./tree { LinkedFile, Space, Tree }
+import ./tree { LinkedFile, Space, Tree, nests }
 
 // Returns the smallest branch that holds both folders.
 fn common_branch(tree: Tree, first: Size, second: Size) -> Size {
@@ -18,18 +18,6 @@ fn common_branch(tree: Tree, first: Size, second: Size) -> Size {
   }
 
   a
-}
-
-proof fn nests(tree: Tree, inner: Int, middle: Int, outer: Int) {
-  claim if tree.is_within(inner, middle) and tree.is_within(middle, outer) {
-    tree.is_within(inner, outer)
-  }
-
-  decreases inner
-
-  if inner != middle and 0 < inner < tree.folders.size {
-    nests(tree, tree.folders[inner].parent, middle, outer)
-  }
 }
 
 // Returns the smallest branch whose removal frees the file, or none if it has a name that the walk

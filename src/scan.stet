@@ -38,6 +38,10 @@ type Scan {
   mount: Int?,
   now: Moment,
 }
+  claim every level in @trail { @tree.is_open(level.folder) }
+  claim every i in 0..@trail.size {
+    every j in i..@trail.size { @trail[i].folder <= @trail[j].folder }
+  }
 
 // A bind mount can have the same device as its surroundings, so only this number gives it away.
 // It's none before Linux 5.8.
@@ -101,6 +105,8 @@ fn file_of(details: Metadata, active: Moment?) -> File? {
 }
 
 fn Scan.add_entry(edit self, entry: WalkEntry, parent: Level, name: Str) -> WalkAction {
+  proved require @trail.last() == parent
+
   details = @examine(entry)
   if details.kind is :folder {
     folder = @tree.add_folder(parent.folder, name)

@@ -41,7 +41,7 @@ pub type Reason = unreadable(system.FsError) | future_date(Moment) | mount_point
 // `folder`, or is empty for the folder itself.
 pub data Doubt { folder: Size, name: Text, reason: Reason }
 
-// Folders are added in the order of a depth-first walk, and the top one is at position 0.
+// The top folder is at position 0.
 pub type Tree {
   pub readonly folders: List<Folder>,
   pub readonly linked: Map<Inode, LinkedFile> = Map(),
@@ -50,6 +50,20 @@ pub type Tree {
   claim @folders.size > 0
   claim every at in 1..@folders.size { @folders[at].parent < at }
   claim every doubt in @doubts { doubt.folder < @folders.size }
+  claim every _, file in @linked {
+    every folder in file.folders { folder < @folders.size }
+  }
+
+  // The folders are in the order of a depth-first walk.
+  claim every at in 1..@folders.size { stays_below(@folders, @folders[at].parent, at) }
+
+// Whether the walk went from the folder `outer` to the position `end` without leaving it.
+pub spec fn stays_below(folders: [Folder], outer: Int, end: Int) -> Bool {
+  0 <= outer < end <= folders.size and every at in outer + 1..end { outer <= folders[at].parent }
+}
+
+// Whether the walk is still in this folder, so that it can be given a subfolder.
+pub spec fn Tree.is_open(self, folder: Int) -> Bool { stays_below(@folders, folder, @folders.size) }
 
 // Whether the folder `inner` is `outer`, or is anywhere below it.
 pub spec fn Tree.is_within(self, inner: Int, outer: Int) -> Bool {
@@ -58,11 +72,50 @@ pub spec fn Tree.is_within(self, inner: Int, outer: Int) -> Bool {
   inner == outer or (0 < inner < @folders.size and @is_within(@folders[inner].parent, outer))
 }
 
+pub proof fn nests(tree: Tree, inner: Int, middle: Int, outer: Int) {
+  claim if tree.is_within(inner, middle) and tree.is_within(middle, outer) {
+    tree.is_within(inner, outer)
+  }
+
+  decreases inner
+
+  if inner != middle and 0 < inner < tree.folders.size {
+    nests(tree, tree.folders[inner].parent, middle, outer)
+  }
+}
+
+pub proof fn within_parent(tree: Tree, at: Int) {
+  require 0 < at < tree.folders.size
+  claim every inner: Int {
+    if tree.is_within(inner, at) { tree.is_within(inner, tree.folders[at].parent) }
+  } by {
+    nests(tree, inner, at, tree.folders[at].parent)
+  }
+}
+
+// A branch is an unbroken run of positions, which starts at its own.
+pub proof fn has_no_gaps(tree: Tree, outer: Int, middle: Int, inner: Int) {
+  require 0 <= outer <= middle <= inner < tree.folders.size
+  claim if tree.is_within(inner, outer) { tree.is_within(middle, outer) }
+
+  within_is_a_run(tree, inner, outer)
+  within_is_a_run(tree, middle, outer)
+}
+
+proof fn within_is_a_run(tree: Tree, inner: Int, outer: Int) {
+  require 0 <= outer, 0 <= inner < tree.folders.size
+  claim tree.is_within(inner, outer) == stays_below(tree.folders, outer, inner + 1)
+  decreases inner
+
+  if inner > 0 { within_is_a_run(tree, tree.folders[inner].parent, outer) }
+}
+
 pub fn Tree.new(top_name: Str) -> Tree { Tree { folders: [Folder { parent: 0, name: top_name }] } }
 
 // Returns the new folder's position.
 pub fn Tree.add_folder(edit self, parent: Size, name: Str) -> Size {
   require parent < @folders.size
+  proved require @is_open(parent)
 
   @folders.push(Folder { parent, name })
   @folders.size - 1
