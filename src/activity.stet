@@ -1,5 +1,5 @@
 // Tracks the newest of a group of files, and how old the group would be without it.
-import ./tree { File }
+import ./tree { Entry, File }
 
 pub data Activity {
   last: Moment,
@@ -8,6 +8,13 @@ pub data Activity {
   folder: Size,
   name: Text,
   runner_up: Moment? = none,  // the last activity of any other file
+}
+
+// Whether it names one of these files, which isn't litter, and has that file's date.
+pub spec fn Activity.is_among(self, entries: [Entry]) -> Bool {
+  @file.active == @last and any entry in entries {
+    entry.folder == @folder and entry.name == @name and entry.file == @file
+  }
 }
 
 pub spec fn is_no_later(date: Moment?, limit: Moment?) -> Bool {

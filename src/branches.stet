@@ -40,6 +40,9 @@ spec fn cover_own_folders(tree: Tree, branches: [Branch]) -> Bool {
 // Whether the branch of the folder `at` takes in nothing from outside it.
 spec fn Branch.stays_inside(self, tree: Tree, at: Int) -> Bool {
   tree.is_within(@end - 1, at)
+    and if @activity is some(activity) {
+      tree.is_within(activity.folder, at) and activity.is_among(tree.entries)
+    }
     and if @is_doubtful {
       any doubt in tree.doubts { tree.is_within(doubt.folder, at) }
     }
@@ -113,5 +116,19 @@ pub proof fn run_is_exact(tree: Tree, branches: [Branch], inner: Int, outer: Int
   reaches_any_depth(tree, branches, inner, outer)
   if outer <= inner < branches[outer].end {
     has_no_gaps(tree, outer, inner, branches[outer].end - 1)
+  }
+}
+
+// A branch's date is that of its newest real file, and it has one if it has any such file.
+pub proof fn date_is_exact(tree: Tree, branches: [Branch], at: Int, date: Moment) {
+  require summarizes(tree, branches), 0 <= at < branches.size
+  claim tree.was_last_active(at, date) == (branches[at].activity?.last == date)
+
+  prove every entry in tree.entries {
+    if tree.is_within(entry.folder, at) {
+      is_no_later(entry.file.active, branches[at].activity?.last)
+    }
+  } by {
+    reaches_any_depth(tree, branches, entry.folder, at)
   }
 }

@@ -1,5 +1,5 @@
 // Prices every branch of a tree, and decides which to send.
-import ./branches { Branch, reaches_any_depth, summarize, summarizes }
+import ./branches { Branch, date_is_exact, reaches_any_depth, summarize, summarizes }
 import ./choose { Choice, Offer }
 import ./terms { ByteCount, Cents, Odds, Terms }
 import ./tree { Space, Tree }
@@ -108,6 +108,11 @@ pub fn make(tree: Tree, terms: Terms, now: Moment) -> Plan {
     }
   }
 
+  // That date is the date of a real file in the bundle, and no file there is newer, litter aside.
+  claim every bundle in result.bundles {
+    tree.was_last_active(bundle.folder, bundle.quote.last_active)
+  }
+
   branches = summarize(tree)
   standings = branches.map(branch => assess(branch, terms, now))
   offers = List.filled_by(branches.size, at => {
@@ -129,6 +134,12 @@ pub fn make(tree: Tree, terms: Terms, now: Moment) -> Plan {
     }
   } by {
     reaches_any_depth(tree, branches, at, bundle.folder)
+  }
+
+  prove every bundle in bundles {
+    tree.was_last_active(bundle.folder, bundle.quote.last_active)
+  } by {
+    date_is_exact(tree, branches, bundle.folder, bundle.quote.last_active)
   }
 
   Plan { branches, standings, bundles, choice }

@@ -41,17 +41,32 @@ pub type Reason = unreadable(system.FsError) | future_date(Moment) | mount_point
 // `folder`, or is empty for the folder itself.
 pub data Doubt { folder: Size, name: Text, reason: Reason }
 
+// One name of a file, as the walk found it.
+pub data Entry { folder: Size, name: Text, file: File }
+
 // The top folder is at position 0.
 pub type Tree {
   pub readonly folders: List<Folder>,
   pub readonly linked: Map<Inode, LinkedFile> = Map(),
   pub readonly doubts: List<Doubt> = [],
+  // Every name that was added. Only the totals above are stored, and claims tie them to this.
+  pub readonly entries: ProofOnly<List<Entry>> = proof_only([]),
 }
   claim @folders.size > 0
   claim every at in 1..@folders.size { @folders[at].parent < at }
   claim every doubt in @doubts { doubt.folder < @folders.size }
   claim every _, file in @linked {
     every folder in file.folders { folder < @folders.size }
+  }
+  claim every entry in @entries { entry.folder < @folders.size }
+
+  // A folder's activity is that of its newest file, litter aside.
+  claim every entry in @entries {
+    is_no_later(entry.file.active, @folders[entry.folder].activity?.last)
+  }
+
+  claim every at, folder in @folders {
+    if folder.activity is some(activity) { activity.folder == at and activity.is_among(@entries) }
   }
 
   // The folders are in the order of a depth-first walk.
@@ -70,6 +85,16 @@ pub spec fn Tree.is_within(self, inner: Int, outer: Int) -> Bool {
   decreases inner
 
   inner == outer or (0 < inner < @folders.size and @is_within(@folders[inner].parent, outer))
+}
+
+// Whether the newest file in the branch, litter aside, has this date.
+pub spec fn Tree.was_last_active(self, branch: Int, date: Moment) -> Bool {
+  (any entry in @entries {
+    @is_within(entry.folder, branch) and entry.file.active == date
+  })
+    and every entry in @entries {
+      if @is_within(entry.folder, branch) { is_no_later(entry.file.active, date) }
+    }
 }
 
 pub proof fn nests(tree: Tree, inner: Int, middle: Int, outer: Int) {
@@ -110,12 +135,18 @@ proof fn within_is_a_run(tree: Tree, inner: Int, outer: Int) {
   if inner > 0 { within_is_a_run(tree, tree.folders[inner].parent, outer) }
 }
 
-pub fn Tree.new(top_name: Str) -> Tree { Tree { folders: [Folder { parent: 0, name: top_name }] } }
+pub fn Tree.new(top_name: Str) -> Tree {
+  claim result.entries.is_empty() and result.doubts.is_empty()
+
+  Tree { folders: [Folder { parent: 0, name: top_name }] }
+}
 
 // Returns the new folder's position.
 pub fn Tree.add_folder(edit self, parent: Size, name: Str) -> Size {
   require parent < @folders.size
   proved require @is_open(parent)
+  claim @entries == old @entries and @doubts == old @doubts
+  claim result == old @folders.size and @folders == old @folders + [Folder { parent, name }]
 
   @folders.push(Folder { parent, name })
   @folders.size - 1
@@ -124,7 +155,9 @@ pub fn Tree.add_folder(edit self, parent: Size, name: Str) -> Size {
 pub fn Tree.add_file(edit self, at: Size, name: Str, file: File) {
   require at < @folders.size
   claim is_no_later(file.active, @folders[at].activity?.last)
+  claim @entries == old @entries + [Entry { folder: at, name, file }] and @doubts == old @doubts
 
+  @entries = proof_only(@entries + [Entry { folder: at, name, file }])
   edit folder = @folders[at]
   folder.files += 1
   if file.active is some(last) {
@@ -141,6 +174,7 @@ pub fn Tree.add_file(edit self, at: Size, name: Str, file: File) {
 
 pub fn Tree.add_doubt(edit self, take doubt: Doubt) {
   require doubt.folder < @folders.size
+  claim @doubts == old @doubts + [old doubt] and @entries == old @entries
 
   @doubts.push(doubt)
 }
