@@ -44,6 +44,20 @@ pub data Doubt { folder: Size, name: Text, reason: Reason }
 // One name of a file, as the walk found it.
 pub data Entry { folder: Size, name: Text, file: File }
 
+pub spec fn Entry.is_alone_in(self, folder: Int) -> Bool {
+  @folder == folder and @file.inode is none
+}
+
+// Its sizes are those that its first name had.
+pub spec fn LinkedFile.has_the_names(self, inode: Inode, entries: [Entry]) -> Bool {
+  names = entries.filter(entry => entry.file.inode == inode)
+  first = names.first() else return false
+  @folders == names.map(entry => entry.folder)
+    and @name_count == inode.name_count
+    and @size == first.file.size
+    and @allocated == first.file.allocated
+}
+
 // The top folder is at position 0.
 pub type Tree {
   pub readonly folders: List<Folder>,
@@ -68,6 +82,22 @@ pub type Tree {
   claim every at, folder in @folders {
     if folder.activity is some(activity) { activity.folder == at and activity.is_among(@entries) }
   }
+
+  // A folder's totals are those of the names in it.
+  claim every at, folder in @folders {
+    folder.files == @entries.count(entry => entry.folder == at)
+      and folder.space.stored
+        == @entries.sum(entry => if entry.is_alone_in(at) { entry.file.size } else { 0 })
+      and folder.space.freed
+        == @entries.sum(entry => if entry.is_alone_in(at) { entry.file.allocated } else { 0 })
+  }
+
+  // Each file with several names is listed once, with the folders of exactly the names that were
+  // found.
+  claim every entry in @entries {
+    if entry.file.inode is some(inode) { @linked.has(inode) }
+  }
+  claim every inode, file in @linked { file.has_the_names(inode, @entries) }
 
   // The folders are in the order of a depth-first walk.
   claim every at in 1..@folders.size { stays_below(@folders, @folders[at].parent, at) }
