@@ -27,6 +27,15 @@ pub fn Space.plus(self, other: Space) -> Space {
   Space { stored: @stored + other.stored, freed: @freed + other.freed }
 }
 
+pub type Measure = stored | freed
+
+pub spec fn Space.of(self, measure: Measure) -> Int {
+  match measure {
+    :stored => @stored
+    :freed => @freed
+  }
+}
+
 pub data Folder {
   parent: Size,  // The top folder is its own parent.
   name: Text,
@@ -112,6 +121,7 @@ pub spec fn Tree.is_open(self, folder: Int) -> Bool { stays_below(@folders, fold
 
 // Whether the folder `inner` is `outer`, or is anywhere below it.
 pub spec fn Tree.is_within(self, inner: Int, outer: Int) -> Bool {
+  claim if result { outer <= inner }
   decreases inner
 
   inner == outer or (0 < inner < @folders.size and @is_within(@folders[inner].parent, outer))
@@ -125,6 +135,25 @@ pub spec fn Tree.was_last_active(self, branch: Int, date: Moment) -> Bool {
     and every entry in @entries {
       if @is_within(entry.folder, branch) { is_no_later(entry.file.active, date) }
     }
+}
+
+// A branch has to store a linked file once, if it has any name of it.
+pub spec fn Tree.stores_of(self, file: LinkedFile, branch: Int) -> Int {
+  if any folder in file.folders { @is_within(folder, branch) } { file.size } else { 0 }
+}
+
+// It frees the file only if every name was found, and all of them are in the branch.
+pub spec fn Tree.frees_of(self, file: LinkedFile, branch: Int) -> Int {
+  has_all = 0 < file.folders.size == file.name_count
+    and every folder in file.folders { @is_within(folder, branch) }
+  if has_all { file.allocated } else { 0 }
+}
+
+// Adds up the spaces of the folders in a branch. The list can stop short of the last folder.
+pub spec fn Tree.total(self, spaces: [Space], measure: Measure, branch: Int) -> Int {
+  range_list(0, spaces.size).sum(at => {
+    if @is_within(at, branch) and spaces.get(at) is some(space) { space.of(measure) } else { 0 }
+  })
 }
 
 pub proof fn nests(tree: Tree, inner: Int, middle: Int, outer: Int) {
@@ -150,8 +179,8 @@ pub proof fn within_parent(tree: Tree, at: Int) {
 
 // A branch is an unbroken run of positions, which starts at its own.
 pub proof fn has_no_gaps(tree: Tree, outer: Int, middle: Int, inner: Int) {
-  require 0 <= outer <= middle <= inner < tree.folders.size
-  claim if tree.is_within(inner, outer) { tree.is_within(middle, outer) }
+  require 0 <= outer, 0 <= middle <= inner < tree.folders.size
+  claim if outer <= middle and tree.is_within(inner, outer) { tree.is_within(middle, outer) }
 
   within_is_a_run(tree, inner, outer)
   within_is_a_run(tree, middle, outer)
