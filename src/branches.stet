@@ -1,7 +1,9 @@
 // Adds up each branch, which is a folder with everything below it.
+part proofs/branches
+
 import ./activity { Activity, combined, is_no_later }
 import ./links
-import ./tree { Space, Tree, has_no_gaps, within_parent }
+import ./tree { Entry, Measure, Space, Tree, has_no_gaps, within_parent }
 
 pub data Branch {
   end: Size,  // the position after its last folder
@@ -52,16 +54,27 @@ spec fn Branch.stays_inside(self, tree: Tree, at: Int) -> Bool {
 pub spec fn summarizes(tree: Tree, branches: [Branch]) -> Bool {
   cover_own_folders(tree, branches)
     and every at, branch in branches { branch.stays_inside(tree, at) }
+    and every at, branch in branches {
+      every measure: Measure { branch.space.of(measure) == tree.bytes_in(at, measure) }
+    }
     and every at in 1..branches.size { branches[tree.folders[at].parent].covers(branches[at]) }
 }
 
+spec fn spaces(branches: [Branch]) -> [Space] { branches.map(branch => branch.space) }
+
 fn own_folders(tree: Tree) -> List<Branch> {
+  claim every at in 0..result.size {
+    every measure: Measure {
+      tree.total(spaces(result), measure, at) == tree.bytes_in(at, measure)
+    }
+  }
+
   claim cover_own_folders(tree, result)
   claim every at, branch in result { branch.stays_inside(tree, at) }
 
   shares = links.shares(tree)
   doubtful = Set.of(tree.doubts.map(doubt => doubt.folder))
-  List.filled_by(tree.folders.size, at => {
+  branches = List.filled_by(tree.folders.size, at => {
     folder = tree.folders[at]
     Branch {
       end: at + 1,
@@ -71,6 +84,19 @@ fn own_folders(tree: Tree) -> List<Branch> {
       is_doubtful: doubtful.has(at),
     }
   })
+
+  prove every at in 0..branches.size {
+    every measure: Measure {
+      tree.total(spaces(branches), measure, at) == tree.bytes_in(at, measure)
+    }
+  } by {
+    own_totals(tree, measure, at)
+    prove tree.total(spaces(branches), measure, at)
+      == tree.total(tree.folders.map(folder => folder.space), measure, at)
+        + tree.total(shares, measure, at)
+  }
+
+  branches
 }
 
 // Returns the branch of each folder. It doesn't recurse, since a tree can be of any depth.
@@ -82,6 +108,18 @@ pub fn summarize(tree: Tree) -> List<Branch> {
     invariant cover_own_folders(tree, branches)
     invariant every i, branch in branches { branch.stays_inside(tree, i) }
 
+    // A finished branch has its total. Another has it once the rest of its folders are added.
+    invariant every i in 0..branches.size {
+      every measure: Measure {
+        tree.bytes_in(i, measure)
+          == if i >= at {
+            branches[i].space.of(measure)
+          } else {
+            tree.total(spaces(branches[..at]), measure, i)
+          }
+      }
+    }
+
     // A folder comes after its parent, so each branch is complete before it's added.
     invariant every done in at..branches.size {
       branches[tree.folders[done].parent].covers(branches[done])
@@ -89,7 +127,20 @@ pub fn summarize(tree: Tree) -> List<Branch> {
 
     parent = tree.folders[at].parent
     proof within_parent(tree, at)
+    spec before = branches
     branches[parent] = branches[parent].joined(branches[at])
+    prove every i in 0..=at {
+      every measure: Measure {
+        tree.total(spaces(before[..at + 1]), measure, i)
+          == if i == at {
+            before[at].space.of(measure)
+          } else {
+            tree.total(spaces(branches[..at]), measure, i)
+          }
+      }
+    } by {
+      moves_up(tree, spaces(before[..at + 1]), spaces(branches[..at]), measure, i)
+    }
   }
 
   branches

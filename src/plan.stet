@@ -94,6 +94,12 @@ pub fn make(tree: Tree, terms: Terms, now: Moment) -> Plan {
       and terms.exact_saving(bundle.quote.freed, bundle.quote.stored, bundle.quote.odds) > 0
   }
 
+  // Its sizes are those of its own files, so it frees nothing that has a name outside it.
+  claim every bundle in result.bundles {
+    bundle.quote.stored == tree.bytes_in(bundle.folder, :stored)
+      and bundle.quote.freed == tree.bytes_in(bundle.folder, :freed)
+  }
+
   // No bundle has a doubt anywhere in it.
   claim every bundle in result.bundles {
     every doubt in tree.doubts { not tree.is_within(doubt.folder, bundle.folder) }

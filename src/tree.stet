@@ -53,8 +53,13 @@ pub data Doubt { folder: Size, name: Text, reason: Reason }
 // One name of a file, as the walk found it.
 pub data Entry { folder: Size, name: Text, file: File }
 
-pub spec fn Entry.is_alone_in(self, folder: Int) -> Bool {
-  @folder == folder and @file.inode is none
+// The bytes that it stores or frees, if it's its file's only name.
+pub spec fn Entry.alone(self, measure: Measure) -> Int {
+  if @file.inode is not none { return 0 }
+  match measure {
+    :stored => @file.size
+    :freed => @file.allocated
+  }
 }
 
 // Its sizes are those that its first name had.
@@ -94,11 +99,10 @@ pub type Tree {
 
   // A folder's totals are those of the names in it.
   claim every at, folder in @folders {
-    folder.files == @entries.count(entry => entry.folder == at)
-      and folder.space.stored
-        == @entries.sum(entry => if entry.is_alone_in(at) { entry.file.size } else { 0 })
-      and folder.space.freed
-        == @entries.sum(entry => if entry.is_alone_in(at) { entry.file.allocated } else { 0 })
+    folder.files == @entries.count(entry => entry.folder == at) and every measure: Measure {
+      folder.space.of(measure)
+        == @entries.sum(entry => if entry.folder == at { entry.alone(measure) } else { 0 })
+    }
   }
 
   // Each file with several names is listed once, with the folders of exactly the names that were
@@ -147,6 +151,15 @@ pub spec fn Tree.frees_of(self, file: LinkedFile, branch: Int) -> Int {
   has_all = 0 < file.folders.size == file.name_count
     and every folder in file.folders { @is_within(folder, branch) }
   if has_all { file.allocated } else { 0 }
+}
+
+// The bytes that a branch would store, or free. A file with one name counts where that is.
+pub spec fn Tree.bytes_in(self, branch: Int, measure: Measure) -> Int {
+  @entries.sum(entry => if @is_within(entry.folder, branch) { entry.alone(measure) } else { 0 })
+    + match measure {
+      :stored => @linked.values().sum(file => @stores_of(file, branch))
+      :freed => @linked.values().sum(file => @frees_of(file, branch))
+    }
 }
 
 // Adds up the spaces of the folders in a branch. The list can stop short of the last folder.
