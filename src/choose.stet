@@ -12,10 +12,11 @@ pub spec fn runs_are_valid(offers: [Offer]) -> Bool {
   every at, offer in offers { at < offer.end <= offers.size }
 }
 
-// Whether `picks` are positions from `from` on, each past the run of the one before.
-pub spec fn is_choice(offers: [Offer], from: Int, picks: [Size]) -> Bool {
-  first = picks.first() else return true
-  from <= first < offers.size and is_choice(offers, offers[first].end, picks[1..])
+// Whether `picks` are positions, in any order, whose runs don't overlap.
+pub spec fn is_choice(offers: [Offer], picks: [Size]) -> Bool {
+  (every at in picks { at < offers.size }) and every i, first in picks {
+    every j, second in picks { i == j or not (first <= second < offers[first].end) }
+  }
 }
 
 pub spec fn total(offers: [Offer], picks: [Size]) -> Int {
@@ -67,7 +68,7 @@ pub fn choose(offers: [Offer]) -> Choice {
 
   // No other choice saves more.
   claim every other: List<Size> {
-    if is_choice(offers, 0, other) { total(offers, other) <= total(offers, result.picks) }
+    if is_choice(offers, other) { total(offers, other) <= total(offers, result.picks) }
   }
 
   best = best_table(offers)
@@ -89,7 +90,7 @@ pub fn choose(offers: [Offer]) -> Choice {
   }
 
   prove every other: List<Size> {
-    if is_choice(offers, 0, other) { total(offers, other) <= best[0] }
+    if is_choice(offers, other) { total(offers, other) <= best[0] }
   } by {
     no_choice_beats_best(offers, best, 0, other)
   }
@@ -105,13 +106,27 @@ proof fn best_never_rises(offers: [Offer], best: [Cents], early: Int, late: Int)
   if early < late { best_never_rises(offers, best, early + 1, late) }
 }
 
+// What the picks at `from` or later save.
+spec fn total_from(offers: [Offer], picks: [Size], from: Int) -> Int {
+  picks.sum(at => if at >= from { offers.get(at)?.saving else 0 } else { 0 })
+}
+
 proof fn no_choice_beats_best(offers: [Offer], best: [Cents], from: Int, picks: [Size]) {
   require is_best_table(offers, best), 0 <= from <= offers.size, runs_are_valid(offers)
-  claim if is_choice(offers, from, picks) { total(offers, picks) <= best[from] }
-  decreases picks.size
+  require is_choice(offers, picks)
+  claim total_from(offers, picks, from) <= best[from]
+  decreases offers.size - from
 
-  best_never_rises(offers, best, from, offers.size)
-  if picks.first() is some(first) and is_choice(offers, from, picks) {
-    no_choice_beats_best(offers, best, offers[first].end, picks[1..])
+  if picks.find_where(at => at == from) is some(i) {
+    no_choice_beats_best(offers, best, offers[from].end, picks)
+    sum_differs_at(
+      picks,
+      i,
+      at => if at >= from { offers.get(at)?.saving else 0 } else { 0 },
+      at => if at >= offers[from].end { offers.get(at)?.saving else 0 } else { 0 },
+    )
+  } else if from < offers.size {
+    no_choice_beats_best(offers, best, from + 1, picks)
+    prove total_from(offers, picks, from) == total_from(offers, picks, from + 1)
   }
 }

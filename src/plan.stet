@@ -1,5 +1,7 @@
 // Prices every branch of a tree, and decides which to send.
-import ./branches { Branch, date_is_exact, reaches_any_depth, summarize, summarizes }
+part proofs/plan
+
+import ./branches { Branch, date_is_exact, reaches_any_depth, run_is_exact, summarize, summarizes }
 import ./choose { Choice, Offer }
 import ./terms { ByteCount, Cents, Odds, Terms }
 import ./tree { Space, Tree }
@@ -42,7 +44,7 @@ pub fn assess(branch: Branch, terms: Terms, now: Moment) -> Standing {
     :undated => branch.activity is none
     :recent => branch.activity is some(activity)
       and every band in terms.recall_odds { idle_days(activity.last, now) < band.idle_days }
-    :too_large => branch.space.stored >= 1 << 62 or branch.space.freed >= 1 << 62
+    :too_large => max(branch.space.stored, branch.space.freed) > Int.max_value()
   }
 
   if branch.is_doubtful { return :doubtful }
@@ -60,6 +62,27 @@ fn Standing.saving(self) -> Cents {
 }
 
 pub data Bundle { folder: Size, quote: Quote }
+
+// Whether the branch can be sent, and the quote says truly what that would do. This reads only the
+// files and doubts that the walk found, and none of the totals that the plan works out.
+pub spec fn Bundle.is_honest(self, tree: Tree, terms: Terms, now: Moment) -> Bool {
+  @folder < tree.folders.size
+    and (every doubt in tree.doubts { not tree.is_within(doubt.folder, @folder) })
+    and tree.was_last_active(@folder, @quote.last_active)
+    and @quote.stored == tree.bytes_in(@folder, :stored)
+    and @quote.freed == tree.bytes_in(@folder, :freed)
+    and terms.odds_after(idle_days(@quote.last_active, now)) == @quote.odds
+    and @quote.saving == terms.saving(@quote.freed, @quote.stored, @quote.odds)
+}
+
+// Whether no bundle is listed twice, or is inside another.
+pub spec fn are_apart(tree: Tree, bundles: [Bundle]) -> Bool {
+  every i, inner in bundles {
+    every j, outer in bundles { i == j or not tree.is_within(inner.folder, outer.folder) }
+  }
+}
+
+pub spec fn total_saving(bundles: [Bundle]) -> Int { bundles.sum(bundle => bundle.quote.saving) }
 
 pub data Plan {
   branches: List<Branch>,
@@ -94,12 +117,6 @@ pub fn make(tree: Tree, terms: Terms, now: Moment) -> Plan {
       and terms.exact_saving(bundle.quote.freed, bundle.quote.stored, bundle.quote.odds) > 0
   }
 
-  // Its sizes are those of its own files, so it frees nothing that has a name outside it.
-  claim every bundle in result.bundles {
-    bundle.quote.stored == tree.bytes_in(bundle.folder, :stored)
-      and bundle.quote.freed == tree.bytes_in(bundle.folder, :freed)
-  }
-
   // No bundle has a doubt anywhere in it.
   claim every bundle in result.bundles {
     every doubt in tree.doubts { not tree.is_within(doubt.folder, bundle.folder) }
@@ -114,9 +131,15 @@ pub fn make(tree: Tree, terms: Terms, now: Moment) -> Plan {
     }
   }
 
-  // That date is the date of a real file in the bundle, and no file there is newer, litter aside.
-  claim every bundle in result.bundles {
-    tree.was_last_active(bundle.folder, bundle.quote.last_active)
+  // Each bundle's date and sizes are those of its own files.
+  claim every bundle in result.bundles { bundle.is_honest(tree, terms, now) }
+
+  // No other choice of whole branches saves more, and this is one of those choices.
+  claim are_apart(tree, result.bundles)
+  claim every other: List<Bundle> {
+    if are_apart(tree, other) and every bundle in other { bundle.is_honest(tree, terms, now) } {
+      total_saving(other) <= total_saving(result.bundles)
+    }
   }
 
   branches = summarize(tree)
@@ -146,6 +169,15 @@ pub fn make(tree: Tree, terms: Terms, now: Moment) -> Plan {
     tree.was_last_active(bundle.folder, bundle.quote.last_active)
   } by {
     date_is_exact(tree, branches, bundle.folder, bundle.quote.last_active)
+  }
+
+  prove total_saving(bundles) == choose.total(offers, choice.picks)
+  prove every other: List<Bundle> {
+    if are_apart(tree, other) and every bundle in other { bundle.is_honest(tree, terms, now) } {
+      total_saving(other) <= choose.total(offers, choice.picks)
+    }
+  } by {
+    is_on_offer(tree, branches, terms, now, offers, other)
   }
 
   Plan { branches, standings, bundles, choice }
