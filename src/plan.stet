@@ -4,7 +4,7 @@ part proofs/plan
 import ./branches { Branch, date_is_exact, reaches_any_depth, run_is_exact, summarize, summarizes }
 import ./choose { Choice, Offer }
 import ./terms { ByteCount, Cents, Odds, Terms }
-import ./tree { Space, Tree }
+import ./tree { Inode, Space, Tree }
 
 // What sending a branch whole would do.
 pub data Quote {
@@ -84,6 +84,34 @@ pub spec fn are_apart(tree: Tree, bundles: [Bundle]) -> Bool {
 
 pub spec fn total_saving(bundles: [Bundle]) -> Int { bundles.sum(bundle => bundle.quote.saving) }
 
+pub spec fn is_sent(tree: Tree, bundles: [Bundle], folder: Int) -> Bool {
+  any bundle in bundles { tree.is_within(folder, bundle.folder) }
+}
+
+// The space that the disk gets back once all these bundles are gone, as the kernel would count it:
+// a file's blocks are released when as many names have been removed as it had.
+pub spec fn released(tree: Tree, bundles: [Bundle]) -> Int {
+  released_alone(tree, bundles) + released_linked(tree, bundles)
+}
+
+pub spec fn released_alone(tree: Tree, bundles: [Bundle]) -> Int {
+  tree.entries.sum(entry => {
+    is_gone = entry.file.inode is none and is_sent(tree, bundles, entry.folder)
+    if is_gone { entry.file.allocated } else { 0 }
+  })
+}
+
+pub spec fn released_linked(tree: Tree, bundles: [Bundle]) -> Int {
+  tree.linked.entry_list().sum(linked => {
+    is_gone = names_sent(tree, bundles, linked.key) >= linked.key.name_count
+    if is_gone { linked.value.allocated } else { 0 }
+  })
+}
+
+pub spec fn names_sent(tree: Tree, bundles: [Bundle], inode: Inode) -> Int {
+  tree.entries.count(entry => entry.file.inode == inode and is_sent(tree, bundles, entry.folder))
+}
+
 pub data Plan {
   branches: List<Branch>,
   standings: List<Standing>,  // one for each branch
@@ -134,6 +162,9 @@ pub fn make(tree: Tree, terms: Terms, now: Moment) -> Plan {
   // Each bundle's date and sizes are those of its own files.
   claim every bundle in result.bundles { bundle.is_honest(tree, terms, now) }
 
+  // The plan never promises more space than the disk will get back.
+  claim result.bundles.sum(bundle => bundle.quote.freed) <= released(tree, result.bundles)
+
   // No other choice of whole branches saves more, and this is one of those choices.
   claim are_apart(tree, result.bundles)
   claim every other: List<Bundle> {
@@ -179,6 +210,8 @@ pub fn make(tree: Tree, terms: Terms, now: Moment) -> Plan {
   } by {
     is_on_offer(tree, branches, terms, now, offers, other)
   }
+
+  proof nothing_is_freed_twice(tree, bundles)
 
   Plan { branches, standings, bundles, choice }
 }

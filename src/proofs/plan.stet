@@ -45,3 +45,67 @@ proof fn is_on_offer(
     run_is_exact(tree, branches, inner.folder, outer.folder)
   }
 }
+
+proof fn nothing_is_freed_twice(tree: Tree, bundles: [Bundle]) {
+  require every bundle in bundles { bundle.quote.freed == tree.bytes_in(bundle.folder, :freed) }
+  require every i in 0..bundles.size {
+    every j in i + 1..bundles.size {
+      every folder in 0..tree.folders.size {
+        not (tree.is_within(folder, bundles[i].folder)
+          and tree.is_within(folder, bundles[j].folder))
+      }
+    }
+  }
+
+  claim bundles.sum(bundle => bundle.quote.freed) <= released(tree, bundles)
+  decreases bundles.size
+
+  if bundles.last() is some(last) {
+    earlier = bundles[..bundles.size - 1]
+    nothing_is_freed_twice(tree, earlier)
+    one_more_bundle(tree, earlier, bundles, last.folder)
+  }
+}
+
+// `later` sends all that `earlier` does, and one more branch.
+proof fn one_more_bundle(tree: Tree, earlier: [Bundle], later: [Bundle], branch: Int) {
+  require every folder in 0..tree.folders.size {
+    is_sent(tree, later, folder)
+        == (is_sent(tree, earlier, folder) or tree.is_within(folder, branch))
+      and not (is_sent(tree, earlier, folder) and tree.is_within(folder, branch))
+  }
+
+  claim released(tree, earlier) + tree.bytes_in(branch, :freed) <= released(tree, later)
+
+  prove every inode, file in tree.linked {
+    names_sent(tree, earlier, inode) <= names_sent(tree, later, inode)
+      and if tree.frees_of(file, branch) > 0 {
+        names_sent(tree, earlier, inode) == 0 < inode.name_count == names_sent(tree, later, inode)
+      }
+  } by {
+    names = tree.entries.filter(entry => entry.file.inode == inode)
+    prove if tree.frees_of(file, branch) > 0 {
+      every name in names { tree.is_within(name.folder, branch) }
+    }
+
+    prove if tree.frees_of(file, branch) > 0 {
+      every entry in tree.entries {
+        entry.file.inode != inode or tree.is_within(entry.folder, branch)
+      }
+    }
+  }
+
+  // No file with several names is counted twice.
+  prove released_linked(tree, earlier)
+      + tree.linked.entry_list().sum(linked => tree.frees_of(linked.value, branch))
+    <= released_linked(tree, later)
+
+  // Nor is one with a single name.
+  prove released_alone(tree, later)
+    == released_alone(tree, earlier)
+      + tree.entries.sum(entry => if tree.is_within(entry.folder, branch) {
+        entry.alone(:freed)
+      } else {
+        0
+      })
+}
