@@ -2,6 +2,7 @@
 import file_details
 import system { FileTime }
 import server/scenarios { CommandResult, run_command, start_command, write_file }
+import ./disks { random_lab }
 
 // A kB saves 1.00. A bundle costs 7.00 once it has been idle for 100 days, and 3.00 after 1,000.
 const terms_json = `
@@ -156,3 +157,19 @@ test "a reader that goes away ends the tool with 141" with scenarios {
     expect process.wait_for_exit(1m) == 141
   })
 }
+
+fn compare_with_model(seed: Int) {
+  lab = random_lab(seed)
+  seen = lab.seen()
+  bundles = seen.world.bundles()
+  scenarios.run(main, autostart: false, () => {
+    lab.write()
+    found = run_command("{lab.arguments()} --show paths0")
+    expect found.stdout == bundles.map(bundle => bundle.trim_suffix("/") + "\0").join("")
+    expect found.exit_code == if seen.troubles.any(trouble => trouble.1 is :denied) { 1 } else { 0 }
+  })
+}
+
+test "300 random disks agree with the model" with scenarios { compare_with_model(each(0..300)) }
+
+test "any other disk agrees with the model" (seed: u32) with scenarios { compare_with_model(seed) }

@@ -2,54 +2,61 @@
 // paths, tries every set of bundles, and calls none of the survey's code.
 import random
 import ./plan
-import ./samples { file, gb, linked, now, simple_terms }
+import ./prices { Prices, random_prices, simple_prices }
+import ./samples { days_ago, gb, linked, now }
 import ./spoilers
+import ./terms
 import ./tree { Doubt, File, Tree }
 
-// A file's contents, in GB. `outside` counts its names beyond the survey.
-data Contents { size: Int, allocated: Int, idle_days: Int, outside: Int }
-data Name { folder: Text, contents: Size, is_litter: Bool }
+// A file's contents, in bytes. `outside` counts its names beyond the survey.
+pub data Contents { size: Int, allocated: Int, idle_days: Int, outside: Int }
+pub data Name { folder: Text, contents: Size, is_litter: Bool }
 
 // Each folder's path ends in a slash, and they're in the order of a walk.
-data World {
+pub data World {
+  prices: Prices,
   folders: List<Text>,
   contents: List<Contents>,
   names: List<Name>,
   doubtful: List<Text>,
 }
 
-fn World.names_in(self, branch: Str) -> List<Name> {
+pub fn World.names_in(self, branch: Str) -> List<Name> {
   @names.filter(name => name.folder.starts_with(branch))
 }
 
-fn World.name_count(self, contents: Size) -> Int {
+pub fn World.name_count(self, contents: Size) -> Int {
   @names.count(name => name.contents == contents) + @contents[contents].outside
 }
 
-// What a bundle costs under `simple_terms`, in cents, or none if it's too recent.
-fn fees(idle_days: Int) -> Int? {
-  if idle_days >= 1000 { 300 } else if idle_days >= 100 { 700 } else { none }
-}
-
-fn World.idle_days(self, branch: Str) -> Int? {
+pub fn World.idle_days(self, branch: Str) -> Int? {
   @names_in(branch).filter(n => not n.is_litter).map(n => @contents[n.contents].idle_days).min()
 }
 
-fn World.saving(self, branch: Str) -> Int? {
-  if @doubtful.any(folder => folder.starts_with(branch)) { return none }
-  var cents = -(try fees(try @idle_days(branch)))
+pub fn World.odds(self, branch: Str) -> Int? { @prices.odds(try @idle_days(branch)) }
+
+// Returns the bytes that sending the branch would free, and those that it would store.
+pub fn World.bytes(self, branch: Str) -> (Int, Int) {
+  var freed = 0, stored = 0
+  names = @names_in(branch)
   for id, contents in @contents {
-    inside = @names_in(branch).count(name => name.contents == id)
-    if inside > 0 { cents -= 10 * contents.size }
-    if inside > 0 and inside == @name_count(id) { cents += 110 * contents.allocated }
+    inside = names.count(name => name.contents == id)
+    if inside > 0 { stored += contents.size }
+    if inside > 0 and inside == @name_count(id) { freed += contents.allocated }
   }
 
-  cents
+  (freed, stored)
+}
+
+pub fn World.saving(self, branch: Str) -> Int? {
+  if @doubtful.any(folder => folder.starts_with(branch)) { return none }
+  (freed, stored) = @bytes(branch)
+  @prices.cents(freed, stored, try @odds(branch))
 }
 
 fn overlap(bundles: [Text]) -> Bool { bundles.any(a => bundles.count(b => a.starts_with(b)) > 1) }
 
-fn World.best_within(self, branch: Str) -> Int {
+pub fn World.best_within(self, branch: Str) -> Int {
   var choices: List<(List<Text>, Int)> = [([], 0)]
   for folder in @folders.filter(folder => folder.starts_with(branch)) {
     cents = @saving(folder) else continue
@@ -59,20 +66,37 @@ fn World.best_within(self, branch: Str) -> Int {
   choices.filter(choice => not overlap(choice.0)).map(choice => choice.1).max() else 0
 }
 
+// The branches to send, in the order of a walk. On a tie, the whole is preferred to its parts.
+pub fn World.bundles(self) -> List<Text> {
+  var bundles = List<Text>()
+  for folder in @folders {
+    if bundles.any(bundle => folder.starts_with(bundle)) { continue }
+    if @saving(folder) is some(cents) and 0 < cents == @best_within(folder) { bundles.push(folder) }
+  }
+
+  bundles
+}
+
 // Returns what's gained by moving this file out and sending the branch, if it's a spoiler there.
-fn World.gain(self, contents: Size, branch: Str) -> Int? {
+pub fn World.gain(self, contents: Size, branch: Str) -> Int? {
   if not @names_in(branch).any(n => n.contents == contents and not n.is_litter) { return none }
   rest = World { ..self, names: @names.filter(name => name.contents != contents) }
-  rest_fees = try fees(try rest.idle_days(branch))
-  if fees(@contents[contents].idle_days) is some(own) and own <= rest_fees { return none }
+  rest_odds = try rest.odds(branch)
+  if @odds(branch) is some(odds) and odds <= rest_odds { return none }
 
   gain = (try rest.saving(branch)) - @best_within(branch)
   if gain > 0 { gain } else { none }
 }
 
-fn random_world(seed: Int) -> World {
-  var rng = random.new(seed)
-  var world = World { folders: ["/"], contents: [], names: [], doubtful: [] }
+fn random_world(edit rng: random.Rng) -> World {
+  var world = World {
+    prices: simple_prices(),
+    folders: ["/"],
+    contents: [],
+    names: [],
+    doubtful: [],
+  }
+
   var trail: List<Text> = ["/"]
   for i in 0..rng.below(10) {
     trail.truncate(1 + rng.below(trail.size))
@@ -81,10 +105,10 @@ fn random_world(seed: Int) -> World {
   }
 
   for contents in 0..rng.below(20) {
-    size = rng.below(12)
+    size = rng.below(12) * gb
     world.contents.push(Contents {
       size,
-      allocated: if rng.below(5) == 0 { rng.below(12) } else { size },
+      allocated: if rng.below(5) == 0 { rng.below(12) * gb } else { size },
       idle_days: [0, 99, 100, 999, 1000, 1000, 2000, 3000, 3000, 4000][rng.below(10)],
       outside: if rng.below(8) == 0 { 1 } else { 0 },
     })
@@ -119,8 +143,9 @@ fn tree_of(world: World) -> Tree {
       if name.folder != path { continue }
       contents = world.contents[name.contents]
       var entry = File {
-        ..file(contents.size, contents.idle_days),
-        allocated: contents.allocated * gb,
+        size: contents.size,
+        allocated: contents.allocated,
+        active: days_ago(contents.idle_days),
       }
 
       if name.is_litter { entry.active = none }
@@ -134,13 +159,17 @@ fn tree_of(world: World) -> Tree {
 }
 
 // Returns how many bundles and spoilers there were.
-fn compare(seed: Int) -> (Int, Int) {
-  world = random_world(seed)
+fn compare(seed: Int, has_random_terms: Bool) -> (Int, Int) {
+  var rng = random.new(seed)
+  var world = random_world(edit rng)
+  if has_random_terms { world.prices = random_prices(edit rng, gb) }
+
+  figures = terms.parse(world.prices.json())
   found = tree_of(world)
-  chosen = plan.make(found, simple_terms(), now)
+  chosen = plan.make(found, figures, now)
 
   sent = chosen.bundles.map(bundle => world.folders[bundle.folder])
-  expect not overlap(sent)
+  expect not overlap(sent) and sent == world.bundles()
   for i, bundle in chosen.bundles {
     expect world.saving(sent[i]) == Int(bundle.quote.saving) and bundle.quote.saving > 0
   }
@@ -159,10 +188,10 @@ fn compare(seed: Int) -> (Int, Int) {
   }
 
   uncounted = chosen.uncounted(found)
-  expect chosen.bundles.sum(bundle => bundle.quote.freed) + uncounted.between_bundles == freed * gb
-  expect uncounted.kept_outside == kept * gb
+  expect chosen.bundles.sum(bundle => bundle.quote.freed) + uncounted.between_bundles == freed
+  expect uncounted.kept_outside == kept
 
-  listed = spoilers.find(found, chosen, simple_terms(), now)
+  listed = spoilers.find(found, chosen, figures, now)
   for spoiler in listed {
     contents = spoiler.culprit.name.cut('.').0.to_int() else panic("tree_of named it")
     expect world.gain(contents, world.folders[spoiler.folder]) == Int(spoiler.gain)
@@ -179,10 +208,14 @@ fn compare(seed: Int) -> (Int, Int) {
 }
 
 test "3,000 trees agree with the model" {
-  counts = List.filled_by(3000, seed => compare(seed))
+  // The simple terms make many ties, and the random ones many fractions of a cent.
+  has_random_terms = each(false, true)
+  counts = List.filled_by(3000, seed => compare(seed, has_random_terms))
 
   // Enough of them have several bundles, or a spoiler, for that to mean something.
   expect counts.count(count => count.0 > 1) > 150 and counts.count(count => count.1 > 0) > 150
 }
 
-test "any other tree agrees with the model" (seed: u32) { _ = compare(seed) }
+test "any other tree agrees with the model" (seed: u32, has_random_terms: Bool) {
+  _ = compare(seed, has_random_terms)
+}
