@@ -45,7 +45,8 @@ fn pick<T: Copy>(edit rng: random.Rng, options: [T]) -> T { options[rng.below(op
 
 fn random_age(edit rng: random.Rng) -> Int {
   if one_in(edit rng, 40) { return pick(edit rng, [-1, -40_000]) }
-  pick(edit rng, [0, 1, 99, 100, 999, 1000, 1001, 2000, 3000, 3000, 4000, 4000, 5000, 5000])
+  if one_in(edit rng, 3) { return pick(edit rng, [0, 1, 99, 100, 999, 1000, 1001]) }
+  3000 + rng.below(2000)
 }
 
 pub fn random_lab(seed: Int) -> Lab {
@@ -59,7 +60,7 @@ pub fn random_lab(seed: Int) -> Lab {
   }
 
   for _ in 0..rng.below(11) { lab.add_directory(edit rng) }
-  for _ in 0..rng.below(20) { lab.add_file(edit rng) }
+  for _ in 0..rng.below(36) { lab.add_file(edit rng) }
   lab.directories.sort_by(directory => directory.path[..])
   lab
 }
@@ -75,7 +76,8 @@ fn Lab.random_parent(self, edit rng: random.Rng) -> Text {
 }
 
 fn Lab.add_directory(edit self, edit rng: random.Rng) {
-  path = @random_parent(edit rng) + pick(edit rng, folder_names)
+  parent = if one_in(edit rng, 3) { @directories[0].path } else { @random_parent(edit rng) }
+  path = parent + pick(edit rng, folder_names)
   if @is_taken(path) { return }
   access = if one_in(edit rng, 12) { pick(edit rng, Access.all[1..]) } else { :open }
   @directories.push(Directory { path: "{path}/", access, idle_days: random_age(edit rng) })
@@ -83,7 +85,7 @@ fn Lab.add_directory(edit self, edit rng: random.Rng) {
 
 fn Lab.add_file(edit self, edit rng: random.Rng) {
   var paths = List<Text>()
-  for _ in 0..pick(edit rng, [1, 1, 1, 2, 2, 4]) {
+  for _ in 0..pick(edit rng, [1, 1, 1, 1, 1, 2, 2, 4]) {
     names = if one_in(edit rng, 4) { litter_names } else { other_names }
     path = @random_parent(edit rng) + pick(edit rng, names)
     if not @is_taken(path) { paths.push_unique(path) }
@@ -151,7 +153,7 @@ pub type Trouble = denied | mount | future(idle_days: Int)
 // All that a walk can know. `paths` has the path of each of the world's names.
 pub data Seen { world: World, paths: List<Text>, troubles: List<(Text, Trouble)> }
 
-fn parent_of(path: Str) -> Text { path.trim_suffix("/").cut_last('/').0 + "/" }
+pub fn parent_of(path: Str) -> Text { path.trim_suffix("/").cut_last('/').0 + "/" }
 
 fn Lab.is_litter(self, path: Str) -> Bool {
   path.contains("/@eaDir/")

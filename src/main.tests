@@ -2,7 +2,8 @@
 import file_details
 import system { FileTime }
 import server/scenarios { CommandResult, run_command, start_command, write_file }
-import ./disks { random_lab }
+import ./disks { Seen, random_lab }
+import ./expected { lines_of }
 
 // A kB saves 1.00. A bundle costs 7.00 once it has been idle for 100 days, and 3.00 after 1,000.
 const terms_json = `
@@ -158,18 +159,67 @@ test "a reader that goes away ends the tool with 141" with scenarios {
   })
 }
 
+fn check_lone_files(seen: Seen, lines: [Text]) {
+  true_rows = expected.lone_files(seen)
+  listed = lines.filter_map(line => true_rows.first_where(row => row.line == line))
+  expect listed.map(row => row.line) == lines
+  expect listed.map(row => -row.gain).is_sorted()
+  expect Set.of(listed.map(row => row.path)).size == listed.size
+  for row in true_rows {
+    expect listed.any(best => best.contents == row.contents and best.gain >= row.gain)
+  }
+}
+
+fn check_summary(seen: Seen, report: Str) {
+  var sections = report.split_text("\n\n").map(section => lines_of(section))
+  expect sections.remove(0) == [expected.count_line(seen.world)]
+  expect sections.remove(0) == expected.bundle_lines(seen.world)
+
+  has_lone_files = sections.first() is some(lines) and lines[0].starts_with("Each of these")
+  check_lone_files(seen, if has_lone_files { copy sections.remove(0)[2..] } else { [] })
+
+  if seen.troubles.size > 0 {
+    expect sections.remove(0)[2..].sorted() == expected.trouble_lines(seen)
+  }
+
+  expect sections.is_empty()
+}
+
 fn compare_with_model(seed: Int) {
   lab = random_lab(seed)
   seen = lab.seen()
-  bundles = seen.world.bundles()
   scenarios.run(main, autostart: false, () => {
     lab.write()
-    found = run_command("{lab.arguments()} --show paths0")
-    expect found.stdout == bundles.map(bundle => bundle.trim_suffix("/") + "\0").join("")
-    expect found.exit_code == if seen.troubles.any(trouble => trouble.1 is :denied) { 1 } else { 0 }
+    runs = Show.all.map(show => run_command("{lab.arguments()} --show {show.name}"))
+    [summary, decisions, paths] = runs else panic("each way to show a plan is checked below")
+    check_summary(seen, summary.stdout)
+    expect lines_of(decisions.stdout) == expected.decision_lines(seen.world)
+    expect paths.stdout
+      == seen.world.bundles().map(bundle => expected.shown(bundle) + "\0").join("")
+
+    denied = seen.troubles.count(trouble => trouble.1 is :denied)
+    complaint = "coldsurvey: {denied.with_noun("entry", "entries")} couldn't be read\n"
+    for run in runs {
+      expect (run.exit_code, run.stderr) == if denied > 0 { (1, complaint) } else { (0, "") }
+    }
   })
 }
 
-test "300 random disks agree with the model" with scenarios { compare_with_model(each(0..300)) }
+const disk_count = 500
+
+test "500 random disks agree with the model" with scenarios {
+  compare_with_model(each(0..disk_count))
+}
+
+test "those disks have enough of everything for that to mean something" {
+  all_seen = List.filled_by(disk_count, seed => random_lab(seed).seen())
+  sending = all_seen.filter(seen => seen.world.bundles().size > 0)
+  expect sending.count(seen => seen.world.bundles().size > 1) > 20
+  expect sending.count(seen => expected.lone_files(seen).size > 0) > 20
+  expect sending.count(seen => seen.troubles.any(trouble => trouble.1 is :denied)) > 20
+  expect sending.count(seen => seen.troubles.any(trouble => trouble.1 is :future(_))) > 20
+  expect sending.count(seen => seen.troubles.any(trouble => trouble.1 is :mount)) > 10
+  expect sending.count(seen => seen.world.after_sending(seen.world.bundles()).1 > 0) > 20
+}
 
 test "any other disk agrees with the model" (seed: u32) with scenarios { compare_with_model(seed) }

@@ -77,10 +77,29 @@ pub fn World.bundles(self) -> List<Text> {
   bundles
 }
 
+// Returns the bytes that sending all these would free, and those in them that it wouldn't.
+pub fn World.after_sending(self, sent: [Text]) -> (Int, Int) {
+  var freed = 0, kept = 0
+  for id, contents in @contents {
+    gone = sent.sum(branch => @names_in(branch).count(name => name.contents == id))
+    if gone == @name_count(id) {
+      freed += contents.allocated
+    } else if gone > 0 {
+      kept += contents.allocated
+    }
+  }
+
+  (freed, kept)
+}
+
+pub fn World.without(self, contents: Size) -> World {
+  World { ..self, names: @names.filter(name => name.contents != contents) }
+}
+
 // Returns what's gained by moving this file out and sending the branch, if it's a spoiler there.
 pub fn World.gain(self, contents: Size, branch: Str) -> Int? {
   if not @names_in(branch).any(n => n.contents == contents and not n.is_litter) { return none }
-  rest = World { ..self, names: @names.filter(name => name.contents != contents) }
+  rest = @without(contents)
   rest_odds = try rest.odds(branch)
   if @odds(branch) is some(odds) and odds <= rest_odds { return none }
 
@@ -177,16 +196,7 @@ fn compare(seed: Int, has_random_terms: Bool) -> (Int, Int) {
   expect chosen.bundles.sum(bundle => bundle.quote.saving) == world.best_within("/")
 
   // Each byte in the bundles is counted once, and as freed only if it has no name left behind.
-  var freed = 0, kept = 0
-  for id, contents in world.contents {
-    gone = sent.sum(branch => world.names_in(branch).count(name => name.contents == id))
-    if gone == world.name_count(id) {
-      freed += contents.allocated
-    } else if gone > 0 {
-      kept += contents.allocated
-    }
-  }
-
+  (freed, kept) = world.after_sending(sent)
   uncounted = chosen.uncounted(found)
   expect chosen.bundles.sum(bundle => bundle.quote.freed) + uncounted.between_bundles == freed
   expect uncounted.kept_outside == kept
