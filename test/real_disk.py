@@ -3,7 +3,11 @@
 import json
 import os
 import subprocess
+import sys
 import time
+
+sys.dont_write_bytecode = True
+from program import sent, survey
 
 BLOCKS = 65536  # a whole number of blocks on any usual disk
 
@@ -28,17 +32,6 @@ def make(path, days=1000, size=BLOCKS):
         file.flush()
         os.fsync(file.fileno())
     age(path, days)
-
-
-def survey(folder, *options, exit_code=0):
-    done = subprocess.run(
-        [os.environ["PROGRAM"], "-t", "terms", folder, *options], capture_output=True, timeout=60)
-    assert done.returncode == exit_code, done
-    return done.stdout
-
-
-def sent(folder, **expected):
-    return survey(folder, "--show", "paths0", **expected).split(b"\0")[:-1]
 
 
 def test_litter_links_and_dates():
@@ -96,16 +89,33 @@ def test_files_are_left_as_they_were():
 
 
 def test_unreadable_parts():
-    if os.geteuid() == 0:
-        return  # Root can read anything. The simulated disk covers this too.
     make("locked/a/data")
     make("locked/a/secret/data")
     make("locked/b/data")
-    os.chmod("locked/a/secret", 0)
-    try:
-        assert sent("locked", exit_code=1) == [b"locked/b"]
-    finally:
-        os.chmod("locked/a/secret", 0o700)
+    for path, mode, listed in [
+        ("locked/a/secret", 0, "locked/a/secret"),
+        ("locked/a/secret", 0o100, "locked/a/secret"),  # entered, but not listed
+        ("locked/a/secret", 0o400, "locked/a/secret/data"),  # listed, but not entered
+        ("locked/a/secret/data", 0o200, "locked/a/secret/data"),
+    ]:
+        assert sent("locked") == [b"locked"]
+        os.chmod(path, mode)
+        try:
+            assert sent("locked", exit_code=1) == [b"locked/b"]
+            report = survey("locked", exit_code=1).decode()
+            assert report.endswith(f"PATH\nunreadable: access is denied  {listed}\n"), report
+        finally:
+            os.chmod(path, 0o700)
+
+
+def test_unreadable_top():
+    make("shut/data")
+    for mode in [0, 0o100]:
+        os.chmod("shut", mode)
+        try:
+            assert survey("shut", exit_code=2) == b""
+        finally:
+            os.chmod("shut", 0o700)
 
 
 def test_deeper_than_a_path_can_be():

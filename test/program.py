@@ -1,0 +1,35 @@
+"""Runs the built program for the scripts in this folder."""
+import ctypes
+import os
+import subprocess
+
+CAPABILITY_VERSION = 0x20080522
+CAP_DAC_OVERRIDE, CAP_DAC_READ_SEARCH = 1, 2
+PR_SET_NO_NEW_PRIVS = 38
+
+libc = ctypes.CDLL(None)
+
+
+def obey_modes():
+    """Gives up root's right to read anything. The process keeps its user, and gains nothing."""
+    header = (ctypes.c_uint32 * 2)(CAPABILITY_VERSION, 0)
+    sets = (ctypes.c_uint32 * 6)()  # effective, permitted and inheritable, low halves first
+    assert libc.capget(header, sets) == 0
+    for at in range(3):
+        sets[at] &= ~(1 << CAP_DAC_OVERRIDE | 1 << CAP_DAC_READ_SEARCH)
+    assert libc.capset(header, sets) == 0
+
+    # Otherwise root would get them back on starting the program.
+    assert libc.prctl(PR_SET_NO_NEW_PRIVS, *map(ctypes.c_ulong, [1, 0, 0, 0])) == 0
+
+
+def survey(folder, *options, exit_code=0):
+    done = subprocess.run(
+        [os.environ["PROGRAM"], "-t", "terms", folder, *options],
+        capture_output=True, timeout=60, preexec_fn=obey_modes)
+    assert done.returncode == exit_code, done
+    return done.stdout
+
+
+def sent(folder, **expected):
+    return survey(folder, "--show", "paths0", **expected).split(b"\0")[:-1]
