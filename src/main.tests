@@ -134,6 +134,18 @@ test "an unreadable part is listed, and the exit code is 1" with scenarios {
   })
 }
 
+test "dates at the ends of time don't stop the survey" with scenarios {
+  with_lab([("early/x", 5, 1), ("late/y", 5, 1)], () => {
+    for (path, seconds) in [("lab/early/x", Int.min_value()), ("lab/late/y", Int.max_value())] {
+      date = FileTime.from_seconds(seconds)
+      file_details.set_times(system.any_path(path), date, date)
+    }
+
+    expect survey("--show paths0") == CommandResult { stdout: "lab/early\0" }
+    expect survey().stdout.ends_with("dated in the future: 9999-12-31  lab/late/y\n")
+  })
+}
+
 test "a survey that can't start exits with 2" with scenarios {
   with_lab([("x", 1, 1)], () => {
     write_file("bad", `{"months": 0}`)

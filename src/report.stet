@@ -154,3 +154,5 @@ pub fn summary(tree: Tree, plan: Plan, terms: Terms, found: [Spoiler]) -> Text {
 expect money(5) == "0.05" and money(123_400) == "1234.00" and money(-5) == "-0.05"
 expect shown("é a\nb\\c\u{1b}") == `é a\x0ab\\c\x1b`
 expect shown(system.decode_file_name([0xff, 'a'])) == `\xffa`
+expect if_whole(:too_large) == "too large" and size(1 << 63) == "9223372036854775808 B"
+expect explain(:unreadable(:missing)) == "vanished during the survey"

@@ -1,6 +1,8 @@
 import system { FakeDisk, FileTime }
 import tasks
 import unix { FileControl }
+import ./branches
+import ./links
 
 with Fs, Disk, FileInfo, FileControl = FakeDisk.new()
 
@@ -15,6 +17,10 @@ fn make_sample() {
     Fs.write_file("top/{name}", "12345")
     set_date(system.any_path("top/{name}"), Clock.now() - 24h * days)
   }
+}
+
+fn new_scan(device: Int) -> Scan {
+  Scan { policy: Policy {}, tree: Tree.new("top"), device, mount: none, now: Clock.now() }
 }
 
 fn doubts() -> List<(Text, Reason)> {
@@ -102,6 +108,14 @@ test "whichever call fails, nothing is left out without a doubt" {
   Fs.failing_calls = [each(0..60)]
   found = read_tree("top", "top") catch _ { return }
   expect found.folders.sum(folder => folder.files) == 3 or found.doubts.size > 0
+
+  // The doubt has to be in every branch that lost a file.
+  for at, branch in branches.summarize(found) {
+    files =
+      ["top/a/deep/x", "top/a/y", "top/b/z"].count(path => path.starts_with("{found.path(at)}/"))
+    expect branch.files == files or branch.is_doubtful
+  }
+
   for doubt in found.doubts { expect doubt.reason is :unreadable(_) }
 }
 
@@ -109,6 +123,41 @@ test "a file that vanishes during the walk is a doubt" {
   make_sample()
   FileInfo.read_folder.answer_next(:ok([unix.Entry { name: "gone".bytes, kind: :file }]))
   expect doubts() == [("top/gone", :unreadable(:missing))]
+}
+
+test "a folder that vanishes before it's reached is left out, since it holds nothing now" {
+  make_sample()
+  FileInfo.read_folder.answer_next(:ok([unix.Entry { name: "gone".bytes, kind: :folder }]))
+  found = read_tree("top", "top")
+  expect found.folders.size == 1 and found.doubts.is_empty()
+}
+
+test "an entry whose mount can't be told is a doubt" {
+  make_sample()
+  same_mount = unix.FileIdentity { mount: 1, created: none }
+  FileInfo.id_of.answer_next(:ok(same_mount))
+  FileInfo.id_of.answer_next(:failed(:other))
+  for _ in 0..2 { FileInfo.id_of.answer_next(:ok(same_mount)) }
+  expect doubts() == [("top/a", :unreadable(:other))]
+}
+
+test "a linked file whose name is moved out during the walk isn't freed" {
+  make_sample()
+  file_details.make_hard_link("top/b/z", "top/a/z")
+  top = io.Folder.open_to_read("top")
+  var scan = new_scan(file_details.metadata_of(top).device)
+  file_trees.walk_in(top, entry => {
+    // By now, the name in top/a has been counted.
+    if entry.event is :found(_) and entry.name == "b".bytes {
+      _ = tasks.sleep(1s)
+      io.rename("top/a/z", "elsewhere")
+    }
+
+    scan.visit(entry)
+  })
+
+  expect scan.tree.linked.size == 2
+  expect scan.tree.linked.all((_, file) => links.home(scan.tree, file) is none)
 }
 
 test "a future date on a file or a folder is a doubt" {
@@ -120,14 +169,7 @@ test "a future date on a file or a folder is a doubt" {
 }
 
 test "a file that's saved during the walk isn't from the future" {
-  var scan = Scan {
-    policy: Policy {},
-    tree: Tree.new("top"),
-    device: 0,
-    mount: none,
-    now: Clock.now(),
-  }
-
+  var scan = new_scan(0)
   _ = tasks.sleep(1h)
   scan.check_date(0, "x", Clock.now())
   expect scan.tree.doubts.is_empty()

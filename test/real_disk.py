@@ -118,6 +118,14 @@ def test_unreadable_top():
             os.chmod("shut", 0o700)
 
 
+def test_lost_output():
+    make("lost/data")
+    with open("/dev/full", "wb") as full:
+        done = subprocess.run(
+            [os.environ["PROGRAM"], "-t", "terms", "lost"], stdout=full, stderr=subprocess.PIPE, timeout=60)
+    assert done.returncode == 3 and b"the output is incomplete" in done.stderr, done
+
+
 def test_deeper_than_a_path_can_be():
     make("deep/data")
     start = os.open(".", os.O_RDONLY)
