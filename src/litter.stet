@@ -43,6 +43,18 @@ test "litter is known by its whole name, in any case" {
   expect is_litter_folder("@eaDir") and not is_litter_folder(each(".git", ".Trash-1000", "._x"))
 }
 
+test "each desktop's litter is known, as that desktop spells it" {
+  for name in [
+    ".localized", "Thumbs.db:encryptable", "ehthumbs.db", "ehthumbs_vista.db", ".directory",
+  ] {
+    expect is_litter_file(name, [])
+  }
+
+  for name in [".AppleDouble", ".Spotlight-V100", ".fseventsd", "__MACOSX", ".thumbnails"] {
+    expect is_litter_folder(name)
+  }
+}
+
 test "the operator can name more" {
   expect is_litter_file("a.pek", ["*.xmp", "*.pek"]) and not is_litter_file("a.wav", ["*.pek"])
 }

@@ -103,6 +103,19 @@ test "a folder whose listing fails is a doubt itself" {
     == [Doubt { folder: 1, name: "", reason: :unreadable(:other) }]
 }
 
+test "a folder that can't be looked up isn't confused with the one before it" {
+  make_sample()
+  Fs.denied = ["top/b"]
+  expect doubts() == [("top/b", :unreadable(:denied))]
+}
+
+test "files on two devices aren't one file, even if their numbers match" {
+  make_sample()
+  file_details.make_hard_link("top/b/z", "top/a/z")
+  details = file_details.metadata("top/b/z", false) else panic("the sample has it")
+  expect inode_of(details) != inode_of(Metadata { ..details, device: details.device + 1 })
+}
+
 test "whichever call fails, nothing is left out without a doubt" {
   make_sample()
   Fs.failing_calls = [each(0..60)]
