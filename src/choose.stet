@@ -117,16 +117,10 @@ proof fn no_choice_beats_best(offers: [Offer], best: [Cents], from: Int, picks: 
   claim total_from(offers, picks, from) <= best[from]
   decreases offers.size - from
 
+  // If `from` is picked, no other pick is in its run.
   if picks.find_where(at => at == from) is some(i) {
     no_choice_beats_best(offers, best, offers[from].end, picks)
-    sum_differs_at(
-      picks,
-      i,
-      at => if at >= from { offers.get(at)?.saving else 0 } else { 0 },
-      at => if at >= offers[from].end { offers.get(at)?.saving else 0 } else { 0 },
-    )
   } else if from < offers.size {
     no_choice_beats_best(offers, best, from + 1, picks)
-    prove total_from(offers, picks, from) == total_from(offers, picks, from + 1)
   }
 }

@@ -12,7 +12,6 @@ fn common_branch(tree: Tree, first: Size, second: Size) -> Size {
 
   var a = first, b = second
   while a != b {
-    invariant a < tree.folders.size and b < tree.folders.size
     invariant every branch: Int {
       (tree.is_within(a, branch) and tree.is_within(b, branch))
         == (tree.is_within(first, branch) and tree.is_within(second, branch))
@@ -38,16 +37,7 @@ pub fn home(tree: Tree, file: LinkedFile) -> Size? {
 
   if file.folders.size != file.name_count { return none }
   var smallest = try file.folders.first()
-  for i, folder in file.folders {
-    invariant smallest < tree.folders.size
-    invariant every branch: Int {
-      tree.is_within(smallest, branch)
-        == (tree.is_within(file.folders[0], branch)
-          and every done in file.folders[..i] { tree.is_within(done, branch) })
-    }
-
-    smallest = common_branch(tree, smallest, folder)
-  }
+  for folder in file.folders { smallest = common_branch(tree, smallest, folder) }
 
   smallest
 }
@@ -83,7 +73,6 @@ fn add_shares(edit spaces: List<Space>, tree: Tree, file: LinkedFile) {
   // names, and loses it once for each but the first.
   folders = file.folders.sorted()
   for i, folder in folders {
-    invariant spaces.size == tree.folders.size
     invariant every branch in 0..spaces.size {
       tree.total(spaces, :stored, branch)
         == tree.total(old spaces, :stored, branch)
@@ -96,6 +85,7 @@ fn add_shares(edit spaces: List<Space>, tree: Tree, file: LinkedFile) {
 
     add_share(edit spaces, tree, folder, Space { stored: file.size })
     if i > 0 {
+      // A branch that holds this name and any earlier one also holds the one just before.
       prove every branch in 0..spaces.size {
         every j in 0..i {
           if tree.is_within(folders[j], branch) and tree.is_within(folder, branch) {

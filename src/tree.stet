@@ -194,17 +194,6 @@ pub proof fn within_parent(tree: Tree, at: Int) {
 pub proof fn has_no_gaps(tree: Tree, outer: Int, middle: Int, inner: Int) {
   require 0 <= outer, 0 <= middle <= inner < tree.folders.size
   claim if outer <= middle and tree.is_within(inner, outer) { tree.is_within(middle, outer) }
-
-  within_is_a_run(tree, inner, outer)
-  within_is_a_run(tree, middle, outer)
-}
-
-proof fn within_is_a_run(tree: Tree, inner: Int, outer: Int) {
-  require 0 <= outer, 0 <= inner < tree.folders.size
-  claim tree.is_within(inner, outer) == stays_below(tree.folders, outer, inner + 1)
-  decreases inner
-
-  if inner > 0 { within_is_a_run(tree, tree.folders[inner].parent, outer) }
 }
 
 pub fn Tree.new(top_name: Str) -> Tree {

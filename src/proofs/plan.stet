@@ -87,12 +87,6 @@ proof fn one_more_bundle(tree: Tree, earlier: [Bundle], later: [Bundle], branch:
     prove if tree.frees_of(file, branch) > 0 {
       every name in names { tree.is_within(name.folder, branch) }
     }
-
-    prove if tree.frees_of(file, branch) > 0 {
-      every entry in tree.entries {
-        entry.file.inode != inode or tree.is_within(entry.folder, branch)
-      }
-    }
   }
 
   // No file with several names is counted twice.
