@@ -62,7 +62,7 @@ pub spec fn Entry.alone(self, measure: Measure) -> Int {
   }
 }
 
-// Its sizes are those that its first name had.
+// Whether it lists exactly this inode's names, and has the sizes that the first of them had.
 pub spec fn LinkedFile.has_the_names(self, inode: Inode, entries: [Entry]) -> Bool {
   names = entries.filter(entry => entry.file.inode == inode)
   first = names.first() else return false
@@ -217,6 +217,9 @@ pub fn Tree.add_file(edit self, at: Size, name: Str, file: File) {
   require at < @folders.size
   claim is_no_later(file.active, @folders[at].activity?.last)
   claim @entries == old @entries + [Entry { folder: at, name, file }] and @doubts == old @doubts
+  claim @folders.size == old @folders.size and every i, folder in old @folders {
+    @folders[i].parent == folder.parent and @folders[i].name == folder.name
+  }
 
   @entries = proof_only(@entries + [Entry { folder: at, name, file }])
   edit folder = @folders[at]
@@ -236,6 +239,7 @@ pub fn Tree.add_file(edit self, at: Size, name: Str, file: File) {
 pub fn Tree.add_doubt(edit self, take doubt: Doubt) {
   require doubt.folder < @folders.size
   claim @doubts == old @doubts + [old doubt] and @entries == old @entries
+  claim @folders == old @folders
 
   @doubts.push(doubt)
 }
