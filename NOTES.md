@@ -8,6 +8,9 @@
   other go as part of a branch that holds both, or not at all.
 - **Is reading a file activity?** Not unless the operator says so, since backups and virus scanners
   read everything.
+- **Should a folder that changes during the survey be held back?** It isn't, since browsing it would be
+  enough. So a subfolder that's renamed after its parent was listed, and before it's reached, is missed
+  with no warning, and its parent can look dormant without it.
 
 ## Rules that must always hold
 1. No folder is in two bundles.
@@ -32,8 +35,9 @@
   it's the folder on the command line.
 - A file is unreadable if it can't be opened. Each regular file is opened, but none is read. Listing a
   folder may update that folder's access time.
-- An entry that vanishes while it's being examined counts as unreadable. The survey isn't a snapshot,
-  so it doesn't see a change to something that it has already passed.
+- An entry that vanishes while it's being examined counts as unreadable, but a folder that's gone
+  before the walk reaches it is just left out. The survey isn't a snapshot, so it doesn't see a change
+  to something that it has already passed.
 - A mount point isn't entered, and holds back the branches around it. So does a Btrfs subvolume.
 - A date is in the future if it's a later second than this machine's clock. Only modification times
   are checked, and those that `--atime` and `--ctime` add. Dates are shown in UTC.

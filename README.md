@@ -47,21 +47,33 @@ A branch's last activity is the latest change to any of its files. Folders' date
 is the litter in src/litter.stet, such as .DS_Store and Thumbs.db. NOTES.md has the finer rules.
 
 ## What's proved, and what's tested
-Proved, for any tree that the walk records and any terms:
+Proved of the plan, for any terms and any folders, files and doubts that the walk records:
 - No folder is in two bundles.
-- Each bundle saves at least a cent on the sizes that it shows. The saving is the formula above,
-  rounded down, with the odds for the bundle's age.
-- No bundle holds anything that the walk recorded as unreadable, dated in the future or a mount point,
-  or any activity later than the date that the bundle shows.
-- Of the savings and extents that it's given, the chooser picks a set that no other without overlaps
-  beats. That it's given the right ones is only tested.
-- The branch that's picked to free a hard-linked file holds all its names, and none is picked if a
-  name wasn't found.
+- Each bundle saves at least a cent. The saving is the formula above, rounded down, with the odds for
+  the bundle's age.
+- A bundle's sizes are those of its own files. It stores a hard-linked file once, and frees it only if
+  every name was found and is in that bundle. So the bundles never count more as freed than removing
+  them all would release.
+- A bundle's date is that of the newest file in it that isn't litter.
+- No bundle holds anything that was recorded as unreadable, dated in the future or a mount point.
+- No other set of branches that could be sent, and don't overlap, saves more. That compares the sums of
+  the bundles' own savings, in whole cents, so it leaves out data that bundles only free together.
 
-The compiler checks that the program can't write, rename or remove a file.
+It's also proved that the walk records folders in the depth-first order that these rely on. The compiler
+checks that the program can't write, rename or remove a file.
 
-Only tested: the walk itself, which includes recognizing litter, hard links, unreadable parts, future
-dates and mounts; adding up each branch's sizes, with its hard-linked data; that a branch's extent and
-date take in nothing from outside it; the lone recent files; and the printed report. Thousands of random
-trees are compared with a model that tries every set of bundles, and test/real_disk.py runs the
-built program on a real disk.
+The proofs start at what the walk records, and stop at the plan. They don't rule out a panic: indexes
+and sums that aren't proved safe are checked as the program runs. So are the limits on the terms.
+
+Only tested:
+- That the walk's record matches the disk. That includes each file's sizes and date, and recognizing
+  litter, hard links, unreadable parts, future dates and mounts. Mounts are only simulated.
+- Reading the options and the terms.
+- The lone recent files, the two lines about hard-linked data that no bundle counts, the counts of
+  files, and which way a tie goes.
+- All that's printed, including the paths and the decision at each level, and the exit codes.
+
+Thousands of random trees are compared with a model that tries every set of bundles. So is each report
+on 500 random simulated disks, each with its own terms. test/real_removal.py removes the bundles of
+random trees on a real disk, and checks the savings against what the kernel released.
+test/real_disk.py tries odd names, unreadable parts and very deep trees there, even when it's run by root.

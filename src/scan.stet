@@ -1,4 +1,4 @@
-// Walks a folder on the disk. Whatever can't be examined is recorded as a doubt, and never skipped.
+// Walks a folder on the disk. Whatever is there but can't be examined is recorded as a doubt.
 import file_details
 import file_trees { WalkAction, WalkEntry }
 import io
