@@ -1,5 +1,7 @@
 // These tests run the real main on a simulated machine.
 import file_details
+import io
+import sim
 import system { FileTime }
 import server/scenarios { CommandResult, run_command, start_command, write_file }
 import ./disks { Seen, random_lab }
@@ -235,3 +237,62 @@ test "those disks have enough of everything for that to mean something" {
 }
 
 test "any other disk agrees with the model" (seed: u32) with scenarios { compare_with_model(seed) }
+
+// Surveys lab, and makes the change just before the survey's `operation`th file operation. Returns
+// none if it didn't have that many.
+fn survey_during(operation: Int, options: Str, change: fn()) -> CommandResult? {
+  (result, changed) = sim.pause_at_file_operation(
+    operation,
+    1m,
+    () => survey(options),
+    _ => {
+      change()
+      true
+    },
+  )
+
+  if changed is none { none } else { result }
+}
+
+const most_operations = 120
+
+// Makes the change at each point of a survey in turn, and checks the summary.
+fn whenever(files: [(Str, Int, Int)], change: fn(), is_right: fn(Str) -> Bool) {
+  operation = each(1..=most_operations)
+  with_lab(files, () => {
+    result = survey_during(operation, "", change) else return
+    expect operation < most_operations  // So no operation is left out.
+    expect is_right(result.stdout)
+  })
+}
+
+fn sends_all(summary: Str) -> Bool {
+  summary.lines().any(line => line.ends_with("  lab") and line.contains("  0.1  "))
+}
+
+test "a folder that's renamed during the survey doesn't hide its recent file" with scenarios {
+  whenever(
+    [("a/x", 5, 2000), ("work/new", 1, 1)],
+    () => io.rename("lab/work", "lab/work2"),
+    summary => not sends_all(summary),
+  )
+}
+
+test "nor does a folder that takes a file's place" with scenarios {
+  whenever(
+    [("a/x", 5, 2000), ("work", 1, 1)],
+    () => {
+      io.remove("lab/work")
+      write_file("lab/work/new", "")
+    },
+    summary => not sends_all(summary),
+  )
+}
+
+test "a folder that's moved during the survey isn't counted twice" with scenarios {
+  whenever(
+    [("a/moved/x", 10, 2000), ("z/y", 1, 2000)],
+    () => io.rename("lab/a/moved", "lab/z/moved"),
+    summary => not summary.contains("86.0 kB"),
+  )
+}
