@@ -1,6 +1,7 @@
 // These tests run the real main on a simulated machine.
 import file_details
 import io
+import random
 import sim
 import system { FileTime }
 import server/scenarios { CommandResult, run_command, start_command, write_file }
@@ -294,5 +295,108 @@ test "a folder that's moved during the survey isn't counted twice" with scenario
     [("a/moved/x", 10, 2000), ("z/y", 1, 2000)],
     () => io.rename("lab/a/moved", "lab/z/moved"),
     summary => not summary.contains("86.0 kB"),
+  )
+}
+
+// Names are few, so that a move often replaces something, or two folders look alike.
+fn random_path(edit rng: random.Rng, depth: Int) -> Text {
+  List.filled_by(depth, _ => ["a", "b", "c"][rng.below(3)]).join("/")
+}
+
+// Writes files of many sizes below lab, of which some are recent or are also linked elsewhere.
+fn write_random_files(edit rng: random.Rng) {
+  io.make_folders("elsewhere")
+  for number in 0..2 + rng.below(5) {
+    name = "lab/{random_path(edit rng, 1 + rng.below(2))}/{["x", "y"][rng.below(2)]}"
+    write_file(name, List.filled(4096 * (1 + rng.below(9)), u8(1)))
+    date = FileTime.of(Clock.now() - 24h * if rng.below(5) == 0 { 1 } else { 2000 })
+    file_details.set_times(system.any_path(name), date, date)
+    if rng.below(5) == 0 {
+      file_details.make_hard_link(system.any_path(name), "elsewhere/{number}")
+    }
+  }
+}
+
+// Moves, swaps, removes or replaces some file or folder below lab.
+fn change_at_random(seed: Int) {
+  var rng = random.new(seed)
+  entries = io.walk("lab", _ => true)
+  [one, other] = List.filled_by(2, _ => entries[rng.below(entries.size)]) else panic("it has two")
+  {
+    match rng.below(6) {
+      0 => io.rename(one.path, system.any_path("lab/{random_path(edit rng, 1 + rng.below(3))}"))
+      1 => io.rename(one.path, system.any_path("lab/{other.name}/moved"))
+      2 => io.rename(one.path, other.path)
+      3 => { _ = io.swap(one.path, other.path) }
+      4 => io.remove_tree(one.path)
+      else => {
+        io.remove_tree(one.path)
+        write_file("lab/{one.name}{["", "/x"][rng.below(2)]}", "")
+      }
+    }
+  } catch io.Error(_) {
+    // The disk refuses some of these, such as moving a folder into itself.
+  }
+}
+
+// What each branch would save, and the whole plan, on a disk that's holding still.
+data Truth { savings: Map<Text, Int>, total: Int }
+
+fn truth() -> Truth {
+  tree = scan.read_tree("lab", "lab")
+  chosen = plan.make(tree, terms.parse(terms_json), Clock.now())
+  var savings = Map<Text, Int>()
+  for folder, standing in chosen.standings {
+    if standing is :quoted(quote) { savings[tree.path(folder)] = Int(quote.saving) }
+  }
+
+  Truth { savings, total: Int(chosen.saving_within(0)) }
+}
+
+// Returns the path and the saving of each bundle in a report of decisions.
+fn bundles_in(decisions: Str) -> List<(Text, Int)> {
+  var bundles = List<(Text, Int)>()
+  for line in decisions.lines() {
+    [money, _, "send", _, path] = line.words().list() else continue
+    bundles.push((path, money.replace(".", "").to_int() else panic("it's in cents")))
+  }
+
+  bundles
+}
+
+fn check_changing_disk(seed: Int) {
+  var rng = random.new(seed)
+  with_lab([], () => {
+    write_random_files(edit rng)
+    before = truth()
+    operation = 1 + rng.below(most_operations)
+    result = survey_during(operation, "--show decisions", () => change_at_random(seed)) else return
+    after = truth()
+
+    expect result.exit_code is 0 | 1
+    bundles = bundles_in(result.stdout)
+    for (path, cents) in bundles {
+      expect [before, after].any(disk => disk.savings.get(path) is some(real) and cents <= real)
+    }
+
+    expect bundles.sum(bundle => bundle.1) <= max(before.total, after.total)
+  })
+}
+
+test "a disk that changes is promised only what was true before or after" with scenarios {
+  check_changing_disk(each(0..1500))
+}
+
+test "and so is any other" (seed: u32) with scenarios { check_changing_disk(seed) }
+
+test "browsing during the survey holds nothing back" with scenarios {
+  whenever(
+    [("a/x", 5, 2000), ("b/c/y", 5, 2000)],
+    () => {
+      for name in [".DS_Store", "a/Thumbs.db", "b/c/._y", "b/@eaDir/c/small.jpg"] {
+        write_file("lab/{name}", "")
+      }
+    },
+    summary => sends_all(summary) and not summary.contains("WHY"),
   )
 }
