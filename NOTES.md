@@ -8,9 +8,6 @@
   other go as part of a branch that holds both, or not at all.
 - **Is reading a file activity?** Not unless the operator says so, since backups and virus scanners
   read everything.
-- **Should a folder that changes during the survey be held back?** It isn't, since browsing it would be
-  enough. So a subfolder that's renamed after its parent was listed, and before it's reached, is missed
-  with no warning, and its parent can look dormant without it.
 
 ## Rules that must always hold
 1. No folder is in two bundles.
@@ -20,6 +17,7 @@
 5. A branch is as recent as its newest real file. Litter and folder dates don't make it recent.
 6. No other choice of whole branches saves more.
 7. The survey never changes my files.
+8. Work that's moved during the survey isn't overlooked, or counted twice.
 
 ## Other rules
 - A bundle frees its files' allocated blocks, and stores their full lengths, so holes cost and don't
@@ -35,9 +33,12 @@
   it's the folder on the command line.
 - A file is unreadable if it can't be opened. Each regular file is opened, but none is read. Listing a
   folder may update that folder's access time.
-- An entry that vanishes while it's being examined counts as unreadable, but a folder that's gone
-  before the walk reaches it is just left out. The survey isn't a snapshot, so it doesn't see a change
-  to something that it has already passed.
+- An entry that vanishes while it's being examined counts as unreadable.
+- After the walk, the folders are listed again. One that no longer holds what was recorded, litter
+  aside, is reported as changed, and holds back the branches around it. So does each one that has
+  moved or gone. That alone doesn't change the exit code.
+- The survey isn't a snapshot. It can miss a write to a file that it has passed, a new hard link to
+  one, a change to litter, and anything that happens after the second listing.
 - A mount point isn't entered, and holds back the branches around it. So does a Btrfs subvolume.
 - A date is in the future if it's a later second than this machine's clock. Only modification times
   are checked, and those that `--atime` and `--ctime` add. Dates are shown in UTC.

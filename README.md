@@ -30,7 +30,7 @@ Build it with `stet build`, which writes tmp/main. For a folder called research:
 | `--ctime` | Counts copying a file in, renaming it or changing its mode as activity |
 
 It exits with 0 for a full survey, 1 if some parts couldn't be read (the report still stands), 2 if it
-couldn't start, and 3 if output was lost. A million files in memory took 8 seconds and 90 MB.
+couldn't start, and 3 if output was lost. A million files in memory took 4 seconds and 55 MB.
 
 ## The terms
 Copy example-terms.json, and put in your own figures. All are required. Prices are in any one
@@ -44,7 +44,8 @@ currency, from 0 to 1,000,000 with up to six decimal places, and a GB is 10^9 by
 least `idle_days`. List the entries by rising age. A branch that's younger than the first isn't dormant.
 
 A branch's last activity is the latest change to any of its files. Folders' dates are ignored, and so
-is the litter in src/litter.stet, such as .DS_Store and Thumbs.db. NOTES.md has the finer rules.
+is the litter in src/litter.stet, such as .DS_Store and Thumbs.db. A branch is held back if its files
+or folders are added, moved or removed while it's being surveyed. NOTES.md has the finer rules.
 
 ## What's proved, and what's tested
 Proved of the plan, for any terms and any folders, files and doubts that the walk records:
@@ -55,7 +56,8 @@ Proved of the plan, for any terms and any folders, files and doubts that the wal
   every name was found and is in that bundle. So the bundles never count more as freed than removing
   them all would release.
 - A bundle's date is that of the newest file in it that isn't litter.
-- No bundle holds anything that was recorded as unreadable, dated in the future or a mount point.
+- No bundle holds anything that was recorded as unreadable, dated in the future, changed during the
+  survey or a mount point.
 - No other set of branches that could be sent, and don't overlap, saves more. That compares the sums of
   the bundles' own savings, in whole cents, so it leaves out data that bundles only free together.
 
@@ -67,13 +69,15 @@ and sums that aren't proved safe are checked as the program runs. So are the lim
 
 Only tested:
 - That the walk's record matches the disk. That includes each file's sizes and date, and recognizing
-  litter, hard links, unreadable parts, future dates and mounts. Mounts are only simulated.
+  litter, hard links, unreadable parts, future dates, mounts and folders that change meanwhile. Mounts
+  are only simulated.
 - Reading the options and the terms.
 - The lone recent files, the two lines about hard-linked data that no bundle counts, the counts of
   files, and which way a tie goes.
 - All that's printed, including the paths and the decision at each level, and the exit codes.
 
 Thousands of random trees are compared with a model that tries every set of bundles. So is each report
-on 500 random simulated disks, each with its own terms. test/real_removal.py removes the bundles of
+on 500 random simulated disks, each with its own terms. Other random disks are changed partway through
+a survey. test/real_removal.py removes the bundles of
 random trees on a real disk, and checks the savings against what the kernel released.
 test/real_disk.py tries odd names, unreadable parts and very deep trees there, even when it's run by root.

@@ -290,6 +290,14 @@ test "nor does a folder that takes a file's place" with scenarios {
   )
 }
 
+test "nor does moving it over an old file of the same size" with scenarios {
+  whenever(
+    [("a/x", 5, 2000), ("z/x", 5, 1)],
+    () => io.rename("lab/z/x", "lab/a/x"),
+    summary => not sends_all(summary),
+  )
+}
+
 test "a folder that's moved during the survey isn't counted twice" with scenarios {
   whenever(
     [("a/moved/x", 10, 2000), ("z/y", 1, 2000)],
@@ -398,5 +406,36 @@ test "browsing during the survey holds nothing back" with scenarios {
       }
     },
     summary => sends_all(summary) and not summary.contains("WHY"),
+  )
+}
+
+test "a change holds back only the folders that it touched, and they're listed" with scenarios {
+  with_lab([("a/b/c/x", 5, 2000), ("a/d/x", 5, 2000), ("z/x", 5, 2000)], () => {
+    result = survey_during(45, "", () => io.rename("lab/a/b", "lab/a/e"))
+    expect result == CommandResult {
+      stdout: """
+        Surveyed 3 files in 6 folders.
+
+        Send 2 bundles, to save 34.96 over 1 month:
+        SAVES    FREES   STORES  FILES  ODDS  LAST ACTIVE  BRANCH
+        17.48  20.5 kB  20.5 kB      1   0.1  2021-09-08   lab/a/d
+        17.48  20.5 kB  20.5 kB      1   0.1  2021-09-08   lab/z
+
+        No branch that holds one of these is sent:
+        WHY                        PATH
+        changed during the survey  lab/a
+        changed during the survey  lab/a/b
+        changed during the survey  lab/a/b/c
+
+        """,
+    }
+  })
+}
+
+test "a file that's being written during the survey is still a lone recent file" with scenarios {
+  whenever(
+    [("x", 5, 2000), ("log", 1, 1)],
+    () => file_details.append("lab/log", "more", 0o644),
+    summary => summary.ends_with("  lab/log\n") and not summary.contains("WHY"),
   )
 }

@@ -93,6 +93,7 @@ fn explain(reason: Reason) -> Text {
     :unreadable(error) => "unreadable: {error}"
     :future_date(date) => "dated in the future: {time.date(date)}"
     :mount_point => "mount point"
+    :changed => "changed during the survey"
   }
 }
 

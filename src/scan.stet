@@ -1,9 +1,12 @@
 // Walks a folder on the disk. Whatever is there but can't be examined is recorded as a doubt.
+part recheck
+
 import file_details
 import file_trees { WalkAction, WalkEntry }
 import io
 import system
 import unix { FileInfo, Metadata }
+import xxh
 import ./litter
 import ./terms { ByteCount }
 import ./tree { Doubt, File, Inode, Reason, Tree }
@@ -27,6 +30,14 @@ fn Policy.date_of(self, details: Metadata) -> Moment {
   date
 }
 
+fn Policy.is_litter(self, name: Str, is_folder: Bool) -> Bool {
+  if is_folder {
+    litter.is_litter_folder(name)
+  } else {
+    litter.is_litter_file(name, @litter_patterns)
+  }
+}
+
 data Level { folder: Size, is_litter: Bool }
 
 type Scan {
@@ -34,6 +45,7 @@ type Scan {
   tree: Tree,
   // The folders that lead down to the current entry, by depth.
   trail: List<Level> = [Level { folder: 0, is_litter: false }],
+  listings: Map<Size, Listing>,  // for each folder that isn't litter
   device: Int,
   mount: Int?,
   now: Moment,
@@ -108,18 +120,22 @@ fn Scan.add_entry(edit self, entry: WalkEntry, parent: Level, name: Str) -> Walk
   proved require @trail.last() == parent
 
   details = @examine(entry)
-  if details.kind is :folder {
+  is_folder = details.kind is :folder
+  is_litter = parent.is_litter or @policy.is_litter(name, is_folder)
+  if not is_litter { @listings[parent.folder].add_name(name, is_folder) }
+  if is_folder {
     folder = @tree.add_folder(parent.folder, name)
-    @trail.push(Level { folder, is_litter: parent.is_litter or litter.is_litter_folder(name) })
+    @trail.push(Level { folder, is_litter })
+    if not is_litter { @listings[folder] = Listing.new(details) }
     @check_date(folder, "", details.modified.moment())
     return :enter
   }
 
   date = @policy.date_of(details)
-  is_litter = parent.is_litter or litter.is_litter_file(name, @policy.litter_patterns)
   file = file_of(details, if is_litter { none } else { date }) else fail Reason.unreadable(:invalid)
   @check_date(parent.folder, name, date)
   @tree.add_file(parent.folder, name, file)
+  if not is_litter { @listings[parent.folder].add_file(details, date) }
   :skip
 }
 
@@ -152,20 +168,27 @@ fn Scan.visit(edit self, entry: WalkEntry) -> WalkAction {
   }
 }
 
-// Walks the folder at `path`, which the tree calls `name`. It follows no link below it, and stays
-// on its file system. It fails only if that folder itself can't be listed.
-pub fn read_tree(path: Path, name: Str, policy: Policy = Policy {}) -> Tree {
-  top = io.Folder.open_to_read(path)
+fn Scan.new(top: io.Folder, name: Str, policy: Policy) -> Scan {
   details = file_details.metadata_of(top)
   var scan = Scan {
     policy,
     tree: Tree.new(name),
+    listings: Map.of_pairs([(0, Listing.new(details))]),
     device: details.device,
     mount: mount_of(top.handle, top.name),
     now: Clock.now(),
   }
 
   scan.check_date(0, "", details.modified.moment())
+  scan
+}
+
+// Walks the folder at `path`, which the tree calls `name`. It follows no link below it, and stays
+// on its file system. It fails only if that folder itself can't be listed.
+pub fn read_tree(path: Path, name: Str, policy: Policy = Policy {}) -> Tree {
+  top = io.Folder.open_to_read(path)
+  var scan = Scan.new(top, name, policy)
   file_trees.walk_in(top, entry => scan.visit(entry))
+  for doubt in recheck(top, scan) { scan.tree.add_doubt(doubt) }
   scan.tree
 }

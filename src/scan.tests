@@ -19,9 +19,7 @@ fn make_sample() {
   }
 }
 
-fn new_scan(device: Int) -> Scan {
-  Scan { policy: Policy {}, tree: Tree.new("top"), device, mount: none, now: Clock.now() }
-}
+fn new_scan() -> Scan { Scan.new(io.Folder.open_to_read("top"), "top", Policy {}) }
 
 fn doubts() -> List<(Text, Reason)> {
   found = read_tree("top", "top")
@@ -94,6 +92,7 @@ test "a folder that can be listed but not entered is a doubt" {
 
 test "a folder whose listing fails is a doubt itself" {
   make_sample()
+  io.remove_tree("top/a")
   FileInfo.read_folder.answer_next(:ok([unix.Entry { name: "b".bytes, kind: :folder }]))
 
   // The walk tries a second way to list a subfolder if the first fails.
@@ -118,8 +117,10 @@ test "files on two devices aren't one file, even if their numbers match" {
 
 test "whichever call fails, nothing is left out without a doubt" {
   make_sample()
-  Fs.failing_calls = [each(0..60)]
+  call = each(0..=100)
+  Fs.failing_calls = [call]
   found = read_tree("top", "top") catch _ { return }
+  if call == 100 { expect found.doubts.is_empty() }  // It doesn't make that many.
   expect found.folders.sum(folder => folder.files) == 3 or found.doubts.size > 0
 
   // The doubt has to be in every branch that lost a file.
@@ -139,10 +140,28 @@ test "a file that vanishes during the walk is a doubt" {
 }
 
 test "a folder that vanishes before it's reached is left out, since it holds nothing now" {
-  make_sample()
+  io.make_folders("top")
   FileInfo.read_folder.answer_next(:ok([unix.Entry { name: "gone".bytes, kind: :folder }]))
   found = read_tree("top", "top")
   expect found.folders.size == 1 and found.doubts.is_empty()
+}
+
+test "a folder that the first listing missed holds back the one around it" {
+  make_sample()
+  FileInfo.read_folder.answer_next(:ok([unix.Entry { name: "b".bytes, kind: :folder }]))
+  expect doubts() == [("top", :changed)]
+}
+
+test "a disk whose listings don't give kinds hasn't changed" {
+  make_sample()
+  for _ in 0..2 {
+    FileInfo.read_folder.answer_next(:ok(["a", "b"].map(name => unix.Entry {
+      name: name.bytes,
+      kind: :unknown,
+    })))
+  }
+
+  expect doubts().is_empty() and read_tree("top", "top").folders.size == 4
 }
 
 test "an entry whose mount can't be told is a doubt" {
@@ -158,7 +177,7 @@ test "a linked file whose name is moved out during the walk isn't freed" {
   make_sample()
   file_details.make_hard_link("top/b/z", "top/a/z")
   top = io.Folder.open_to_read("top")
-  var scan = new_scan(file_details.metadata_of(top).device)
+  var scan = new_scan()
   file_trees.walk_in(top, entry => {
     // By now, the name in top/a has been counted.
     if entry.event is :found(_) and entry.name == "b".bytes {
@@ -182,7 +201,8 @@ test "a future date on a file or a folder is a doubt" {
 }
 
 test "a file that's saved during the walk isn't from the future" {
-  var scan = new_scan(0)
+  make_sample()
+  var scan = new_scan()
   _ = tasks.sleep(1h)
   scan.check_date(0, "x", Clock.now())
   expect scan.tree.doubts.is_empty()

@@ -44,7 +44,7 @@ pub data Folder {
   activity: Activity? = none,
 }
 
-pub type Reason = unreadable(system.FsError) | future_date(Moment) | mount_point
+pub type Reason = unreadable(system.FsError) | future_date(Moment) | mount_point | changed
 
 // Something that stops every branch around it from being called dormant. `name` is an entry of
 // `folder`, or is empty for the folder itself.

@@ -1,6 +1,8 @@
 """Runs the built program for the scripts in this folder."""
 import ctypes
+import fcntl
 import os
+import signal
 import subprocess
 
 CAPABILITY_VERSION = 0x20080522
@@ -29,6 +31,19 @@ def survey(folder, *options, exit_code=0):
         capture_output=True, timeout=60, preexec_fn=obey_modes)
     assert done.returncode == exit_code, done
     return done.stdout
+
+
+def survey_during(folder, path, change):
+    """Makes the change as the survey opens the file at `path`, where a lease keeps it waiting."""
+    signal.pthread_sigmask(signal.SIG_BLOCK, [signal.SIGIO])
+    with open(path, "r+b") as leased:
+        fcntl.fcntl(leased, fcntl.F_SETLEASE, fcntl.F_WRLCK)
+        running = subprocess.Popen(
+            [os.environ["PROGRAM"], "-t", "terms", folder], stdout=subprocess.PIPE)
+        assert signal.sigtimedwait([signal.SIGIO], 60)
+        change()
+        fcntl.fcntl(leased, fcntl.F_SETLEASE, fcntl.F_UNLCK)
+    return running.communicate(timeout=60)[0]
 
 
 def sent(folder, **expected):

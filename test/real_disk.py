@@ -7,7 +7,7 @@ import sys
 import time
 
 sys.dont_write_bytecode = True
-from program import sent, survey
+from program import sent, survey, survey_during
 
 BLOCKS = 65536  # a whole number of blocks on any usual disk
 
@@ -116,6 +116,20 @@ def test_unreadable_top():
             assert survey("shut", exit_code=2) == b""
         finally:
             os.chmod("shut", 0o700)
+
+
+def test_changes_during_the_survey():
+    # At this depth, the walk has had to close the folders near the top.
+    for top, below in [("busy", ""), ("busy-and-deep", "/d" * 200)]:
+        make(f"{top}/a/data")
+        make(f"{top}/b/data")
+        make(f"{top}/c/slow{below}/data")
+        make(f"{top}/c/work/new", days=0)
+        report = survey_during(
+            top, f"{top}/c/slow{below}/data", lambda: os.rename(f"{top}/c/work", f"{top}/a/work"))
+        bundles, held = report.decode().split("No branch that holds")
+        assert f"  {top}/b\n" in bundles and f"changed during the survey  {top}/a\n" in held, report
+        assert not any(f"  {top}{path}\n" in bundles for path in ["", "/a"]), report
 
 
 def test_lost_output():

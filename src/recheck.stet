@@ -1,0 +1,119 @@
+// Lists the folders a second time, to find those that changed while they were being surveyed.
+//
+// One walk can miss something that's moved, or meet it twice, and a folder's date can't tell that
+// from browsing. But a folder that holds the same things both times held them between the walks.
+part of scan
+
+// What a folder held, litter aside. It's kept as checksums, since there can be millions of files.
+data Listing {
+  stamp: (Int, system.FileTime),  // the folder's inode, and when it last changed
+  names: u64 = 0,
+  files: u64 = 0,
+}
+
+fn Listing.new(folder: Metadata) -> Listing { Listing { stamp: (folder.inode, folder.changed) } }
+
+fn Listing.add_name(edit self, name: Str, is_folder: Bool) {
+  @names = xxh.xxh64(if is_folder { "{name}/" } else { name }, @names)
+}
+
+fn Listing.add_file(edit self, details: Metadata, date: Moment) {
+  for number in [details.size, details.blocks, details.links, date.micros()] {
+    @files = xxh.xxh64(u64.wrap(number).le_bytes(), @files)
+  }
+}
+
+// No file can have been replaced in a folder that has the same stamp, so those aren't examined
+// again.
+fn Listing.matches(self, other: Listing) -> Bool {
+  @names == other.names and (@stamp == other.stamp or @files == other.files)
+}
+
+type Recheck {
+  first: read Scan,
+  subfolders: Map<(Size, Text), Size>,  // each folder's position, by its parent and its name
+  trail: List<Size> = [0],
+  listings: Map<Size, Listing> = Map(),
+  failures: Map<Size, system.FsError> = Map(),
+}
+
+fn Recheck.add_entry(edit self, entry: WalkEntry, is_folder: Bool, name: Str) -> WalkAction {
+  if @first.policy.is_litter(name, is_folder) { return :skip }
+
+  parent = @trail[entry.depth - 1]
+  @listings[parent].add_name(name, is_folder)
+  if is_folder {
+    folder = @subfolders.get((parent, name)) else return :skip
+    @listings[folder] = Listing.new(file_trees.metadata_of(entry) else return :skip)
+    @trail.push(folder)
+    return :enter
+  }
+
+  if @listings[parent].stamp != @first.listings[parent].stamp {
+    details = file_trees.metadata_of(entry) else return :skip
+    @listings[parent].add_file(details, @first.policy.date_of(details))
+  }
+
+  :skip
+}
+
+// The walk failed either on a folder that it has found again, or on an entry of the one above.
+fn Recheck.add_failure(edit self, depth: Int, name: Str, error: system.FsError) {
+  parent = @trail[max(depth - 1, 0)]
+  if @subfolders.get((parent, name)) is some(folder) and @listings.has(folder) {
+    @failures[folder] = error
+  } else {
+    @failures[parent] = error
+  }
+}
+
+fn Recheck.visit(edit self, entry: WalkEntry) -> WalkAction {
+  name = system.decode_file_name(entry.name)
+  match entry.event {
+    :found(kind) => {
+      @trail.truncate(entry.depth)
+      @add_entry(entry, kind is :folder, name) catch e {
+        @add_failure(entry.depth, name, e.reason)
+        :skip
+      }
+    }
+    :failed(error) => {
+      @add_failure(entry.depth, name, error)
+      :skip
+    }
+    :leaving(_) => :skip
+  }
+}
+
+// Returns a doubt for each folder that has none yet, and wasn't found again as it was recorded.
+fn Recheck.doubts(edit self) -> List<Doubt> {
+  doubtful = Set.of(@first.tree.doubts.map(doubt => doubt.folder))
+  var doubts = List<Doubt>()
+  for folder, listing in @first.listings {
+    // A folder can't be said to have changed if a failure kept the walk from it.
+    if not @listings.has(folder) and @failures.get(@first.tree.folders[folder].parent) is some(e) {
+      @failures[folder] = e
+    }
+
+    if doubtful.has(folder) { continue }
+    if @failures.get(folder) is some(error) {
+      doubts.push(Doubt { folder, name: "", reason: :unreadable(error) })
+    } else if not (@listings.get(folder) is some(again) and again.matches(listing)) {
+      doubts.push(Doubt { folder, name: "", reason: :changed })
+    }
+  }
+
+  doubts
+}
+
+fn recheck(top: io.Folder, first: Scan) -> List<Doubt> {
+  var second = Recheck { first, subfolders: Map() }
+  for at in 1..first.tree.folders.size {
+    folder = first.tree.folders[at]
+    second.subfolders[(folder.parent, folder.name)] = at
+  }
+
+  second.listings[0] = Listing.new(file_details.metadata_of(top))
+  file_trees.walk_in(top, entry => second.visit(entry))
+  second.doubts()
+}
