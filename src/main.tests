@@ -439,3 +439,10 @@ test "a file that's being written during the survey is still a lone recent file"
     summary => summary.ends_with("  lab/log\n") and not summary.contains("WHY"),
   )
 }
+
+test "a bundle isn't named by a symbolic link that leads to it" with scenarios {
+  with_lab([("x", 5, 2000)], () => {
+    file_details.make_symlink("/here/lab", "alias")
+    expect run_command("-t terms alias --show paths0") == CommandResult { stdout: "/here/lab\0" }
+  })
+}
