@@ -1,9 +1,12 @@
 #!/usr/bin/env python3
 """Runs the built program on a real disk, for what a simulated one can't show."""
+import io
+import itertools
 import json
 import os
 import subprocess
 import sys
+import tarfile
 import time
 
 sys.dont_write_bytecode = True
@@ -71,6 +74,26 @@ def test_pipes_and_symbolic_links_are_not_opened():
 
     os.symlink("special", "alias")
     assert sent("alias") == [b"alias"]
+
+
+def test_tar_gets_the_data_however_the_top_is_named():
+    make("named/whole/one/data")
+    make("named/divided/one/data")
+    make("named/divided/new", days=0)
+    for top in ["whole", "divided"]:
+        os.symlink(top, f"named/{top}-link")
+        os.symlink(os.path.abspath(f"named/{top}-link"), f"named/{top}-chain")
+    os.symlink("named", "named-link")
+
+    starts = ["named/", "./named//", "named-link/", "named/whole-link/../", os.path.abspath("named") + "/"]
+    for start, top, via, end in itertools.product(
+            starts, ["whole", "divided"], ["", "-link", "-chain"], ["", "/", "//", "/.", "/one", "/one/.."]):
+        folder = start + top + via + end
+        archive = subprocess.run(
+            ["tar", "-cf", "-", "--null", "-T", "-"],
+            input=survey(folder, "--show", "paths0"), capture_output=True, check=True).stdout
+        members = tarfile.open(fileobj=io.BytesIO(archive)).getmembers()
+        assert [member.size for member in members if not member.isdir()] == [BLOCKS], (folder, members)
 
 
 def test_odd_names():
