@@ -30,7 +30,7 @@
 - Litter goes with its bundle and counts toward its size. A branch with nothing but litter, or
   nothing at all, has no date, and only goes as part of a larger one.
 - Symbolic links, pipes and devices count as files, by their own dates. No link is followed, unless
-  it's the folder on the command line.
+  it's the folder on the command line. Then the report's paths start with that folder's real path.
 - A file is unreadable if it can't be opened. Each regular file is opened, but none is read. Listing a
   folder may update that folder's access time.
 - An entry that vanishes while it's being examined counts as unreadable.

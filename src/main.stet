@@ -1,5 +1,6 @@
 // coldsurvey --terms FILE FOLDER
 import cli
+import file_details
 import io
 import system
 import ./plan
@@ -32,6 +33,13 @@ fn stop(exit_code: u8, message: Str) -> u8 {
   io.report(exit_code, "coldsurvey: {system.unquoted_line(message)}")
 }
 
+// Returns what the report calls the top folder. A link's own name won't do, since tar or mv would
+// take the link and leave the data.
+fn name_of(folder: cli.File) -> Text {
+  is_link = file_details.metadata(folder.path(), follow: false)?.kind is some(:link)
+  if is_link { io.real_path(folder.path()) } else { folder.text() }
+}
+
 fn main() -> u8 {
   claim never uses files except [files.read]
 
@@ -44,7 +52,7 @@ fn main() -> u8 {
     counts_ctime: options.ctime,
   }
 
-  tree = scan.read_tree(options.folder.path(), options.folder.text(), policy) catch e {
+  tree = scan.read_tree(options.folder.path(), name_of(options.folder), policy) catch e {
     return stop(cannot_start, "{e}")
   }
 

@@ -73,7 +73,7 @@ def test_pipes_and_symbolic_links_are_not_opened():
     assert sent("special") == [b"special"]
 
     os.symlink("special", "alias")
-    assert sent("alias") == [b"alias"]
+    assert sent("alias") == [os.path.realpath(b"special")]
 
 
 def test_tar_gets_the_data_however_the_top_is_named():
@@ -101,6 +101,9 @@ def test_odd_names():
     make(b"odd/a\nb\xff\x1b/data")
     assert sent("odd") == [b"odd/a\nb\xff\x1b"]
     assert rb"odd/a\x0ab\xff\x1b" in survey("odd")
+
+    os.symlink(b"odd/a\nb\xff\x1b", "odd-link")
+    assert sent("odd-link") == [os.path.realpath(b"odd-link")]
 
 
 def test_files_are_left_as_they_were():
