@@ -5,9 +5,16 @@
   that a branch with future dates is never assumed dormant. The safer rule wins: they hold it back.
 - **Should bundles be chosen for data that they only free together?** They aren't. Each bundle has
   to save money even if it's the only one sent, so two folders that are hard-linked copies of each
-  other go as part of a branch that holds both, or not at all.
+  other go as part of a branch that holds both, or not at all, and then the report doesn't say why.
 - **Is reading a file activity?** Not unless the operator says so, since backups and virus scanners
   read everything.
+- **Should the survey open files that another program holds a lease on,** as Samba can? It does, since
+  opening is its test of permission. That asks the holder to let go, and if it doesn't, the survey waits
+  45 seconds for each such file. Going by modes instead would avoid that, but would misjudge access lists.
+- **Should every name of a lone recent file be listed?** A row shows just one. If the file is
+  hard-linked within the branch, the gain only comes once all its names there are moved out.
+- **Should names that look alike be marked?** They aren't, so `data` and `data ` with a trailing or
+  zero-width space can be confused in a table. `--show paths0` is exact.
 
 ## Rules that must always hold
 1. No folder is in two bundles.
@@ -29,6 +36,8 @@
   bundle too.
 - Litter goes with its bundle and counts toward its size. A branch with nothing but litter, or
   nothing at all, has no date, and only goes as part of a larger one.
+- A `--litter` pattern is matched with a file's own name, in the same case. It never matches a folder
+  or a path.
 - Symbolic links, pipes and devices count as files, by their own dates. No link is followed, unless
   it's the folder on the command line. Then the report's paths start with that folder's real path.
 - A file is unreadable if it can't be opened. Each regular file is opened, but none is read. Listing a

@@ -77,7 +77,7 @@ Only tested:
 - All that's printed, including the paths and the decision at each level, and the exit codes.
 
 Thousands of random trees are compared with a model that tries every set of bundles. So is each report
-on 500 random simulated disks, each with its own terms. Other random disks are changed partway through
-a survey. test/real_removal.py removes the bundles of
-random trees on a real disk, and checks the savings against what the kernel released.
-test/real_disk.py tries odd names, unreadable parts and very deep trees there, even when it's run by root.
+on 500 random simulated disks, each with its own terms. Other random disks are changed partway through a
+survey. test/real_removal.py removes the bundles of random trees on a real disk, and checks the savings
+against what the kernel released. test/real_disk.py tries odd names, unreadable parts and very deep
+trees there, even when it's run by root.

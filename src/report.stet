@@ -17,7 +17,8 @@ fn size(bytes: i128) -> Text {
   printf.format_size(Int.of(bytes) else return "{bytes} B", :decimal)
 }
 
-// Shows a path so that no name can forge a line or steer the terminal, and no two look the same.
+// Shows a path so that no name can forge a line or steer the terminal. No two are spelled the
+// same, though some can look alike.
 fn shown(path: Str) -> Text {
   var text = ""
   for char in path.chars {
