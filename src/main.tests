@@ -397,6 +397,17 @@ test "a disk that changes is promised only what was true before or after" with s
 
 test "and so is any other" (seed: u32) with scenarios { check_changing_disk(seed) }
 
+test "two like folders that trade places still free nothing that's linked outside" with scenarios {
+  operation = each(1..=most_operations)
+  with_lab([("a/x", 5, 2000), ("z/x", 5, 2000)], () => {
+    file_details.make_hard_link("lab/a/x", "one")
+    file_details.make_hard_link("lab/z/x", "other")
+    result =
+      survey_during(operation, "--show paths0", () => { _ = io.swap("lab/a", "lab/z") }) else return
+    expect result.stdout == ""
+  })
+}
+
 test "browsing during the survey holds nothing back" with scenarios {
   whenever(
     [("a/x", 5, 2000), ("b/c/y", 5, 2000)],
