@@ -18,7 +18,9 @@ fn Listing.add_name(edit self, name: Str, is_folder: Bool) {
 }
 
 fn Listing.add_file(edit self, details: Metadata, date: Moment) {
-  for number in [details.size, details.blocks, details.links, date.micros()] {
+  // Only a linked file is known by its inode, since some network disks keep renumbering the rest.
+  inode = inode_of(details)?.number else 0
+  for number in [details.size, details.blocks, details.links, inode, date.micros()] {
     @files = xxh.xxh64(u64.wrap(number).le_bytes(), @files)
   }
 }
