@@ -1,16 +1,6 @@
 # Notes
 
 ## Open questions about the spec
-- **Does a future date on litter or on a folder count?** The spec ignores those dates, and also says
-  that a branch with future dates is never assumed dormant. The safer rule wins: they hold it back.
-- **Should bundles be chosen for data that they only free together?** They aren't. Each bundle has
-  to save money even if it's the only one sent, so two folders that are hard-linked copies of each
-  other go as part of a branch that holds both, or not at all, and then the report doesn't say why.
-- **Is reading a file activity?** Not unless the operator says so, since backups and virus scanners
-  read everything.
-- **Should the survey open files that another program holds a lease on,** as Samba can? It does, since
-  opening is its test of permission. That asks the holder to let go, and if it doesn't, the survey waits
-  45 seconds for each such file. Going by modes instead would avoid that, but would misjudge access lists.
 - **Should every name of a lone recent file be listed?** A row shows just one. If the file is
   hard-linked within the branch, the gain only comes once all its names there are moved out.
 - **Should names that look alike be marked?** They aren't, so `data` and `data ` with a trailing or
@@ -31,6 +21,10 @@
   save. Folders' own blocks aren't counted. Snapshots and reflinked copies can't be seen.
 - A hard-linked file is stored once in each bundle that has a name of it. Data that's linked only
   between chosen bundles is reported on a line of its own, and isn't in any saving or in the total.
+- Each bundle has to pay even if it's the only one sent. So two folders that are hard-linked copies of
+  each other go as part of a branch that holds both, or not at all, and the report doesn't say why.
+- Reading a file is activity only with `--atime`, since backups and virus scanners read everything.
+- A future date holds a branch back even if it's on litter or on a folder.
 - A recall costs its fees, and nothing else: the model has no rent for data that has come back.
 - If sending a branch whole saves the same as dividing it, it's sent whole. The top folder can be a
   bundle too.
@@ -40,8 +34,8 @@
   or a path.
 - Symbolic links, pipes and devices count as files, by their own dates. No link is followed, unless
   it's the folder on the command line. Then the report's paths start with that folder's real path.
-- A file is unreadable if it can't be opened. Each regular file is opened, but none is read. Listing a
-  folder may update that folder's access time.
+- A file is unreadable if it can't be opened. Each regular file is opened, even one that's under a
+  lease, but none is read. Listing a folder may update that folder's access time.
 - An entry that vanishes while it's being examined counts as unreadable.
 - After the walk, the folders are listed again. One that no longer holds what was recorded, litter
   aside, is reported as changed, and holds back the branches around it. So does each one that has

@@ -32,6 +32,10 @@ Build it with `stet build`, which writes tmp/main. For a folder called research:
 It exits with 0 for a full survey, 1 if some parts couldn't be read (the report still stands), 2 if it
 couldn't start, and 3 if output was lost. A million files in memory took 4 seconds and 55 MB.
 
+**Take care on a live file server.** The survey opens each file, to test its permission. If another
+program holds a lease on the file, as Samba can, that asks the holder to let go, and the survey can
+wait 45 seconds for each such file.
+
 ## The terms
 Copy example-terms.json, and put in your own figures. All are required. Prices are in any one
 currency, from 0 to 1,000,000 with up to six decimal places, and a GB is 10^9 bytes. A bundle saves
