@@ -116,6 +116,25 @@ test "data that's linked between bundles is reported apart from their savings" w
   })
 }
 
+test "a hard-linked recent file gets one row, with all its names in the branch" with scenarios {
+  with_lab([("a/x", 10, 2000), ("b/x", 10, 2000), ("a/n", 1, 0)], () => {
+    file_details.make_hard_link("lab/a/n", "lab/b/n")
+    expect survey() == CommandResult {
+      stdout: """
+        Surveyed 4 files in 3 folders.
+
+        No branch is worth sending.
+
+        Each of these branches could go whole, and save more, but for one recent file:
+        GAINS    FREES  FILE'S DATE  BRANCH  FILE
+        78.92  81.9 kB  2027-03-01   lab     lab/a/n
+                                             lab/b/n
+
+        """,
+    }
+  })
+}
+
 test "an unreadable part is listed, and the exit code is 1" with scenarios {
   with_lab([("a/x", 5, 2000), ("a/secret/y", 5, 2000), ("b/z", 5, 2000), ("b/soon", 0, -3)], () => {
     file_details.chmod("lab/a/secret", 0)

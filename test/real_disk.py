@@ -106,6 +106,16 @@ def test_odd_names():
     assert sent("odd-link") == [os.path.realpath(b"odd-link")]
 
 
+def test_names_of_a_lone_file_are_in_byte_order():
+    make("order/data")
+    make("order/a/n", days=0)
+    for name in [b"\xff", b"\x80", "é".encode(), b"a.b", b"\n", b"B"]:
+        os.link("order/a/n", b"order/" + name)
+    lines = survey("order").decode().split("FILE\n")[1].splitlines()
+    assert [line.split()[-1] for line in lines] == [
+        f"order/{name}" for name in [r"\x0a", "B", "a.b", "a/n", r"\x80", "é", r"\xff"]], lines
+
+
 def test_files_are_left_as_they_were():
     make("still/data")
     dates = lambda stat: (stat.st_atime_ns, stat.st_mtime_ns, stat.st_ctime_ns)
