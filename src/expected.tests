@@ -2,7 +2,7 @@
 import printf
 import time
 import ./disks { Seen, parent_of }
-import ./model { World }
+import ./model { LoneFile, World }
 import ./prices { Prices, decimal }
 
 // Returns the lines of a report, with one space between columns.
@@ -101,28 +101,23 @@ fn linked_lines(world: World, bundles: [Text]) -> List<Text> {
   lines
 }
 
-// A row that's true of a lone recent file, under one of its names.
-pub data LoneFile { line: Text, path: Text, contents: Size, gain: Int }
-
-// Returns every true row. The report has only the best for each file.
-pub fn lone_files(seen: Seen) -> List<LoneFile> {
+pub fn lone_file_lines(seen: Seen) -> List<Text> {
   world = seen.world
-  bundles = world.bundles()
-  var rows = List<LoneFile>()
-  for branch in world.folders.filter(
-    folder => not bundles.any(bundle => folder.starts_with(bundle))
-  ) {
+  var lines = List<Text>()
+  for LoneFile { contents, branch, gain } in world.lone_files() {
+    var paths = List<Text>()
     for i, name in world.names {
-      if name.is_litter or not name.folder.starts_with(branch) { continue }
-      gain = world.gain(name.contents, branch) else continue
-      freed = world.without(name.contents).bytes(branch).0
-      last = date(world.contents[name.contents].idle_days)
-      line = "{money(gain)} {size(freed)} {last} {shown(branch)} {seen.paths[i]}"
-      rows.push(LoneFile { line, path: seen.paths[i], contents: name.contents, gain })
+      if name.contents == contents and name.folder.starts_with(branch) { paths.push(seen.paths[i]) }
     }
+
+    paths.sort()
+    freed = world.without(contents).bytes(branch).0
+    last = date(world.contents[contents].idle_days)
+    lines.push("{money(gain)} {size(freed)} {last} {shown(branch)} {paths[0]}")
+    lines.extend(paths[1..])
   }
 
-  rows
+  lines
 }
 
 // They're sorted, since no order is promised.

@@ -193,24 +193,13 @@ test "a reader that goes away ends the tool with 141" with scenarios {
   })
 }
 
-fn check_lone_files(seen: Seen, lines: [Text]) {
-  true_rows = expected.lone_files(seen)
-  listed = lines.filter_map(line => true_rows.first_where(row => row.line == line))
-  expect listed.map(row => row.line) == lines
-  expect listed.map(row => -row.gain).is_sorted()
-  expect Set.of(listed.map(row => row.path)).size == listed.size
-  for row in true_rows {
-    expect listed.any(best => best.contents == row.contents and best.gain >= row.gain)
-  }
-}
-
 fn check_summary(seen: Seen, report: Str) {
   var sections = report.split_text("\n\n").map(section => lines_of(section))
   expect sections.remove(0) == [expected.count_line(seen.world)]
   expect sections.remove(0) == expected.bundle_lines(seen.world)
 
-  has_lone_files = sections.first() is some(lines) and lines[0].starts_with("Each of these")
-  check_lone_files(seen, if has_lone_files { copy sections.remove(0)[2..] } else { [] })
+  lone_files = expected.lone_file_lines(seen)
+  if lone_files.size > 0 { expect sections.remove(0)[2..] == lone_files }
 
   if seen.troubles.size > 0 {
     expect sections.remove(0)[2..].sorted() == expected.trouble_lines(seen)
@@ -249,7 +238,7 @@ test "those disks have enough of everything for that to mean something" {
   all_seen = List.filled_by(disk_count, seed => random_lab(seed).seen())
   sending = all_seen.filter(seen => seen.world.bundles().size > 0)
   expect sending.count(seen => seen.world.bundles().size > 1) > 20
-  expect sending.count(seen => expected.lone_files(seen).size > 0) > 20
+  expect sending.count(seen => seen.world.lone_files().size > 0) > 20
   expect sending.count(seen => seen.troubles.any(trouble => trouble.1 is :denied)) > 20
   expect sending.count(seen => seen.troubles.any(trouble => trouble.1 is :future(_))) > 20
   expect sending.count(seen => seen.troubles.any(trouble => trouble.1 is :mount)) > 10
@@ -380,12 +369,14 @@ fn truth() -> Truth {
   Truth { savings, total: Int(chosen.saving_within(0)) }
 }
 
+fn cents_in(money: Str) -> Int? { money.replace(".", "").to_int() }
+
 // Returns the path and the saving of each bundle in a report of decisions.
 fn bundles_in(decisions: Str) -> List<(Text, Int)> {
   var bundles = List<(Text, Int)>()
   for line in decisions.lines() {
     [money, _, "send", _, path] = line.words().list() else continue
-    bundles.push((path, money.replace(".", "").to_int() else panic("it's in cents")))
+    bundles.push((path, cents_in(money) else panic("it's money")))
   }
 
   bundles
@@ -476,3 +467,63 @@ test "a bundle isn't named by a symbolic link that leads to it" with scenarios {
     expect run_command("-t terms alias --show paths0") == CommandResult { stdout: "/here/lab\0" }
   })
 }
+
+// Gives lab a recent file with up to four names, which can be litter or be outside it.
+fn write_recent_file(edit rng: random.Rng, name: Str) {
+  source = system.any_path("elsewhere/{name}")
+  io.save(source, List.filled(4096 * rng.below(3), u8(1)))
+  date = FileTime.of(Clock.now() - 24h * [1, 200][rng.below(2)])
+  file_details.set_times(source, date, date)
+  for number in 0..1 + rng.below(4) {
+    folder = "lab/{random_path(edit rng, 1 + rng.below(2))}"
+    io.make_folders(system.any_path(folder))
+    prefix = if rng.below(4) == 0 { "._" } else { "" }
+    file_details.make_hard_link(source, system.any_path("{folder}/{prefix}{name}{number}"))
+  }
+
+  if rng.below(4) > 0 { io.remove(source) }
+}
+
+data Advice { gain: Int, branch: Text, paths: List<Text> }
+
+fn advice_in(summary: Str) -> List<Advice> {
+  section = summary.cut_text("FILE\n").1 else return []
+  var rows = List<Advice>()
+  for line in section.lines() {
+    match line.words().list() {
+      [path] => rows[rows.size - 1].paths.push(path)
+      [gain, _, _, _, branch, path] => {
+        rows.push(Advice { gain: cents_in(gain) else panic("it's money"), branch, paths: [path] })
+      }
+      else => panic("a line has a whole row, or just a name")
+    }
+  }
+
+  rows
+}
+
+// Returns what a survey of just this branch saves, and what it would by sending it whole.
+fn savings_of(branch: Str) -> (Int, Int?) {
+  row = run_command("-t terms {branch} --show decisions").stdout.lines()[1].words().list()
+  (cents_in(row[0]) else panic("it's money"), cents_in(row[1]))
+}
+
+fn follow_advice(seed: Int) {
+  var rng = random.new(seed)
+  with_lab([], () => {
+    write_random_files(edit rng)
+    for number in 0..1 + rng.below(2) { write_recent_file(edit rng, "n{number}-") }
+    for row in advice_in(survey().stdout) {
+      (planned, _) = savings_of(row.branch)
+      for i, path in row.paths { io.rename(system.any_path(path), "elsewhere/moved{i}") }
+      expect savings_of(row.branch).1 is some(whole) and whole >= planned + row.gain
+      for i, path in row.paths { io.rename("elsewhere/moved{i}", system.any_path(path)) }
+    }
+  })
+}
+
+test "moving out the names in a row gains what the row says" with scenarios {
+  follow_advice(each(0..300))
+}
+
+test "and so it does on any other disk" (seed: u32) with scenarios { follow_advice(seed) }

@@ -107,6 +107,31 @@ pub fn World.gain(self, contents: Size, branch: Str) -> Int? {
   if gain > 0 { gain } else { none }
 }
 
+pub data LoneFile { contents: Size, branch: Text, gain: Int }
+
+// The rows of lone recent files, with the greatest gain first, and then in the order of a walk.
+pub fn World.lone_files(self) -> List<LoneFile> {
+  bundles = @bundles()
+  var spoiled = List<LoneFile>()
+  for branch in @folders.filter(folder => not bundles.any(bundle => folder.starts_with(bundle))) {
+    for contents in 0..@contents.size {
+      gain = @gain(contents, branch) else continue
+      spoiled.push(LoneFile { contents, branch, gain })
+    }
+  }
+
+  var taken = List<LoneFile>()
+  for row in spoiled.sorted_by(row => (-row.gain, row.branch.size)) {
+    if not taken.any(
+      other => other.contents == row.contents and overlap([other.branch, row.branch])
+    ) {
+      taken.push(row)
+    }
+  }
+
+  spoiled.filter(row => taken.has(row)).sorted_by(row => -row.gain)
+}
+
 fn random_world(edit rng: random.Rng) -> World {
   var world = World {
     prices: simple_prices(),
@@ -202,17 +227,11 @@ fn compare(seed: Int, has_random_terms: Bool) -> (Int, Int) {
   expect uncounted.kept_outside == kept
 
   listed = spoilers.find(found, chosen, figures, now)
-  for spoiler in listed {
-    contents = spoiler.culprit.name.cut('.').0.to_int() else panic("tree_of named it")
-    expect world.gain(contents, world.folders[spoiler.folder]) == Int(spoiler.gain)
-  }
-
-  for branch in world.folders.filter(folder => not sent.any(bundle => folder.starts_with(bundle))) {
-    for contents in 0..world.contents.size {
-      gain = world.gain(contents, branch) else continue
-      expect listed.any(s => s.culprit.name.starts_with("{contents}.") and s.gain >= gain)
-    }
-  }
+  expect listed.map(spoiler => LoneFile {
+    contents: spoiler.culprit.name.cut('.').0.to_int() else panic("tree_of named it"),
+    branch: world.folders[spoiler.folder],
+    gain: Int(spoiler.gain),
+  }) == world.lone_files()
 
   (sent.size, listed.size)
 }
