@@ -1,8 +1,6 @@
 # Notes
 
 ## Open questions about the spec
-- **Should every name of a lone recent file be listed?** A row shows just one. If the file is
-  hard-linked within the branch, the gain only comes once all its names there are moved out.
 - **Should names that look alike be marked?** They aren't, so `data` and `data ` with a trailing or
   zero-width space can be confused in a table. `--show paths0` is exact.
 
@@ -15,6 +13,8 @@
 6. No other choice of whole branches saves more.
 7. The survey never changes my files.
 8. Work that's moved during the survey isn't overlooked, or counted twice.
+9. If I move out all the names in one row of lone recent files, that branch can go whole, and saves at
+   least the row's gain more than the plan did there.
 
 ## Other rules
 - A bundle frees its files' allocated blocks, and stores their full lengths, so holes cost and don't
@@ -47,6 +47,9 @@
   are checked, and those that `--atime` and `--ctime` add. Dates are shown in UTC.
 - A branch of 2^63 bytes or more is too large to send whole, though its parts may go.
 - A lone recent file is one whose date alone worsens its branch's odds or makes it too recent, where
-  moving it out would let that branch go whole and save more than the plan does there. It's listed
-  with the branch that would gain most. The gains of nested branches don't add up.
+  moving it out would let that branch go whole and save more than the plan does there. Its row
+  has every name that it has in the branch, even as litter, one to a line, in byte order of their paths.
+- Of the branches that one file spoils, the greatest gain is taken first, and the outer branch on a tie.
+  One that holds, or lies within, a branch already taken for that file is skipped. Different files'
+  branches can still nest, and then their gains don't add up.
 - In a path that's shown, a backslash is doubled, and a byte that's unsafe or isn't UTF-8 is `\xNN`.

@@ -26,18 +26,18 @@ fn common_branch(tree: Tree, first: Size, second: Size) -> Size {
 // Returns the smallest branch whose removal frees the file, or none if it has a name that the walk
 // didn't find.
 pub fn home(tree: Tree, file: LinkedFile) -> Size? {
-  proved require every folder in file.folders { folder < tree.folders.size }
-  claim (result is not none) == (0 < file.folders.size == file.name_count)
+  proved require every place in file.places { place.folder < tree.folders.size }
+  claim (result is not none) == (0 < file.places.size == file.name_count)
   claim if result is some(smallest) {
     smallest < tree.folders.size and every branch: Int {
       tree.is_within(smallest, branch)
-        == every folder in file.folders { tree.is_within(folder, branch) }
+        == every place in file.places { tree.is_within(place.folder, branch) }
     }
   }
 
-  if file.folders.size != file.name_count { return none }
-  var smallest = try file.folders.first()
-  for folder in file.folders { smallest = common_branch(tree, smallest, folder) }
+  if file.places.size != file.name_count { return none }
+  var smallest = (try file.places.first()).folder
+  for place in file.places { smallest = common_branch(tree, smallest, place.folder) }
 
   smallest
 }
@@ -60,7 +60,7 @@ pub fn shares(tree: Tree) -> List<Space> {
 
 fn add_shares(edit spaces: List<Space>, tree: Tree, file: LinkedFile) {
   proved require spaces.size == tree.folders.size
-  proved require every folder in file.folders { folder < tree.folders.size }
+  proved require every place in file.places { place.folder < tree.folders.size }
   claim spaces.size == old spaces.size
   claim every branch in 0..spaces.size {
     tree.total(spaces, :stored, branch)
@@ -71,7 +71,7 @@ fn add_shares(edit spaces: List<Space>, tree: Tree, file: LinkedFile) {
 
   // A branch's names are neighbors in this order. So it gains the size once for each of its
   // names, and loses it once for each but the first.
-  folders = file.folders.sorted()
+  folders = file.places.map(place => place.folder).sorted()
   for i, folder in folders {
     invariant every branch in 0..spaces.size {
       tree.total(spaces, :stored, branch)

@@ -228,9 +228,9 @@ fn compare(seed: Int, has_random_terms: Bool) -> (Int, Int) {
 
   listed = spoilers.find(found, chosen, figures, now)
   expect listed.map(spoiler => LoneFile {
-    contents: spoiler.culprit.name.cut('.').0.to_int() else panic("tree_of named it"),
-    branch: world.folders[spoiler.folder],
-    gain: Int(spoiler.gain),
+    contents: spoiler.places[0].name.cut('.').0.to_int() else panic("tree_of named it"),
+    branch: world.folders[spoiler.branch.folder],
+    gain: Int(spoiler.branch.gain),
   }) == world.lone_files()
 
   (sent.size, listed.size)

@@ -237,9 +237,9 @@ pub data Uncounted {
 pub fn Plan.uncounted(self, tree: Tree) -> Uncounted {
   var uncounted = Uncounted {}
   for _, file in tree.linked {
-    holders = file.folders.filter_map(folder => @bundle_around(folder))
+    holders = file.places.filter_map(place => @bundle_around(place.folder))
     first = holders.first() else continue
-    if holders.size != file.name_count or holders.size != file.folders.size {
+    if holders.size != file.name_count or holders.size != file.places.size {
       uncounted.kept_outside += file.allocated
     } else if holders.any(holder => holder != first) {
       uncounted.between_bundles += file.allocated

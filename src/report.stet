@@ -76,13 +76,19 @@ fn linked_data(tree: Tree, plan: Plan, terms: Terms) -> Text {
 }
 
 fn lone_files(tree: Tree, found: [Spoiler]) -> Text {
-  rows: List<List<Text>> = found.map(spoiler => [
-    money(spoiler.gain),
-    size(spoiler.quote.freed),
-    "{time.date(spoiler.culprit.last)}",
-    shown(tree.path(spoiler.folder)),
-    shown(tree.path(spoiler.culprit.folder, spoiler.culprit.name)),
-  ])
+  var rows = List<List<Text>>()
+  for Spoiler { branch, places } in found {
+    var paths = places.map(place => tree.path(place.folder, place.name))
+    paths.sort_by(path => system.raw_name_bytes(path))
+    rows.push([
+      money(branch.gain),
+      size(branch.quote.freed),
+      "{time.date(branch.date)}",
+      shown(tree.path(branch.folder)),
+      shown(paths[0]),
+    ])
+    for path in paths[1..] { rows.push(["", "", "", "", shown(path)]) }
+  }
 
   "Each of these branches could go whole, and save more, but for one recent file:\n"
     + lined_up(["GAINS", "FREES", "FILE'S DATE", "BRANCH", "FILE"], 2, rows)

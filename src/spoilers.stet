@@ -1,14 +1,33 @@
 // Finds the lone recent files that keep a larger branch from being sent whole.
+import sorted { SortedMap }
 import ./activity { Activity }
 import ./branches { Branch }
 import ./links
 import ./plan { Plan, Quote, assess, idle_days }
 import ./terms { Cents, Terms }
-import ./tree { Inode, Space, Tree }
+import ./tree { Inode, Place, Space, Tree }
 
-// If `culprit`'s file were moved out, the branch at `folder` could be sent whole as `quote` says,
-// which would save `gain` more than the plan does there.
-pub data Spoiler { culprit: Activity, folder: Size, quote: Quote, gain: Cents }
+// Without its newest file, which has this `date`, the branch at `folder` could be sent whole as
+// `quote` says, which would save `gain` more than the plan does there.
+pub data Spoiled { folder: Size, date: Moment, quote: Quote, gain: Cents }
+
+// `places` has every name that the file has in the branch, since they all have to be moved out.
+pub data Spoiler { branch: Spoiled, places: List<Place> }
+
+// A file is the same under all of its names.
+type Culprit = single(Place) | linked(Inode)
+
+fn culprit_of(newest: Activity) -> Culprit {
+  if newest.file.inode is some(inode) { return :linked(inode) }
+  :single(Place { folder: newest.folder, name: newest.name })
+}
+
+fn Culprit.places(self, tree: Tree) -> List<Place> {
+  match self {
+    :single(place) => [place]
+    :linked(inode) => tree.linked[inode].places
+  }
+}
 
 // Returns the branch as it would be without its newest file, under any of its names.
 fn without_newest(branch: Branch, newest: Activity, is_freed: Bool) -> Branch {
@@ -24,9 +43,14 @@ fn without_newest(branch: Branch, newest: Activity, is_freed: Bool) -> Branch {
   }
 }
 
-// Lists each file once, with the branch where it costs the most, and the costliest file first.
-pub fn find(tree: Tree, plan: Plan, terms: Terms, now: Moment) -> List<Spoiler> {
-  var found = Map<(Size, Text), Spoiler>(), homes = Map<Inode, Size?>()
+// Returns all the branches that each file spoils.
+fn spoiled_branches(
+  tree: Tree,
+  plan: Plan,
+  terms: Terms,
+  now: Moment,
+) -> Map<Culprit, List<Spoiled>> {
+  var found = Map<Culprit, List<Spoiled>>(), homes = Map<Inode, Size?>()
   for folder, branch in plan.branches {
     if plan.bundle_around(folder) is not none { continue }
     newest = branch.activity else continue
@@ -46,11 +70,48 @@ pub fn find(tree: Tree, plan: Plan, terms: Terms, now: Moment) -> List<Spoiler> 
     }
 
     gain = quote.saving - plan.saving_within(folder)
-    key = (newest.folder, newest.name)
-    if gain > (found.get(key)?.gain else 0) {
-      found[key] = Spoiler { culprit: newest, folder, quote, gain }
+    if gain > 0 {
+      spoiled = Spoiled { folder, date: newest.last, quote, gain }
+      found.get_or_insert(culprit_of(newest), []).push(spoiled)
     }
   }
 
-  found.values().sorted_by(spoiler => (-spoiler.gain, spoiler.folder))
+  found
+}
+
+// The greatest gain comes first. On a tie, so does the outer branch, whose position is earlier.
+fn Spoiled.rank(self) -> (Cents, Size) { (-@gain, @folder) }
+
+// Takes one file's branches by rank, and skips any that holds or lies within one already taken.
+fn best_apart(plan: Plan, branches: [Spoiled]) -> List<Spoiled> {
+  var taken = List<Spoiled>(), ends: SortedMap<Size, Size> = SortedMap.new()
+  for branch in branches.sorted_by(each_one => each_one.rank()) {
+    // Those taken are apart, so of the ones that start before this ends, the last reaches furthest.
+    end = plan.branches[branch.folder].end
+    if ends.iter().less_than(end).descending().first() is some(last)
+        and last.value > branch.folder {
+      continue
+    }
+
+    _ = ends.put(branch.folder, end)
+    taken.push(branch)
+  }
+
+  taken
+}
+
+// Lists each file with the separate branches where it costs the most, and the costliest first.
+pub fn find(tree: Tree, plan: Plan, terms: Terms, now: Moment) -> List<Spoiler> {
+  var found = List<Spoiler>()
+  for culprit, branches in spoiled_branches(tree, plan, terms, now) {
+    places = culprit.places(tree).sorted_by(place => place.folder)
+    for branch in best_apart(plan, branches) {
+      start = places.partition_point(place => place.folder < branch.folder)
+      end = places.partition_point(place => place.folder < plan.branches[branch.folder].end)
+      found.push(Spoiler { branch, places: copy places[start..end] })
+    }
+  }
+
+  found.sort_by(spoiler => spoiler.branch.rank())
+  found
 }

@@ -11,8 +11,8 @@ fn tree_of(files: [(Size, File)]) -> Tree {
 
 fn listed(found: Tree) -> List<Text> {
   find(found, plan.make(found, simple_terms(), now), simple_terms(), now).map(spoiler => {
-    culprit = found.path(spoiler.culprit.folder, spoiler.culprit.name)
-    "{culprit} spoils {found.path(spoiler.folder)} by {spoiler.gain}"
+    paths = spoiler.places.map(place => found.path(place.folder, place.name)).join(" ")
+    "{paths} spoils {found.path(spoiler.branch.folder)} by {spoiler.branch.gain}"
   })
 }
 
@@ -50,5 +50,25 @@ test "a file that's costly but not recent isn't listed" {
 
 test "a file with two names is still lone" {
   twin = linked(file(50, 5), 1, each(2, 3))
-  expect listed(tree_of([(0, twin), (1, twin), (0, file(10, 2000))])) == ["top/0 spoils top by 700"]
+  expect listed(tree_of([(0, twin), (1, twin), (0, file(10, 2000))]))
+    == ["top/0 top/a/1 spoils top by 700"]
+}
+
+test "a file that's linked into two projects has a row for each, unless the top gains more" {
+  twin = linked(file(0, 5), 1, 2)
+  files: List<(Size, File)> = [(2, twin), (3, twin), (1, file(10, 2000)), (3, file(20, 2000))]
+  expect listed(tree_of(files)) == ["top/a/b/0 top/c/1 spoils top by 2700"]
+  expect listed(tree_of(files + [(0, file(1, 6))]))
+    == ["top/c/1 spoils top/c by 1700", "top/a/b/0 spoils top/a by 700"]
+}
+
+test "the outer branch wins a tie, and is skipped if an inner one gains more" {
+  twin = linked(file(0, 5), 1, 2)
+  files: List<(Size, File)> = [(2, twin), (3, twin), (2, file(10, 2000))]
+  expect listed(tree_of(files)) == ["top/a/b/0 top/c/1 spoils top by 700"]
+
+  // Now the top would gain just 2.00. Skipping it leaves room for top/c, which gains less still.
+  expect listed(
+    tree_of(files + [(0, File { ..file(900, 2000), allocated: 0 }), (3, file(4, 2000))])
+  ) == ["top/a/b/0 spoils top/a by 700", "top/c/1 spoils top/c by 100"]
 }

@@ -12,12 +12,15 @@ pub data Inode { device: Int, number: Int, name_count: Int, changed: Moment }
 // which is what a bundle has to hold. `active` is none for litter.
 pub data File { size: ByteCount, allocated: ByteCount, active: Moment?, inode: Inode? = none }
 
-// `folders` has the folder of each name that was found.
+// One name of a file, and the folder that it's in.
+pub data Place { folder: Size, name: Text }
+
+// `places` has each name that was found.
 pub data LinkedFile {
   size: ByteCount,
   allocated: ByteCount,
   name_count: Int,
-  folders: List<Size> = [],
+  places: List<Place> = [],
 }
 
 // These are i128s because a few sparse files can be longer, together, than an Int can count.
@@ -66,7 +69,7 @@ pub spec fn Entry.alone(self, measure: Measure) -> Int {
 pub spec fn LinkedFile.has_the_names(self, inode: Inode, entries: [Entry]) -> Bool {
   names = entries.filter(entry => entry.file.inode == inode)
   first = names.first() else return false
-  @folders == names.map(entry => entry.folder)
+  @places == names.map(entry => Place { folder: entry.folder, name: entry.name })
     and @name_count == inode.name_count
     and @size == first.file.size
     and @allocated == first.file.allocated
@@ -84,7 +87,7 @@ pub type Tree {
   claim every at in 1..@folders.size { @folders[at].parent < at }
   claim every doubt in @doubts { doubt.folder < @folders.size }
   claim every _, file in @linked {
-    every folder in file.folders { folder < @folders.size }
+    every place in file.places { place.folder < @folders.size }
   }
   claim every entry in @entries { entry.folder < @folders.size }
 
@@ -105,8 +108,7 @@ pub type Tree {
     }
   }
 
-  // Each file with several names is listed once, with the folders of exactly the names that were
-  // found.
+  // Each file with several names is listed once, with exactly the names that were found.
   claim every entry in @entries {
     if entry.file.inode is some(inode) { @linked.has(inode) }
   }
@@ -143,13 +145,13 @@ pub spec fn Tree.was_last_active(self, branch: Int, date: Moment) -> Bool {
 
 // A branch has to store a linked file once, if it has any name of it.
 pub spec fn Tree.stores_of(self, file: LinkedFile, branch: Int) -> Int {
-  if any folder in file.folders { @is_within(folder, branch) } { file.size } else { 0 }
+  if any place in file.places { @is_within(place.folder, branch) } { file.size } else { 0 }
 }
 
 // It frees the file only if every name was found, and all of them are in the branch.
 pub spec fn Tree.frees_of(self, file: LinkedFile, branch: Int) -> Int {
-  has_all = 0 < file.folders.size == file.name_count
-    and every folder in file.folders { @is_within(folder, branch) }
+  has_all = 0 < file.places.size == file.name_count
+    and every place in file.places { @is_within(place.folder, branch) }
   if has_all { file.allocated } else { 0 }
 }
 
@@ -230,7 +232,7 @@ pub fn Tree.add_file(edit self, at: Size, name: Str, file: File) {
 
   if file.inode is some(inode) {
     unseen = LinkedFile { size: file.size, allocated: file.allocated, name_count: inode.name_count }
-    @linked.get_or_insert(inode, unseen).folders.push(at)
+    @linked.get_or_insert(inode, unseen).places.push(Place { folder: at, name })
   } else {
     folder.space = folder.space.plus(Space { stored: file.size, freed: file.allocated })
   }
