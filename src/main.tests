@@ -135,6 +135,43 @@ test "a hard-linked recent file gets one row, with all its names in the branch" 
   })
 }
 
+test "a dormant folder isn't shown with an active folder's name" with scenarios {
+  (name, spelled) = each(("data ", `data\x20`), ("da\u{200b}ta", `da\xe2\x80\x8bta`))
+  with_lab([("data/new", 1, 1), ("data/newer", 1, 0), ("{name}/x", 5, 2000)], () => {
+    expect survey().stdout.ends_with("  2021-09-08   lab/{spelled}\n")
+    expect survey("--show paths0") == CommandResult { stdout: "lab/{name}\0" }
+  })
+}
+
+test "white space at the ends of the top's names is spelled out too" with scenarios {
+  (top, spelled) = each(
+    ("data ", `data\x20`),
+    ("my lab / old data", `my lab\x20/\x20old data`),
+    ("lab/da\u{200b}ta", `lab/da\xe2\x80\x8bta`),
+    ("lab/data\u{a0} ", `lab/data\xc2\xa0\x20`),
+    ("lab/  /data", `lab/\x20\x20/data`),
+    ("lab/café  au\u{a0}lait", "lab/café  au\u{a0}lait"),
+  )
+
+  with_lab([], () => {
+    write_file("{top}/.DS_Store", "x")
+    expect run_command("-t terms '{top}' --show decisions") == CommandResult {
+      stdout: """
+        SAVES  IF WHOLE  DECISION  LAST ACTIVE  BRANCH
+         0.00   no date  leave     -            {spelled}
+
+        """,
+    }
+  })
+}
+
+test "the paths for a program keep the top's exact bytes" with scenarios {
+  with_lab([("a /da\u{200b}ta /results.csv", 5, 2000)], () => {
+    top = "lab/a /da\u{200b}ta "
+    expect run_command("-t terms '{top}' --show paths0") == CommandResult { stdout: "{top}\0" }
+  })
+}
+
 test "an unreadable part is listed, and the exit code is 1" with scenarios {
   with_lab([("a/x", 5, 2000), ("a/secret/y", 5, 2000), ("b/z", 5, 2000), ("b/soon", 0, -3)], () => {
     file_details.chmod("lab/a/secret", 0)
