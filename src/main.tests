@@ -143,6 +143,29 @@ test "a dormant folder isn't shown with an active folder's name" with scenarios 
   })
 }
 
+test "every table spells such a name out" with scenarios {
+  files: [(Str, Int, Int); 4] = [
+    (" a/x", 5, 2000),
+    (" b/x", 5, 2000),
+    (" b/n ", 1, 1),
+    (" c/soon\u{ad}", 1, -1),
+  ]
+  with_lab(files, () => {
+    file_details.make_hard_link("lab/ b/n ", "lab/ b/o ")
+    tables = survey().stdout + survey("--show decisions").stdout
+    expect tables.words().filter(word => word.starts_with("lab/")) == [
+      `lab/\x20a`,
+      `lab/\x20b`,
+      `lab/\x20b/n\x20`,
+      `lab/\x20b/o\x20`,
+      `lab/\x20c/soon\xc2\xad`,
+      `lab/\x20a`,
+      `lab/\x20b`,
+      `lab/\x20c`,
+    ]
+  })
+}
+
 test "white space at the ends of the top's names is spelled out too" with scenarios {
   (top, spelled) = each(
     ("data ", `data\x20`),
