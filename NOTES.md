@@ -1,8 +1,7 @@
 # Notes
 
 ## Open questions about the spec
-- **Should names that look alike be marked?** They aren't, so `data` and `data ` with a trailing or
-  zero-width space can be confused in a table. `--show paths0` is exact.
+None.
 
 ## Rules that must always hold
 1. No folder is in two bundles.
@@ -52,4 +51,3 @@
 - Of the branches that one file spoils, the greatest gain is taken first, and the outer branch on a tie.
   One that holds, or lies within, a branch already taken for that file is skipped. Different files'
   branches can still nest, and then their gains don't add up.
-- In a path that's shown, a backslash is doubled, and a byte that's unsafe or isn't UTF-8 is `\xNN`.

@@ -32,6 +32,12 @@ Build it with `stet build`, which writes tmp/main. For a folder called research:
 It exits with 0 for a full survey, 1 if some parts couldn't be read (the report still stands), 2 if it
 couldn't start, and 3 if output was lost. A million files in memory took 4 seconds and 55 MB.
 
+In a table, a path's backslashes are doubled, and these are shown as `\xNN` bytes: white space at the
+start or end of any name, invisible characters (Unicode's Default_Ignorable_Code_Point), characters that
+are unsafe to print, and bytes that aren't UTF-8. So `lab/data\x20` isn't `lab/data`. **Names can still
+look alike** if they differ by the white space inside them, by how an accent is encoded or by letters of
+another alphabet. `--show paths0` is always exact, so use it rather than retyping a path.
+
 **Take care on a live file server.** The survey opens each file, to test its permission. If another
 program holds a lease on the file, as Samba can, that asks the holder to let go, and the survey can
 wait 45 seconds for each such file.

@@ -17,20 +17,37 @@ fn size(bytes: i128) -> Text {
   printf.format_size(Int.of(bytes) else return "{bytes} B", :decimal)
 }
 
-// Shows a path so that no name can forge a line or steer the terminal. No two are spelled the
-// same, though some can look alike.
-fn shown(path: Str) -> Text {
-  var text = ""
-  for char in path.chars {
+fn spell_out(edit text: Text, part: Str) {
+  for byte in system.raw_name_bytes(part) { text.add("\\x{Int(byte).hex(2)}") }
+}
+
+fn show_name(edit text: Text, name: Str) {
+  (leading, rest) = unicode.split_prefix_where(name, char => char.is_space())
+  (middle, trailing) = unicode.split_suffix_where(rest, char => char.is_space())
+  spell_out(edit text, leading)
+  for char in middle.chars {
     if char == '\\' {
       text.add(`\\`)
-    } else if char.is_unsafe_to_print() {
-      for byte in system.raw_name_bytes("{char}") { text.add("\\x{Int(byte).hex(2)}") }
+    } else if char.is_unsafe_to_print() or unicode.is_default_ignorable(char) {
+      spell_out(edit text, "{char}")
     } else {
       text.push_char(char)
     }
   }
 
+  spell_out(edit text, trailing)
+}
+
+// Shows a path so that no name can forge a line, steer the terminal or hide part of itself. No two
+// are spelled the same, though some can look alike.
+fn shown(path: Str) -> Text {
+  var text = ""
+  for name in path.split('/') {
+    show_name(edit text, name)
+    text.push('/')
+  }
+
+  _ = text.pop()
   text
 }
 
