@@ -490,7 +490,7 @@ test "browsing during the survey holds nothing back" with scenarios {
   )
 }
 
-test "a change holds back only the folders that it touched, and they're listed" with scenarios {
+test "a change holds back only the folders that it touched, and lists where it was" with scenarios {
   with_lab([("a/b/c/x", 5, 2000), ("a/d/x", 5, 2000), ("z/x", 5, 2000)], () => {
     result = survey_during(45, "", () => io.rename("lab/a/b", "lab/a/e"))
     expect result == CommandResult {
@@ -506,7 +506,6 @@ test "a change holds back only the folders that it touched, and they're listed" 
         WHY                        PATH
         changed during the survey  lab/a
         changed during the survey  lab/a/b
-        changed during the survey  lab/a/b/c
 
         """,
     }

@@ -4,6 +4,7 @@ import io
 import itertools
 import json
 import os
+import shutil
 import subprocess
 import sys
 import tarfile
@@ -166,6 +167,22 @@ def test_changes_during_the_survey():
         bundles, held = report.decode().split("No branch that holds")
         assert f"  {top}/b\n" in bundles and f"changed during the survey  {top}/a\n" in held, report
         assert not any(f"  {top}{path}\n" in bundles for path in ["", "/a"]), report
+
+
+def test_one_change_to_a_large_folder_is_two_rows():
+    for top, change in [
+        ("renamed", lambda a: os.rename(a, f"{a}2")),
+        ("removed", shutil.rmtree),
+        ("replaced", lambda a: (os.rename(a, f"{a}2"), os.mkdir(a))),
+    ]:
+        for number in range(2000):
+            os.makedirs(f"{top}/a/{number}")
+        make(f"{top}/a/7/data")
+        make(f"{top}/z/data")
+        report = survey_during(top, f"{top}/z/data", lambda: change(f"{top}/a")).decode()
+        bundles, held = report.split("PATH\n")
+        assert "Send 1 bundle" in bundles and f"  {top}/z\n" in bundles, bundles
+        assert held.splitlines() == [f"changed during the survey  {top}{path}" for path in ["", "/a"]], held[:500]
 
 
 def test_lost_output():
