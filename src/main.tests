@@ -467,6 +467,64 @@ test "a disk that changes is promised only what was true before or after" with s
 
 test "and so is any other" (seed: u32) with scenarios { check_changing_disk(seed) }
 
+// Returns the paths in a summary's rows of "changed during the survey".
+fn changed_in(summary: Str) -> List<Text> {
+  summary.lines()
+    .filter_map(line => copy (try line.strip_prefix("changed during the survey")).trim())
+}
+
+// Returns the inode of each folder below lab, by its path.
+fn folder_inodes() -> Map<Text, Int> {
+  var inodes = Map<Text, Int>()
+  for entry in io.walk("lab", _ => true) {
+    details = file_details.metadata(entry.path, false) else panic("it was just listed")
+    if details.kind is :folder { inodes["lab/{entry.name}"] = details.inode }
+  }
+
+  inodes
+}
+
+fn check_rows_of_change(operation: Int, change: fn()) {
+  before = folder_inodes()
+  result = survey_during(operation, "", change) else return
+  after = folder_inodes()
+  for folder, inode in before {
+    if after.get(folder) == inode { continue }
+    expect changed_in(result.stdout).filter(path => path.starts_with("{folder}/")) == []
+  }
+}
+
+fn check_rows_of_random_change(seed: Int) {
+  var rng = random.new(seed)
+  with_lab([], () => {
+    write_random_files(edit rng)
+    check_rows_of_change(1 + rng.below(most_operations), () => change_at_random(seed))
+  })
+}
+
+test "no folder beneath one that has moved or gone is listed as changed" with scenarios {
+  check_rows_of_random_change(each(0..1000))
+}
+
+test "nor is it on any other disk" (seed: u32) with scenarios { check_rows_of_random_change(seed) }
+
+type Departure = renamed | removed | replaced | swapped
+
+test "nor at whatever point it leaves, and whatever takes its place" with scenarios {
+  (departure, operation) = (each(Departure.all), each(1..=most_operations))
+  with_lab([("a/b/x", 1, 2000), ("a/c/x", 2, 2000), ("z/b/x", 3, 2000)], () => {
+    check_rows_of_change(operation, () => match departure {
+      :renamed => io.rename("lab/a", "lab/e")
+      :removed => io.remove_tree("lab/a")
+      :replaced => {
+        io.rename("lab/a", "lab/e")
+        io.make_folders("lab/a/b/new")
+      }
+      :swapped => { _ = io.swap("lab/a", "lab/z") }
+    })
+  })
+}
+
 test "two like folders that trade places still free nothing that's linked outside" with scenarios {
   operation = each(1..=most_operations)
   with_lab([("a/x", 5, 2000), ("z/x", 5, 2000)], () => {

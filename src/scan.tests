@@ -3,6 +3,9 @@ import tasks
 import unix { FileControl }
 import ./branches
 import ./links
+import ./plan
+import ./report
+import ./samples { simple_terms }
 
 with Fs, Disk, FileInfo, FileControl = FakeDisk.new()
 
@@ -222,4 +225,57 @@ test "a bind mount isn't entered" {
   }
 
   expect doubts() == [("top/a", :mount_point)]
+}
+
+// Makes the change between the two walks. Returns the rows of doubts, and the folders that no doubt
+// holds back.
+fn after_change(change: fn()) -> (List<Text>, List<Text>) {
+  top = io.Folder.open_to_read("top")
+  var scan = new_scan()
+  file_trees.walk_in(top, entry => scan.visit(entry))
+  Fs.time += 1_000_000_000
+  change()
+  for doubt in recheck(top, scan) { scan.tree.add_doubt(doubt) }
+
+  chosen = plan.make(scan.tree, simple_terms(), Clock.now())
+  summary = report.summary(scan.tree, chosen, simple_terms(), [])
+  rows = (summary.cut_text("PATH\n").1 else "").lines().map(row => row.words().list().join(" "))
+  var clear = List<Text>()
+  for at, branch in chosen.branches {
+    if not branch.is_doubtful { clear.push(scan.tree.path(at)) }
+  }
+
+  (rows, clear)
+}
+
+fn changed(paths: [Str]) -> List<Text> { paths.map(path => "changed during the survey {path}") }
+
+test "all that was in a moved folder is held back, though it has no rows" {
+  make_sample()
+  io.make_folders("top/a/deep/er/still")
+  expect after_change(() => io.rename("top/a", "top/e")) == (changed(["top", "top/a"]), ["top/b"])
+}
+
+test "a change beneath a folder that has only changed keeps its own row" {
+  make_sample()
+  (rows, _) = after_change(() => {
+    io.remove("top/a/y")
+    io.remove("top/a/deep/x")
+  })
+
+  expect rows == changed(["top/a", "top/a/deep"])
+}
+
+test "rows for other reasons stay, and don't hide the move" {
+  make_sample()
+  for name in ["top/a/y", "top/a/deep/x"] { file_details.chmod(system.any_path(name), 0) }
+  io.make_folders("top/a/other")
+  unreadable = ["top/a/deep/x", "top/a/y"].map(path => "unreadable: access is denied {path}")
+  expect after_change(() => io.rename("top/a", "top/e"))
+    == (unreadable + changed(["top", "top/a"]), ["top/b"])
+}
+
+test "folders that trade places are listed, even if they differ only further down" {
+  for name in ["a/1/x", "a/2/x", "b/1/y", "b/2/y"] { Fs.write_file("top/{name}", "") }
+  expect after_change(() => { _ = io.swap("top/a", "top/b") }) == (changed(["top/a", "top/b"]), [])
 }

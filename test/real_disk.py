@@ -174,6 +174,7 @@ def test_one_change_to_a_large_folder_is_two_rows():
         ("renamed", lambda a: os.rename(a, f"{a}2")),
         ("removed", shutil.rmtree),
         ("replaced", lambda a: (os.rename(a, f"{a}2"), os.mkdir(a))),
+        ("remade", lambda a: (shutil.rmtree(a), os.mkdir(a))),  # This often reuses the inode.
     ]:
         for number in range(2000):
             os.makedirs(f"{top}/a/{number}")
