@@ -7,11 +7,14 @@ part of scan
 // What a folder held, litter aside. It's kept as checksums, since there can be millions of files.
 data Listing {
   stamp: (Int, system.FileTime),  // the folder's inode, and when it last changed
+  created: Int?,
   names: u64 = 0,
   files: u64 = 0,
 }
 
-fn Listing.new(folder: Metadata) -> Listing { Listing { stamp: (folder.inode, folder.changed) } }
+fn Listing.new(folder: Metadata, created: Int? = none) -> Listing {
+  Listing { stamp: (folder.inode, folder.changed), created }
+}
 
 fn Listing.add_name(edit self, name: Str, is_folder: Bool) {
   @names = xxh.xxh64(if is_folder { "{name}/" } else { name }, @names)
@@ -31,12 +34,22 @@ fn Listing.matches(self, other: Listing) -> Bool {
   @names == other.names and (@stamp == other.stamp or @files == other.files)
 }
 
+// Whether the entry's name still leads to the folder that this listing was made of.
+fn Listing.is_of(self, entry: WalkEntry) -> Bool {
+  opened = file_trees.open_entry(entry) else return false
+  file_details.metadata_of(opened).inode == @stamp.0
+    and identity_of(opened.handle, opened.name)?.created == @created
+}
+
 type Recheck {
   first: read Scan,
   subfolders: Map<(Size, Text), Size>,  // each folder's position, by its parent and its name
   trail: List<Size> = [0],
   listings: Map<Size, Listing> = Map(),
   failures: Map<Size, system.FsError> = Map(),
+  // For each folder, how many of its subfolders were entered, and haven't been left unchanged.
+  unsettled: List<Int>,
+  is_in_place: List<Bool>,  // for each folder, whether it's known not to have moved or gone
 }
 
 fn Recheck.add_entry(edit self, entry: WalkEntry, is_folder: Bool, name: Str) -> WalkAction {
@@ -48,6 +61,7 @@ fn Recheck.add_entry(edit self, entry: WalkEntry, is_folder: Bool, name: Str) ->
     folder = @subfolders.get((parent, name)) else return :skip
     @listings[folder] = Listing.new(file_trees.metadata_of(entry) else return :skip)
     @trail.push(folder)
+    @unsettled[parent] += 1
     return :enter
   }
 
@@ -69,6 +83,20 @@ fn Recheck.add_failure(edit self, depth: Int, name: Str, error: system.FsError) 
   }
 }
 
+// This waits until the walk leaves a folder, since it can be removed while the walk is in it. To
+// save time, it only looks the folder up again if there was some change in or beneath it.
+fn Recheck.check_place(edit self, entry: WalkEntry) {
+  folder = @trail[entry.depth]
+  (before, again) = (@first.listings[folder], @listings[folder])
+  if @unsettled[folder] == 0 and again.stamp.1 == before.stamp.1 and again.matches(before) {
+    @unsettled[@first.tree.folders[folder].parent] -= 1
+    @is_in_place[folder] = true
+  } else {
+    // If there's no telling, the folders beneath it keep their own rows.
+    @is_in_place[folder] = before.is_of(entry) catch _ { true }
+  }
+}
+
 fn Recheck.visit(edit self, entry: WalkEntry) -> WalkAction {
   name = system.decode_file_name(entry.name)
   match entry.event {
@@ -83,14 +111,34 @@ fn Recheck.visit(edit self, entry: WalkEntry) -> WalkAction {
       @add_failure(entry.depth, name, error)
       :skip
     }
-    :leaving(_) => :skip
+    :leaving(_) => {
+      @check_place(entry)
+      :skip
+    }
   }
 }
 
-// Returns a doubt for each folder that has none yet, and wasn't found again as it was recorded.
+// Returns the outermost folder that has moved or gone, for each folder that's beneath one.
+fn Recheck.departed_above(self) -> Map<Size, Size> {
+  var departed = Map<Size, Size>()
+  for folder, _ in @first.listings {
+    parent = @first.tree.folders[folder].parent
+    if departed.get(parent) is some(outermost) {
+      departed[folder] = outermost
+    } else if not @is_in_place[parent] and not @failures.has(parent) {
+      departed[folder] = parent
+    }
+  }
+
+  departed
+}
+
+// Returns a doubt for each folder that has none yet, and wasn't found again as it was recorded. One
+// that has moved or gone is `changed` on behalf of those beneath it, even if it has another doubt.
 fn Recheck.doubts(edit self) -> List<Doubt> {
   doubtful = Set.of(@first.tree.doubts.map(doubt => doubt.folder))
-  var doubts = List<Doubt>()
+  departed = @departed_above()
+  var doubts = List<Doubt>(), changed = Set<Size>()
   for folder, listing in @first.listings {
     // A folder can't be said to have changed if a failure kept the walk from it.
     if not @listings.has(folder) and @failures.get(@first.tree.folders[folder].parent) is some(e) {
@@ -101,7 +149,14 @@ fn Recheck.doubts(edit self) -> List<Doubt> {
     if @failures.get(folder) is some(error) {
       doubts.push(Doubt { folder, name: "", reason: :unreadable(error) })
     } else if not (@listings.get(folder) is some(again) and again.matches(listing)) {
-      doubts.push(Doubt { folder, name: "", reason: :changed })
+      named = departed.get(folder) else folder
+      if changed.add(named) {
+        doubts.push(Doubt { folder: named, name: "", reason: :changed })
+      }
+
+      if named != folder {
+        doubts.push(Doubt { folder, name: "", reason: :beneath_departed })
+      }
     }
   }
 
@@ -109,8 +164,15 @@ fn Recheck.doubts(edit self) -> List<Doubt> {
 }
 
 fn recheck(top: io.Folder, first: Scan) -> List<Doubt> {
-  var second = Recheck { first, subfolders: Map() }
-  for at in 1..first.tree.folders.size {
+  count = first.tree.folders.size
+  var second = Recheck {
+    first,
+    subfolders: Map(),
+    unsettled: List.filled(count, 0),
+    is_in_place: List.filled_by(count, at => at == 0),
+  }
+
+  for at in 1..count {
     folder = first.tree.folders[at]
     second.subfolders[(folder.parent, folder.name)] = at
   }

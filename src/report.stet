@@ -111,19 +111,21 @@ fn lone_files(tree: Tree, found: [Spoiler]) -> Text {
     + lined_up(["GAINS", "FREES", "FILE'S DATE", "BRANCH", "FILE"], 2, rows)
 }
 
-fn explain(reason: Reason) -> Text {
+// Returns none for a doubt that another row stands for.
+fn explain(reason: Reason) -> Text? {
   match reason {
     :unreadable(:missing) => "vanished during the survey"
     :unreadable(error) => "unreadable: {error}"
     :future_date(date) => "dated in the future: {time.date(date)}"
     :mount_point => "mount point"
     :changed => "changed during the survey"
+    :beneath_departed => none
   }
 }
 
 fn doubts(tree: Tree) -> Text {
-  rows: List<List<Text>> = tree.doubts.map(doubt => {
-    [explain(doubt.reason), shown(tree.path(doubt.folder, doubt.name))]
+  rows: List<List<Text>> = tree.doubts.filter_map(doubt => {
+    [try explain(doubt.reason), shown(tree.path(doubt.folder, doubt.name))]
   })
 
   "No branch that holds one of these is sent:\n" + lined_up(["WHY", "PATH"], 0, rows)

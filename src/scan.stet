@@ -5,7 +5,7 @@ import file_details
 import file_trees { WalkAction, WalkEntry }
 import io
 import system
-import unix { FileInfo, Metadata }
+import unix { FileIdentity, FileInfo, Metadata }
 import xxh
 import ./litter
 import ./terms { ByteCount }
@@ -55,11 +55,11 @@ type Scan {
     every j in i..@trail.size { @trail[i].folder <= @trail[j].folder }
   }
 
-// A bind mount can have the same device as its surroundings, so only this number gives it away.
-// It's none before Linux 5.8.
-fn mount_of(handle: system.OpenFile, name: Str) -> Int? {
+// A bind mount can have the same device as its surroundings, and a new folder the inode of one that
+// was removed, so only this gives them away. It's none before Linux 5.8.
+fn identity_of(handle: system.OpenFile, name: Str) -> FileIdentity? {
   match FileInfo.id_of(handle) {
-    :ok(identity) => identity.mount
+    :ok(identity) => identity
     :unsupported => none
     :failed(reason) => fail io.Error { path: name, reason }
   }
@@ -75,21 +75,22 @@ fn Scan.check_date(edit self, folder: Size, name: Str, date: Moment) {
   }
 }
 
-// Returns an entry's metadata, or fails with the reason that it can't be part of a bundle.
-fn Scan.examine(self, entry: WalkEntry) -> Metadata {
+// Returns an entry's metadata and identity, or fails with the reason that it can't be in a bundle.
+fn Scan.examine(self, entry: WalkEntry) -> (Metadata, FileIdentity?) {
   {
     details = file_trees.metadata_of(entry) else fail Reason.unreadable(:missing)
 
     // On an overlay, files have other devices than their folders, so only folders are compared.
     if details.kind is :folder and details.device != @device { fail Reason.mount_point }
 
-    // Opening is the one sure test of permission. Nothing is read, so no file's dates change.
-    if details.kind is :file | :folder {
-      opened = file_trees.open_entry(entry) else fail Reason.unreadable(:missing)
-      if mount_of(opened.handle, opened.name) != @mount { fail Reason.mount_point }
-    }
+    if not (details.kind is :file | :folder) { return (details, none) }
 
-    details
+    // Opening is the one sure test of permission. Nothing is read, so no file's dates change.
+    opened = file_trees.open_entry(entry) else fail Reason.unreadable(:missing)
+    identity = identity_of(opened.handle, opened.name)
+    if identity?.mount != @mount { fail Reason.mount_point }
+
+    (details, identity)
   } catch io.Error(e) {
     fail Reason.unreadable(e.reason)
   }
@@ -119,14 +120,14 @@ fn file_of(details: Metadata, active: Moment?) -> File? {
 fn Scan.add_entry(edit self, entry: WalkEntry, parent: Level, name: Str) -> WalkAction {
   proved require @trail.last() == parent
 
-  details = @examine(entry)
+  (details, identity) = @examine(entry)
   is_folder = details.kind is :folder
   is_litter = parent.is_litter or @policy.is_litter(name, is_folder)
   if not is_litter { @listings[parent.folder].add_name(name, is_folder) }
   if is_folder {
     folder = @tree.add_folder(parent.folder, name)
     @trail.push(Level { folder, is_litter })
-    if not is_litter { @listings[folder] = Listing.new(details) }
+    if not is_litter { @listings[folder] = Listing.new(details, identity?.created) }
     @check_date(folder, "", details.modified.moment())
     return :enter
   }
@@ -175,7 +176,7 @@ fn Scan.new(top: io.Folder, name: Str, policy: Policy) -> Scan {
     tree: Tree.new(name),
     listings: Map.of_pairs([(0, Listing.new(details))]),
     device: details.device,
-    mount: mount_of(top.handle, top.name),
+    mount: identity_of(top.handle, top.name)?.mount,
     now: Clock.now(),
   }
 

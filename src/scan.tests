@@ -279,3 +279,19 @@ test "folders that trade places are listed, even if they differ only further dow
   for name in ["a/1/x", "a/2/x", "b/1/y", "b/2/y"] { Fs.write_file("top/{name}", "") }
   expect after_change(() => { _ = io.swap("top/a", "top/b") }) == (changed(["top/a", "top/b"]), [])
 }
+
+test "a folder that can't be looked up again isn't taken to have moved" {
+  make_sample()
+  (rows, _) = after_change(() => {
+    io.remove("top/a/deep/x")
+    for _ in 0..2 { FileInfo.id_of.answer_next(:failed(:other)) }
+  })
+
+  expect rows == changed(["top/a/deep"])
+}
+
+test "nor is one that can't be listed again" {
+  make_sample()
+  (rows, _) = after_change(() => file_details.chmod("top/a", 0))
+  expect rows == ["top/a", "top/a/deep"].map(path => "unreadable: access is denied {path}")
+}

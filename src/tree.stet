@@ -47,7 +47,12 @@ pub data Folder {
   activity: Activity? = none,
 }
 
-pub type Reason = unreadable(system.FsError) | future_date(Moment) | mount_point | changed
+pub type Reason =
+  | unreadable(system.FsError)
+  | future_date(Moment)
+  | mount_point
+  | changed
+  | beneath_departed  // changed too, but beneath a folder that has moved or gone and is `changed`
 
 // Something that stops every branch around it from being called dormant. `name` is an entry of
 // `folder`, or is empty for the folder itself.

@@ -169,12 +169,13 @@ def test_changes_during_the_survey():
         assert not any(f"  {top}{path}\n" in bundles for path in ["", "/a"]), report
 
 
-def test_one_change_to_a_large_folder_is_two_rows():
-    for top, change in [
-        ("renamed", lambda a: os.rename(a, f"{a}2")),
-        ("removed", shutil.rmtree),
-        ("replaced", lambda a: (os.rename(a, f"{a}2"), os.mkdir(a))),
-        ("remade", lambda a: (shutil.rmtree(a), os.mkdir(a))),  # This often reuses the inode.
+def test_a_large_folder_that_moves_or_goes_has_one_row():
+    for top, change, rows in [
+        ("renamed", lambda a: os.rename(a, f"{a}2"), ["", "/a"]),
+        ("removed", shutil.rmtree, ["", "/a"]),
+        ("replaced", lambda a: (os.rename(a, f"{a}2"), os.mkdir(a)), ["", "/a"]),
+        # This often reuses the inode. The top still holds the same names, so it has no row.
+        ("remade", lambda a: (shutil.rmtree(a), os.mkdir(a)), ["/a"]),
     ]:
         for number in range(2000):
             os.makedirs(f"{top}/a/{number}")
@@ -183,7 +184,7 @@ def test_one_change_to_a_large_folder_is_two_rows():
         report = survey_during(top, f"{top}/z/data", lambda: change(f"{top}/a")).decode()
         bundles, held = report.split("PATH\n")
         assert "Send 1 bundle" in bundles and f"  {top}/z\n" in bundles, bundles
-        assert held.splitlines() == [f"changed during the survey  {top}{path}" for path in ["", "/a"]], held[:500]
+        assert held.splitlines() == [f"changed during the survey  {top}{path}" for path in rows], held[:500]
 
 
 def test_lost_output():
