@@ -21,6 +21,9 @@ Build it with `stet build`, which writes tmp/main. For a folder called research:
     WHY                              PATH
     dated in the future: 2036-02-07  research/radar/log.csv
 
+If a recent file is hard-linked, its other names in that branch follow on lines of their own. Move them
+all out to get the gain.
+
 | Option | What it does |
 |-|-|
 | `--show decisions` | Lists each level's decision instead: send, divide or leave |
@@ -30,7 +33,8 @@ Build it with `stet build`, which writes tmp/main. For a folder called research:
 | `--ctime` | Counts copying a file in, renaming it or changing its mode as activity |
 
 It exits with 0 for a full survey, 1 if some parts couldn't be read (the report still stands), 2 if it
-couldn't start, and 3 if output was lost. A million files in memory took 4 seconds and 55 MB.
+couldn't start, and 3 if output was lost. A million files in memory took 4 seconds and 55 MB, and
+about 95 MB as hard-linked pairs.
 
 In a table, a path's backslashes are doubled, and these are shown as `\xNN` bytes: white space at the
 start or end of any name, invisible characters (Unicode's Default_Ignorable_Code_Point), characters that
@@ -55,7 +59,8 @@ least `idle_days`. List the entries by rising age. A branch that's younger than 
 
 A branch's last activity is the latest change to any of its files. Folders' dates are ignored, and so
 is the litter in src/litter.stet, such as .DS_Store and Thumbs.db. A branch is held back if its files
-or folders are added, moved or removed while it's being surveyed. NOTES.md has the finer rules.
+or folders are added, moved or removed while it's being surveyed. A folder that has moved or gone gets
+one row for all that was beneath it. NOTES.md has the finer rules.
 
 ## What's proved, and what's tested
 Proved of the plan, for any terms and any folders, files and doubts that the walk records:
@@ -84,10 +89,12 @@ Only tested:
 - Reading the options and the terms.
 - The lone recent files, the two lines about hard-linked data that no bundle counts, the counts of
   files, and which way a tie goes.
-- All that's printed, including the paths and the decision at each level, and the exit codes.
+- All that's printed, including the paths, the decision at each level and which changed folders get a
+  row, and the exit codes.
 
 Thousands of random trees are compared with a model that tries every set of bundles. So is each report
 on 500 random simulated disks, each with its own terms. Other random disks are changed partway through a
-survey. test/real_removal.py removes the bundles of random trees on a real disk, and checks the savings
-against what the kernel released. test/real_disk.py tries odd names, unreadable parts and very deep
-trees there, even when it's run by root.
+survey, or have the names in each row of lone files moved out and are surveyed again.
+test/real_removal.py removes the bundles of random trees on a real disk, and checks the savings against
+what the kernel released. test/real_disk.py tries odd names, unreadable parts and very deep trees there,
+even when it's run by root.
