@@ -1,11 +1,7 @@
 # Notes
 
 ## Open questions about the spec
-- **How far does rule 10 reach?** The ticket that gave it also kept the bundles as they were, so three
-  cases are still sent: a top folder that's itself renamed, a subfolder that leaves after its second
-  listing, and one whose path is taken by a folder with the same names, sizes and dates.
-- **Should a moved folder that already has a row for another reason get a second one?** It does if it
-  stands for folders beneath it, since otherwise the move might not be shown at all.
+None.
 
 ## Rules that must always hold
 1. No folder is in two bundles.
@@ -18,7 +14,7 @@
 8. Work that's moved during the survey isn't overlooked, or counted twice.
 9. If I move out all the names in one row of lone recent files, that branch can go whole, and saves at
    least the row's gain more than the plan did there.
-10. Nothing in a folder that moved or went during the survey is sent, whether it has a row or not.
+10. Nothing in a folder that the second listing finds moved or gone is sent, whether it has a row or not.
 
 ## Other rules
 - A bundle frees its files' allocated blocks, and stores their full lengths, so holes cost and don't
@@ -45,7 +41,8 @@
   aside, is reported as changed, and holds back the branches around it. So does each one that has
   moved or gone. That alone doesn't change the exit code.
 - A folder beneath one that has moved or gone gets no "changed" row, even if a new folder has taken that
-  one's name. The outermost one's row stands for them all. Rows for other reasons stay.
+  one's name. The outermost one's row stands for them all, even if that's its second row. Rows for
+  other reasons stay.
 - The survey isn't a snapshot. It can miss a write to a file that it has passed, a new hard link to
   one, a change to litter, and anything that happens after the second listing.
 - A mount point isn't entered, and holds back the branches around it. So does a Btrfs subvolume.
@@ -55,6 +52,7 @@
 - A lone recent file is one whose date alone worsens its branch's odds or makes it too recent, where
   moving it out would let that branch go whole and save more than the plan does there. Its row
   has every name that it has in the branch, even as litter, one to a line, in byte order of their paths.
+- A branch that's sent, or lies within a bundle, gets no row for a lone recent file.
 - Of the branches that one file spoils, the greatest gain is taken first, and the outer branch on a tie.
   One that holds, or lies within, a branch already taken for that file is skipped. Different files'
   branches can still nest, and then their gains don't add up.

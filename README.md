@@ -62,6 +62,12 @@ is the litter in src/litter.stet, such as .DS_Store and Thumbs.db. A branch is h
 or folders are added, moved or removed while it's being surveyed. A folder that has moved or gone gets
 one row for all that was beneath it. NOTES.md has the finer rules.
 
+The survey finds such changes by listing the folders a second time. That misses three cases, which can
+still be sent:
+- The top folder is itself renamed.
+- A subfolder leaves after its second listing.
+- A subfolder's path is taken by a folder with the same names, sizes and dates.
+
 ## What's proved, and what's tested
 Proved of the plan, for any terms and any folders, files and doubts that the walk records:
 - No folder is in two bundles.
