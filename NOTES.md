@@ -1,20 +1,27 @@
 # Notes
 
 ## Open questions about the spec
-None.
+- **Does a keep reach a kept file's other names?** I took it to cover only branches that are, hold or lie
+  within the kept folder. So a branch elsewhere can be sent with a hard link to a kept file. The kept
+  name and its data stay where they are, and save nothing.
 
 ## Rules that must always hold
 1. No folder is in two bundles.
 2. Every bundle saves money under the figures that I supplied.
 3. A branch with anything unreadable or dated in the future, however deep, is never sent.
 4. Data that's still hard-linked outside the bundles is never counted as a saving.
-5. A branch is as recent as its newest real file. Litter and folder dates don't make it recent.
-6. No other choice of whole branches saves more.
+5. A branch is as recent as its newest real file. Litter and folder dates don't make it recent. The one
+   exception is a file that its owner has called finished, and LAST ACTIVE still shows its true date.
+6. No other choice of whole branches that respects the keeps saves more.
 7. The survey never changes my files.
 8. Work that's moved during the survey isn't overlooked, or counted twice.
 9. If I move out all the names in one row of lone recent files, that branch can go whole, and saves at
    least the row's gain more than the plan did there.
 10. Nothing in a folder that the second listing finds moved or gone is sent, whether it has a row or not.
+11. Nothing in a kept folder is ever sent, whatever the other answers say.
+12. A keep is never dropped in silence.
+13. A finished answer lifts no keep, and nothing else that holds a branch back.
+14. Without `--answers`, every report is as it was before there were answers.
 
 ## Other rules
 - A bundle frees its files' allocated blocks, and stores their full lengths, so holes cost and don't
@@ -51,8 +58,19 @@ None.
 - A branch of 2^63 bytes or more is too large to send whole, though its parts may go.
 - A lone recent file is one whose date alone worsens its branch's odds or makes it too recent, where
   moving it out would let that branch go whole and save more than the plan does there. Its row
-  has every name that it has in the branch, even as litter, one to a line, in byte order of their paths.
+  has every name that it has in the branch, even as litter or in a finished folder, one to a line, in
+  byte order of their paths.
 - A branch that's sent, or lies within a bundle, gets no row for a lone recent file.
 - Of the branches that one file spoils, the greatest gain is taken first, and the outer branch on a tie.
   One that holds, or lies within, a branch already taken for that file is skipped. Different files'
   branches can still nest, and then their gains don't add up.
+- Answers are judged by the day on which the survey starts, so no keep lapses partway through one.
+- In the answers, a backslash that doesn't begin `\xNN` or `\\` is malformed. So is a carriage return
+  inside any line, even a comment, since a keep could hide behind it. White space is Unicode's.
+- An answer's path is matched by its spelling, and never looked up on the disk. One that's above the top,
+  or has `.`, `..` or a doubled slash below the top, isn't found, even beneath something unreadable.
+- The first malformed line is refused before the walk. Keeps that aren't found are all listed after it.
+- A file is finished if any answer for a folder around it covers its date, which is the one that `--atime`
+  and `--ctime` choose. "newer work" goes by that line's own day, even if another line covers the file.
+- Each keep's COSTS leaves the other lines in force, so a keep that's repeated, or lies within another,
+  costs 0.00, and the column doesn't add up to what all the keeps cost.
