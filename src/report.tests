@@ -1,4 +1,5 @@
 import codec
+import ./answers
 
 // Unicode's Default_Ignorable_Code_Point, from DerivedCoreProperties.txt.
 fn is_invisible(char: Char) -> Bool {
@@ -58,6 +59,7 @@ test "whoever retypes a shown path gets that very path" {
       for fourth in pieces {
         path = start + second + third + fourth
         expect retyped(shown(path)) == system.raw_name_bytes(path)
+        expect answers.read_back(shown(path)) == path
       }
     }
   }
@@ -65,6 +67,7 @@ test "whoever retypes a shown path gets that very path" {
 
 test "and so it is with any bytes" (bytes: List<u8>) {
   expect retyped(shown(system.decode_file_name(bytes))) == bytes
+  expect answers.read_back(shown(system.decode_file_name(bytes))) == system.decode_file_name(bytes)
 }
 
 test "a character is spelled out only if it's unsafe, invisible or white space at an end" {

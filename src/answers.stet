@@ -1,0 +1,96 @@
+// Reads what the folders' owners have said about them.
+import codec
+import system
+import time { Date }
+import unicode
+
+pub type Wish = keep_always | keep_until(Date) | finished(Date)
+
+// `path` has its escapes read back, and no final slash.
+pub data Answer { line: Int, wish: Wish, path: Text }
+
+pub table Problem | message: Str {
+  carriage_return | "a carriage return can only end a line"
+  missing_field   | "expected keep or finished, then a day, and then a path"
+  unknown_word    | "an answer has to start with keep or finished"
+  bad_day         | "expected a real day as YYYY-MM-DD, or for a keep, always"
+  bad_escape      | `a backslash has to begin \xNN or \\`
+  future_day      | "the day that it was finished is after today"
+}
+
+pub data Refusal { line: Int, problem: Problem }
+
+pub fn Wish.is_keep_in_force(self, today: Date) -> Bool {
+  match self {
+    :keep_always => true
+    :keep_until(day) => not today.is_after(day)
+    :finished(_) => false
+  }
+}
+
+// Returns the first field, and what follows the spaces and tabs after it.
+fn cut_field(text: Str) -> (Str, Str) {
+  (field, rest) = unicode.split_prefix_where(text, char => char is not ' ' | '\t')
+  (field, unicode.split_prefix_where(rest, char => char is ' ' | '\t').1)
+}
+
+fn read_wish(word: Str, when: Str, today: Date) -> Wish {
+  if word != "keep" and word != "finished" { fail Problem.unknown_word }
+  if word == "keep" and when == "always" { return :keep_always }
+
+  day = Date.parse(when) else fail Problem.bad_day
+  if word == "keep" { return :keep_until(day) }
+  if day.is_after(today) { fail Problem.future_day }
+  :finished(day)
+}
+
+// Returns the path that a table would show like this, or none if it has a stray backslash.
+pub fn read_back(shown: Str) -> Text? {
+  typed = system.raw_name_bytes(shown)
+  var bytes = List<u8>(), at = 0
+  while at < typed.size {
+    if typed[at..].starts_with(`\\`) {
+      bytes.push('\\')
+      at += 2
+    } else if typed[at..].starts_with(`\x`) {
+      bytes.extend(try codec.from_hex(try typed.slice(at + 2, at + 4)))
+      at += 4
+    } else if typed[at] == '\\' {
+      return none
+    } else {
+      bytes.push(typed[at])
+      at += 1
+    }
+  }
+
+  system.decode_file_name(bytes)
+}
+
+// Returns none for a blank line or a comment.
+fn read_line(line: Int, text: Str, today: Date) -> Answer? {
+  // In a file whose lines end with just this, one comment would hide every keep after it.
+  if text.has('\r') { fail Problem.carriage_return }
+  if text.is_empty() or text.starts_with("#") { return none }
+
+  (word, rest) = cut_field(text)
+  (when, shown) = cut_field(rest)
+  if shown.is_empty() { fail Problem.missing_field }
+
+  wish = read_wish(word, when, today)
+  path = read_back(shown) else fail Problem.bad_escape
+  Answer { line, wish, path: if path == "/" { path } else { path.trim_suffix("/") } }
+}
+
+pub fn parse(source: [u8], today: Date) -> List<Answer> {
+  var answers = List<Answer>()
+  for index, text in system.decode_file_name(source).lines() {
+    line = index + 1
+    answer = read_line(line, unicode.trim(text), today) catch problem {
+      fail Refusal { line, problem }
+    }
+
+    answers.push(answer else continue)
+  }
+
+  answers
+}

@@ -1,0 +1,74 @@
+fn day(text: Str) -> Date { Date.parse(text) else panic("the tests' days are real") }
+
+const today = day("2027-03-01")
+
+fn path_in(line: [u8]) -> List<u8> { system.raw_name_bytes(parse(line, today)[0].path) }
+
+test "each answer has its line, its wish and its path" {
+  source = """
+    keep always lab/shared/hg38
+    keep 2027-06-30 lab/trial/consent forms
+    finished 2026-12-20 lab/coral
+    """
+  expect parse(source, today) == [
+    Answer { line: 1, wish: :keep_always, path: "lab/shared/hg38" },
+    Answer { line: 2, wish: :keep_until(day("2027-06-30")), path: "lab/trial/consent forms" },
+    Answer { line: 3, wish: :finished(day("2026-12-20")), path: "lab/coral" },
+  ]
+}
+
+test "blank lines and comments are skipped, but counted" {
+  source =
+    "\u{feff}# spring\r\n\r\n \t\u{a0}\n  #keep always x\n \tkeep \t always\t\ta \t#b\u{a0} \r\n"
+  expect parse(source, today) == [Answer { line: 5, wish: :keep_always, path: "a \t#b" }]
+  expect parse("", today).is_empty() and parse(['#', 0xe9], today).is_empty()
+}
+
+test "a path's escapes are read back, and it loses one final slash" {
+  (typed, path) = each(
+    (`lab/old data\x20/`, "lab/old data "),
+    (`a\\x20\\`, `a\x20\`),
+    (`caf\xC3\xa9\x0a`, "café\n"),
+    ("a//", "a/"),
+    ("/", "/"),
+  )
+  expect path_in("keep always {typed}") == path.bytes
+}
+
+test "a path needn't be UTF-8" {
+  expect path_in(`keep always a\xff`) == ['a', 0xff]
+  expect path_in(concat(["keep always a", [0xff]])) == ['a', 0xff]
+}
+
+test "a malformed line is refused by its number" {
+  (text, problem) = each(
+    ("keep", Problem.missing_field),
+    ("keep always ", Problem.missing_field),
+    ("keep lab/a", Problem.missing_field),
+    ("keep\u{a0}always lab/a", Problem.missing_field),
+    ("Keep always lab/a", Problem.unknown_word),
+    ("finished always lab/a", Problem.bad_day),
+    ("keep 2027-02-29 lab/a", Problem.bad_day),
+    ("keep 2027-6-30 lab/a", Problem.bad_day),
+    (`keep always lab\a`, Problem.bad_escape),
+    (`keep always lab\`, Problem.bad_escape),
+    (`keep always lab\x2`, Problem.bad_escape),
+    (`keep 2020-01-01 lab\x+2`, Problem.bad_escape),
+    ("# spring\rkeep always lab/a", Problem.carriage_return),
+    ("finished 2027-03-02 lab/a", Problem.future_day),
+  )
+  expect parse("keep always a\n\n{text}\nnonsense", today) fails Refusal { line: 3, problem }
+}
+
+test "today is a day to finish on, and the last that a keep until then is in force" {
+  expect parse("finished 2027-03-01 a", today)[0].wish == :finished(today)
+  expect Wish.keep_until(today).is_keep_in_force(today)
+  expect not Wish.keep_until(today).is_keep_in_force(day("2027-03-02"))
+  expect Wish.keep_always.is_keep_in_force(day("9999-12-31"))
+  expect not Wish.finished(today).is_keep_in_force(today)
+}
+
+test "whatever follows a keep, it's read or the file is refused" (rest: List<u8>) {
+  answers = parse(concat(["keep always a\n", rest]), today) catch _ { return }
+  expect answers[0] == Answer { line: 1, wish: :keep_always, path: "a" }
+}
