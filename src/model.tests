@@ -19,6 +19,7 @@ pub data World {
   contents: List<Contents>,
   names: List<Name>,
   doubtful: List<Text>,
+  kept: List<Text> = [],
 }
 
 pub fn World.names_in(self, branch: Str) -> List<Name> {
@@ -48,8 +49,12 @@ pub fn World.bytes(self, branch: Str) -> (Int, Int) {
   (freed, stored)
 }
 
+pub fn World.is_kept(self, branch: Str) -> Bool {
+  @kept.any(folder => folder.starts_with(branch) or branch.starts_with(folder))
+}
+
 pub fn World.saving(self, branch: Str) -> Int? {
-  if @doubtful.any(folder => folder.starts_with(branch)) { return none }
+  if @doubtful.any(folder => folder.starts_with(branch)) or @is_kept(branch) { return none }
   (freed, stored) = @bytes(branch)
   @prices.cents(freed, stored, try @odds(branch))
 }
@@ -170,6 +175,13 @@ fn random_world(edit rng: random.Rng) -> World {
   world
 }
 
+fn World.add_answers(edit self, edit rng: random.Rng) {
+  // A keep on the top leaves nothing to choose, so those are rare.
+  for _ in 0..rng.below(1 + @folders.size / 3) {
+    @kept.push(@folders[max(rng.below(@folders.size), rng.below(@folders.size))])
+  }
+}
+
 // A file's name in the tree is the number of its contents, and then its own.
 fn tree_of(world: World) -> Tree {
   var found = Tree.new("/")
@@ -203,14 +215,17 @@ fn tree_of(world: World) -> Tree {
 }
 
 // Returns how many bundles and spoilers there were.
-fn compare(seed: Int, has_random_terms: Bool) -> (Int, Int) {
+fn compare(seed: Int, has_random_terms: Bool, has_answers: Bool) -> (Int, Int) {
   var rng = random.new(seed)
   var world = random_world(edit rng)
   if has_random_terms { world.prices = random_prices(edit rng, gb) }
+  if has_answers { world.add_answers(edit rng) }
 
   figures = terms.parse(world.prices.json())
   found = tree_of(world)
-  chosen = plan.make(found, figures, now)
+  kept_folders: List<Size> =
+    world.kept.map(path => world.folders.find(path) else panic("it's in the world"))
+  chosen = plan.make(found, figures, now, kept_folders)
 
   sent = chosen.bundles.map(bundle => world.folders[bundle.folder])
   expect not overlap(sent) and sent == world.bundles()
@@ -236,15 +251,15 @@ fn compare(seed: Int, has_random_terms: Bool) -> (Int, Int) {
   (sent.size, listed.size)
 }
 
-test "3,000 trees agree with the model" {
+test "4,000 trees agree with the model" {
   // The simple terms make many ties, and the random ones many fractions of a cent.
-  has_random_terms = each(false, true)
-  counts = List.filled_by(3000, seed => compare(seed, has_random_terms))
+  (has_random_terms, has_answers) = (each(false, true), each(false, true))
+  counts = List.filled_by(4000, seed => compare(seed, has_random_terms, has_answers))
 
   // Enough of them have several bundles, or a spoiler, for that to mean something.
   expect counts.count(count => count.0 > 1) > 150 and counts.count(count => count.1 > 0) > 150
 }
 
-test "any other tree agrees with the model" (seed: u32, has_random_terms: Bool) {
-  _ = compare(seed, has_random_terms)
+test "any other tree agrees with the model" (seed: u32, has_random_terms: Bool, has_answers: Bool) {
+  _ = compare(seed, has_random_terms, has_answers)
 }

@@ -3,6 +3,7 @@ part proofs/plan
 
 import ./branches { Branch, date_is_exact, reaches_any_depth, run_is_exact, summarize, summarizes }
 import ./choose { Choice, Offer }
+import ./keeps { respects }
 import ./terms { ByteCount, Cents, Odds, Terms }
 import ./tree { Inode, Space, Tree }
 
@@ -16,7 +17,7 @@ pub data Quote {
 }
 
 // Whether a branch can be sent whole, and if not, why.
-pub type Standing = quoted(Quote) | doubtful | undated | recent | too_large
+pub type Standing = quoted(Quote) | doubtful | kept | undated | recent | too_large
 
 pub fn idle_days(last_active: Moment, now: Moment) -> Int {
   claim result * 86_400 <= now.seconds() - last_active.seconds() < (result + 1) * 86_400
@@ -34,13 +35,14 @@ pub spec fn Quote.is_right(self, branch: Branch, terms: Terms, now: Moment) -> B
     and @saving == terms.saving(@freed, @stored, @odds)
 }
 
-pub fn assess(branch: Branch, terms: Terms, now: Moment) -> Standing {
-  claim if result is :quoted(quote) { quote.is_right(branch, terms, now) }
+pub fn assess(branch: Branch, is_kept: Bool, terms: Terms, now: Moment) -> Standing {
+  claim if result is :quoted(quote) { not is_kept and quote.is_right(branch, terms, now) }
 
   // A branch is passed over only for one of these reasons.
   claim match result {
     :quoted(_) => true
     :doubtful => branch.is_doubtful
+    :kept => is_kept
     :undated => branch.activity is none
     :recent => branch.activity is some(activity)
       and every band in terms.recall_odds { idle_days(activity.last, now) < band.idle_days }
@@ -48,6 +50,7 @@ pub fn assess(branch: Branch, terms: Terms, now: Moment) -> Standing {
   }
 
   if branch.is_doubtful { return :doubtful }
+  if is_kept { return :kept }
   last_active = branch.activity?.last else return :undated
   odds = terms.odds_after(idle_days(last_active, now)) else return :recent
   if max(branch.space.stored, branch.space.freed) > Int.max_value() { return :too_large }
@@ -79,6 +82,19 @@ pub spec fn Bundle.is_honest(self, tree: Tree, terms: Terms, now: Moment) -> Boo
 pub spec fn are_apart(tree: Tree, bundles: [Bundle]) -> Bool {
   every i, inner in bundles {
     every j, outer in bundles { i == j or not tree.is_within(inner.folder, outer.folder) }
+  }
+}
+
+// Whether these bundles could all be sent, as they're quoted.
+pub spec fn is_allowed(
+  tree: Tree,
+  kept: [Size],
+  terms: Terms,
+  now: Moment,
+  bundles: [Bundle],
+) -> Bool {
+  are_apart(tree, bundles) and every bundle in bundles {
+    bundle.is_honest(tree, terms, now) and respects(tree, kept, bundle.folder)
   }
 }
 
@@ -119,7 +135,9 @@ pub data Plan {
   choice: Choice,
 }
 
-pub fn make(tree: Tree, terms: Terms, now: Moment) -> Plan {
+// `kept` has the folder of each keep that's in force.
+pub fn make(tree: Tree, terms: Terms, now: Moment, kept: [Size] = []) -> Plan {
+  require every folder in kept { folder < tree.folders.size }
   claim result.branches.size == tree.folders.size
 
   // No folder is in two bundles.
@@ -150,6 +168,13 @@ pub fn make(tree: Tree, terms: Terms, now: Moment) -> Plan {
     every doubt in tree.doubts { not tree.is_within(doubt.folder, bundle.folder) }
   }
 
+  // Nothing in a kept folder is sent, however deep it is.
+  claim every keep in kept {
+    every folder in 0..tree.folders.size {
+      if tree.is_within(folder, keep) { not is_sent(tree, result.bundles, folder) }
+    }
+  }
+
   // Nothing in a bundle was active after the date that it's priced by, or after now.
   claim every bundle in result.bundles {
     every at, folder in tree.folders {
@@ -165,16 +190,18 @@ pub fn make(tree: Tree, terms: Terms, now: Moment) -> Plan {
   // The plan never promises more space than the disk will get back.
   claim result.bundles.sum(bundle => bundle.quote.freed) <= released(tree, result.bundles)
 
-  // No other choice of whole branches saves more, and this is one of those choices.
-  claim are_apart(tree, result.bundles)
+  // No other choice of whole branches that respects the keeps saves more, and this is such a
+  // choice.
+  claim is_allowed(tree, kept, terms, now, result.bundles)
   claim every other: List<Bundle> {
-    if are_apart(tree, other) and every bundle in other { bundle.is_honest(tree, terms, now) } {
+    if is_allowed(tree, kept, terms, now, other) {
       total_saving(other) <= total_saving(result.bundles)
     }
   }
 
   branches = summarize(tree)
-  standings = branches.map(branch => assess(branch, terms, now))
+  is_kept = keeps.blocked(tree, branches, kept)
+  standings = List.filled_by(branches.size, at => assess(branches[at], is_kept[at], terms, now))
   offers = List.filled_by(branches.size, at => {
     Offer { end: branches[at].end, saving: standings[at].saving() }
   })
@@ -204,11 +231,11 @@ pub fn make(tree: Tree, terms: Terms, now: Moment) -> Plan {
 
   prove total_saving(bundles) == choose.total(offers, choice.picks)
   prove every other: List<Bundle> {
-    if are_apart(tree, other) and every bundle in other { bundle.is_honest(tree, terms, now) } {
+    if is_allowed(tree, kept, terms, now, other) {
       total_saving(other) <= choose.total(offers, choice.picks)
     }
   } by {
-    is_on_offer(tree, branches, terms, now, offers, other)
+    is_on_offer(tree, branches, kept, terms, now, offers, other)
   }
 
   proof nothing_is_freed_twice(tree, bundles)

@@ -8,8 +8,8 @@ fn tree_of(files: [File]) -> Tree {
   found
 }
 
-fn sent(found: Tree) -> List<Text> {
-  make(found, simple_terms(), now).bundles.map(b => "{found.path(b.folder)} {b.quote.saving}")
+fn sent(found: Tree, kept: [Size] = []) -> List<Text> {
+  make(found, simple_terms(), now, kept).bundles.map(b => "{found.path(b.folder)} {b.quote.saving}")
 }
 
 test "branches of one age go together, which pays one fee" {
@@ -29,6 +29,18 @@ test "a doubt holds back the branches around it, and no others" {
   var found = tree_of([file(10, 2000), file(20, 2000)])
   found.add_doubt(Doubt { folder: 1, name: "x", reason: :unreadable(:denied) })
   expect sent(found) == ["top/1 1700"]
+}
+
+test "a keep stops the branches that are, hold or lie within its folder, and no others" {
+  found = tree_of([file(10, 2000), file(20, 2000)])
+  expect sent(found, [1]) == ["top/1 1700"] and sent(found, [2, 2]) == ["top/0 700"]
+  expect sent(found, [0]).is_empty() and sent(found, [2, 1]).is_empty()
+}
+
+test "being kept is given before any other reason but a doubt" {
+  var found = tree_of([file(10, 2000), file(10, 5), File { ..file(10, 5), active: none }])
+  found.add_doubt(Doubt { folder: 1, name: "x", reason: :mount_point })
+  expect make(found, simple_terms(), now, [0]).standings == [:doubtful, :doubtful, :kept, :kept]
 }
 
 test "a future date isn't dormant, even where any age will do" {

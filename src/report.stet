@@ -136,6 +136,7 @@ fn if_whole(standing: Standing) -> Text {
   match standing {
     :quoted(quote) => money(quote.saving)
     :doubtful => "held back"
+    :kept => "kept"
     :undated => "no date"
     :recent => "too recent"
     :too_large => "too large"

@@ -62,7 +62,8 @@ fn spoiled_branches(
       true
     }
 
-    :quoted(quote) = assess(without_newest(branch, newest, is_freed), terms, now) else continue
+    rest = without_newest(branch, newest, is_freed)
+    :quoted(quote) = assess(rest, plan.standings[folder] is :kept, terms, now) else continue
 
     // A file whose date doesn't make the odds any worse isn't recent.
     if terms.odds_after(idle_days(newest.last, now)) is some(odds) and odds <= quote.odds {

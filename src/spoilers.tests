@@ -9,8 +9,8 @@ fn tree_of(files: [(Size, File)]) -> Tree {
   found
 }
 
-fn listed(found: Tree) -> List<Text> {
-  find(found, plan.make(found, simple_terms(), now), simple_terms(), now).map(spoiler => {
+fn listed(found: Tree, kept: [Size] = []) -> List<Text> {
+  find(found, plan.make(found, simple_terms(), now, kept), simple_terms(), now).map(spoiler => {
     paths = spoiler.places.map(place => found.path(place.folder, place.name)).join(" ")
     "{paths} spoils {found.path(spoiler.branch.folder)} by {spoiler.branch.gain}"
   })
@@ -37,6 +37,12 @@ test "a recent file isn't listed unless moving it alone would pay" {
   var found = tree_of([(1, file(1, 5)), (1, file(10, 2000))])
   found.add_doubt(Doubt { folder: 2, name: "", reason: :mount_point })
   expect listed(found).is_empty()
+}
+
+test "a branch that is, holds or lies within a kept folder isn't listed" {
+  found = tree_of([(1, file(1, 5)), (1, file(10, 2000)), (3, file(20, 2000))])
+  expect listed(found, [3]) == ["top/a/0 spoils top/a by 700"]
+  expect listed(found, [each(0, 1, 2)]).is_empty()
 }
 
 test "a file that only makes the odds worse can spoil a branch" {

@@ -9,15 +9,16 @@ proof fn honest_quote_is_found(
   bundle: Bundle,
 ) {
   require summarizes(tree, branches), bundle.is_honest(tree, terms, now)
-  claim assess(branches[bundle.folder], terms, now) == :quoted(bundle.quote)
+  claim assess(branches[bundle.folder], false, terms, now) == :quoted(bundle.quote)
 
   date_is_exact(tree, branches, bundle.folder, bundle.quote.last_active)
 }
 
-// Any honest bundles that don't overlap are a choice that the chooser had, at the same savings.
+// Any bundles that could be sent together are a choice that the chooser had, at the same savings.
 proof fn is_on_offer(
   tree: Tree,
   branches: [Branch],
+  kept: [Size],
   terms: Terms,
   now: Moment,
   offers: [Offer],
@@ -25,10 +26,13 @@ proof fn is_on_offer(
 ) {
   require summarizes(tree, branches), offers.size == branches.size
   require every at, offer in offers {
-    offer.end == branches[at].end and offer.saving == assess(branches[at], terms, now).saving()
+    offer.end == branches[at].end
+      and if respects(tree, kept, at) {
+        offer.saving == assess(branches[at], false, terms, now).saving()
+      }
   }
 
-  require are_apart(tree, bundles), every bundle in bundles { bundle.is_honest(tree, terms, now) }
+  require is_allowed(tree, kept, terms, now, bundles)
   claim choose.is_choice(offers, bundles.map(bundle => bundle.folder))
   claim total_saving(bundles) == choose.total(offers, bundles.map(bundle => bundle.folder))
 
