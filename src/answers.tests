@@ -1,3 +1,5 @@
+import ./tree { Doubt }
+
 fn day(text: Str) -> Date { Date.parse(text) else panic("the tests' days are real") }
 
 const today = day("2027-03-01")
@@ -71,4 +73,54 @@ test "today is a day to finish on, and the last that a keep until then is in for
 test "whatever follows a keep, it's read or the file is refused" (rest: List<u8>) {
   answers = parse(concat(["keep always a\n", rest]), today) catch _ { return }
   expect answers[0] == Answer { line: 1, wish: :keep_always, path: "a" }
+}
+
+// Makes a, a/b and c below the top, which also has a mount point, an unreadable file and a file
+// from the future. The listing of `a` failed partway, and `c` has changed.
+fn site_of(path: Str, top: Str = "lab") -> Site {
+  var found = Tree.new(top)
+  for (parent, name) in [(0, "a"), (1, "b"), (0, "c")] { _ = found.add_folder(parent, name) }
+  found.add_doubt(Doubt { folder: 0, name: "disk", reason: :mount_point })
+  found.add_doubt(Doubt { folder: 0, name: "secret", reason: :unreadable(:denied) })
+  found.add_doubt(Doubt { folder: 0, name: "soon", reason: :future_date(Moment.epoch()) })
+  found.add_doubt(Doubt { folder: 1, name: "", reason: :unreadable(:other) })
+  found.add_doubt(Doubt { folder: 3, name: "", reason: :changed })
+  locate(found, parse("keep always {path}", today))[0].site
+}
+
+test "a path starts with the top as the tables show it" {
+  (top, inner) = each(
+    ("lab", "lab/a/b"),
+    ("lab/", "lab/a/b"),
+    ("./lab//", "./lab//a/b"),
+    ("/", "/a/b"),
+    (".", "./a/b"),
+  )
+  slash = each("", "/")
+  expect site_of(top + slash, top) == :folder(0) and site_of(inner + slash, top) == :folder(2)
+}
+
+test "a path at or beneath something unreadable, or a mount point, counts as found" {
+  expect site_of(each("lab/disk", "lab/disk/x/y", "lab/secret", "lab/a/x", "lab/a/b/x")) == :unseen
+  expect site_of("lab/a") == :folder(1)
+}
+
+test "no other path does" {
+  expect site_of(each("lab/b", "lab/soon", "lab/c/x", "lab/disk2", "labc", "c", "/", "./lab/c"))
+    == :missing
+  expect site_of("lab", "lab/x") == :missing
+}
+
+test "a path can't count as found by leaving something unreadable again" {
+  expect site_of(each("lab/disk/../c", "lab/a/./b", "lab/a//b", "lab/a//")) == :missing
+}
+
+test "only a keep in force has to be found" {
+  source = "keep 2027-02-28 lab/x\nfinished 2027-02-28 lab/x\nkeep 2027-03-01 lab\n"
+  expect kept_folders(locate(Tree.new("lab"), parse(source, today)), today) == [0]
+
+  typo = parse("{source}keep 2027-03-01 lab/x", today)
+  expect kept_folders(locate(Tree.new("lab"), typo), today) fails LostKeeps {
+    answers: [Answer { line: 4, .. }],
+  }
 }

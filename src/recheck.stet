@@ -167,14 +167,9 @@ fn recheck(top: io.Folder, first: Scan) -> List<Doubt> {
   count = first.tree.folders.size
   var second = Recheck {
     first,
-    subfolders: Map(),
+    subfolders: first.tree.subfolders(),
     unsettled: List.filled(count, 0),
     is_in_place: List.filled_by(count, at => at == 0),
-  }
-
-  for at in 1..count {
-    folder = first.tree.folders[at]
-    second.subfolders[(folder.parent, folder.name)] = at
   }
 
   second.listings[0] = Listing.new(file_details.metadata_of(top))

@@ -251,6 +251,13 @@ pub fn Tree.add_doubt(edit self, take doubt: Doubt) {
   @doubts.push(doubt)
 }
 
+// Returns each folder's position, by its parent and its name.
+pub fn Tree.subfolders(self) -> Map<(Size, Text), Size> {
+  var positions = Map<(Size, Text), Size>()
+  for at in 1..@folders.size { positions[(@folders[at].parent, @folders[at].name)] = at }
+  positions
+}
+
 // Returns the path of a folder, or of the entry `name` in it, starting with the top's name.
 pub fn Tree.path(self, folder: Size, name: Str = "") -> Text {
   var names = List<Str>(), at = folder
