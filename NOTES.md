@@ -69,6 +69,7 @@
   inside any line, even a comment, since a keep could hide behind it. White space is Unicode's.
 - An answer's path is matched by its spelling, and never looked up on the disk. One that's above the top,
   or has `.`, `..` or a doubled slash below the top, isn't found, even beneath something unreadable.
+- `--answers` is refused if it's given twice, since the first file's keeps would be lost.
 - The first malformed line is refused before the walk. Keeps that aren't found are all listed after it.
 - A file is finished if any answer for a folder around it covers its date, which is the one that `--atime`
   and `--ctime` choose. "newer work" goes by that line's own day, even if another line covers the file.

@@ -3,6 +3,8 @@ import cli
 import file_details
 import io
 import system
+import time
+import ./answers
 import ./plan
 import ./report
 import ./scan
@@ -13,6 +15,7 @@ import ./terms
 data Options {
   folder: cli.File,
   terms: cli.File,        // the prices and recall odds, as JSON
+  answers: cli.File?,     // the folders that their owners keep, or have finished with
   show: Show = :summary,  // what to print
   litter: List<Text>,     // also ignore the dates of files with such names, as in '*.pek'
   atime: Bool,            // count reading a file as activity
@@ -22,7 +25,11 @@ data Options {
 type Show = summary | decisions | paths0
 
 Options is cli.Cli {
-  folder as "FOLDER", terms as "-t --terms FILE", show as "--show", litter as "--litter PATTERN"
+  folder as "FOLDER",
+  terms as "-t --terms FILE",
+  answers as "--answers FILE",
+  show as "--show",
+  litter as "--litter PATTERN"
 }
 
 const partly_unreadable: u8 = 1
@@ -40,12 +47,30 @@ fn name_of(folder: cli.File) -> Text {
   if is_link { io.real_path(folder.path()) } else { folder.text() }
 }
 
+fn refuse_line(line: Int, why: Str) -> u8 {
+  stop(cannot_start, "line {line} of the answers: {why}")
+}
+
 fn main() -> u8 {
   claim never uses files except [files.read]
 
   options = cli.read<Options>("coldsurvey") catch e { return cli.report(e) }
   source = io.read(options.terms.path()) catch e { return stop(cannot_start, "{e}") }
   figures = terms.parse(source) catch e { return stop(cannot_start, "{options.terms.text()}: {e}") }
+
+  // Taking just the last, as for other options, would drop the first one's keeps in silence.
+  if Env.args().count(arg => arg.cut('=').0 == "--answers") > 1 {
+    return stop(cannot_start, "--answers can only be given once")
+  }
+
+  today = time.date(Clock.now())
+  given = if options.answers is some(file) {
+    text = io.read(file.path()) catch e { return stop(cannot_start, "{e}") }
+    answers.parse(text, today) catch e { return refuse_line(e.line, e.problem.message) }
+  } else {
+    List<answers.Answer>()
+  }
+
   policy = scan.Policy {
     litter_patterns: options.litter,
     counts_atime: options.atime,
@@ -56,8 +81,17 @@ fn main() -> u8 {
     return stop(cannot_start, "{e}")
   }
 
+  located = answers.locate(tree, given)
+  kept = answers.kept_folders(located, today) catch lost {
+    for keep in lost.answers {
+      _ = refuse_line(keep.line, "the survey found no folder to keep at {report.shown(keep.path)}")
+    }
+
+    return cannot_start
+  }
+
   now = Clock.now()
-  chosen = plan.make(tree, figures, now)
+  chosen = plan.make(tree, figures, now, kept)
   output = match options.show {
     :summary => {
       report.summary(tree, chosen, figures, spoilers.find(tree, chosen, figures, now)).into_bytes()

@@ -253,6 +253,90 @@ test "a reader that goes away ends the tool with 141" with scenarios {
   })
 }
 
+// The machine's clock says 2027-03-01.
+fn answered(lines: Str, options: Str = "") -> CommandResult {
+  write_file("answers", lines)
+  survey("--answers answers {options}")
+}
+
+fn sent_with(lines: Str) -> List<Text> {
+  result = answered(lines, "--show paths0")
+  expect result.exit_code == 0 and result.stderr == ""
+  result.stdout.split('\0').filter(path => path != "").map(path => copy path)
+}
+
+test "nothing in a kept folder is sent, whatever else is said of it" with scenarios {
+  with_lab(
+    [("a/ref/x", 1, 2000), ("a/ref/sub/x", 1, 2000), ("a/ref2/x", 1, 2000), ("b/x", 1, 2000)],
+    () => {
+      expect sent_with("keep always lab/a/ref\nfinished 2027-03-01 lab/a/ref/sub\n")
+        == ["lab/a/ref2", "lab/b"]
+    },
+  )
+}
+
+test "a keep is in force to the end of its day, and then does nothing" with scenarios {
+  with_lab([("a/x", 1, 2000), ("b/x", 1, 2000)], () => {
+    expect sent_with("keep 2027-03-01 lab/a") == ["lab/b"]
+    expect sent_with("keep 2027-02-28 lab/a") == ["lab"]
+    expect sent_with(
+      "# from the spring round\r\n\r\nkeep 2020-02-29 lab/a\r\nkeep 2020-02-29 lab/gone\r\n"
+    ) == ["lab"]
+  })
+}
+
+test "a kept folder is named as the tables show it" with scenarios {
+  with_lab([("old data/x", 1, 2000), ("old data /x", 1, 2000)], () => {
+    expect sent_with("  keep\t2999-12-31   lab/old data\\x20/ \n") == ["lab/old data"]
+  })
+}
+
+test "the decisions say that a branch is kept, even if it has no date" with scenarios {
+  with_lab([("a/.DS_Store", 1, 0)], () => {
+    expect answered("keep always lab/a\n", "--show decisions") == CommandResult {
+      stdout: """
+        SAVES  IF WHOLE  DECISION  LAST ACTIVE  BRANCH
+         0.00      kept  leave     -            lab
+
+        """,
+    }
+  })
+}
+
+test "each keep of a typo, a file or a link is refused, whatever was to be shown" with scenarios {
+  with_lab([("a/x", 1, 2000), ("ref/x", 1, 2000)], () => {
+    file_details.make_symlink("/here/lab/a", "lab/link")
+    lines = "keep always lab/a\nkeep always lab/refs\nkeep always lab/a/x\nkeep 2027-03-01 lab/link"
+    expect answered(lines, "--show {each(Show.all).name}") == CommandResult {
+      exit_code: 2,
+      stderr: """
+        coldsurvey: line 2 of the answers: the survey found no folder to keep at lab/refs
+        coldsurvey: line 3 of the answers: the survey found no folder to keep at lab/a/x
+        coldsurvey: line 4 of the answers: the survey found no folder to keep at lab/link
+
+        """,
+    }
+  })
+}
+
+test "answers that can't be read or understood stop the survey" with scenarios {
+  with_lab([("a/x", 1, 2000)], () => {
+    write_file("early", "# too early to say\n\nfinished 2999-12-31 lab/a\n")
+    write_file("bad", "keep lab/a")
+    write_file("good", "keep always lab/a")
+    for (files, message) in [
+      ("x", `"x": no such file or folder`),
+      ("early", "line 3 of the answers: the day that it was finished is after today"),
+      ("bad", "line 1 of the answers: expected keep or finished, then a day, and then a path"),
+      ("good --answers good", "--answers can only be given once"),
+      ("good --answers=good", "--answers can only be given once"),
+    ] {
+      expect survey("--answers {files}")
+        == CommandResult { exit_code: 2, stderr: "coldsurvey: {message}\n" }
+    }
+  })
+}
+
 fn check_summary(seen: Seen, report: Str) {
   var sections = report.split_text("\n\n").map(section => lines_of(section))
   expect sections.remove(0) == [expected.count_line(seen.world)]

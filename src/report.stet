@@ -40,7 +40,7 @@ fn show_name(edit text: Text, name: Str) {
 
 // Shows a path so that no name can forge a line, steer the terminal or hide part of itself. No two
 // are spelled the same, though some can look alike.
-fn shown(path: Str) -> Text {
+pub fn shown(path: Str) -> Text {
   var text = ""
   for name in path.split('/') {
     show_name(edit text, name)
