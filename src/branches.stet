@@ -16,6 +16,7 @@ pub data Branch {
 pub spec fn Branch.covers(self, inner: Branch) -> Bool {
   inner.end <= @end
     and is_no_later(inner.activity?.last, @activity?.last)
+    and is_no_later(inner.activity?.idle_since, @activity?.idle_since)
     and (@is_doubtful or not inner.is_doubtful)
 }
 
@@ -35,6 +36,7 @@ spec fn cover_own_folders(tree: Tree, branches: [Branch]) -> Bool {
     and every at in 0..branches.size {
       at < branches[at].end <= branches.size
         and is_no_later(tree.folders[at].activity?.last, branches[at].activity?.last)
+        and is_no_later(tree.folders[at].activity?.idle_since, branches[at].activity?.idle_since)
     }
     and every doubt in tree.doubts { branches[doubt.folder].is_doubtful }
 }
@@ -43,7 +45,11 @@ spec fn cover_own_folders(tree: Tree, branches: [Branch]) -> Bool {
 spec fn Branch.stays_inside(self, tree: Tree, at: Int) -> Bool {
   tree.is_within(@end - 1, at)
     and if @activity is some(activity) {
-      tree.is_within(activity.folder, at) and activity.is_among(tree.entries)
+      tree.is_within(activity.folder, at)
+        and activity.is_among(tree.entries)
+        and any entry in tree.entries {
+          tree.is_within(entry.folder, at) and entry.file.active == activity.last
+        }
     }
     and if @is_doubtful {
       any doubt in tree.doubts { tree.is_within(doubt.folder, at) }
@@ -174,10 +180,12 @@ pub proof fn run_is_exact(tree: Tree, branches: [Branch], inner: Int, outer: Int
 pub proof fn date_is_exact(tree: Tree, branches: [Branch], at: Int, date: Moment) {
   require summarizes(tree, branches), 0 <= at < branches.size
   claim tree.was_last_active(at, date) == (branches[at].activity?.last == date)
+  claim tree.is_idle_since(at, date) == (branches[at].activity?.idle_since == date)
 
   prove every entry in tree.entries {
     if tree.is_within(entry.folder, at) {
       is_no_later(entry.file.active, branches[at].activity?.last)
+        and is_no_later(entry.file.idle_since(), branches[at].activity?.idle_since)
     }
   } by {
     reaches_any_depth(tree, branches, entry.folder, at)

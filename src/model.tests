@@ -20,6 +20,7 @@ pub data World {
   names: List<Name>,
   doubtful: List<Text>,
   kept: List<Text> = [],
+  finished: List<(Text, Int)> = [],  // each folder, and how many days ago it was finished
 }
 
 pub fn World.names_in(self, branch: Str) -> List<Name> {
@@ -34,7 +35,20 @@ pub fn World.idle_days(self, branch: Str) -> Int? {
   @names_in(branch).filter(n => not n.is_litter).map(n => @contents[n.contents].idle_days).min()
 }
 
-pub fn World.odds(self, branch: Str) -> Int? { @prices.odds(try @idle_days(branch)) }
+fn World.is_finished(self, name: Name) -> Bool {
+  @finished.any(((folder, days)) => {
+    name.folder.starts_with(folder) and @contents[name.contents].idle_days >= days
+  })
+}
+
+pub fn World.odds(self, branch: Str) -> Int? {
+  last_band = try @prices.bands.map(band => band.0).max()
+  ages = @names_in(branch).filter(name => not name.is_litter).map(name => {
+    if @is_finished(name) { last_band } else { @contents[name.contents].idle_days }
+  })
+
+  @prices.odds(try ages.min())
+}
 
 // Returns the bytes that sending the branch would free, and those that it would store.
 pub fn World.bytes(self, branch: Str) -> (Int, Int) {
@@ -180,6 +194,10 @@ fn World.add_answers(edit self, edit rng: random.Rng) {
   for _ in 0..rng.below(1 + @folders.size / 3) {
     @kept.push(@folders[max(rng.below(@folders.size), rng.below(@folders.size))])
   }
+
+  for _ in 0..rng.below(4) {
+    @finished.push((@folders[rng.below(@folders.size)], [0, 1, 99, 100, 1000][rng.below(5)]))
+  }
 }
 
 // A file's name in the tree is the number of its contents, and then its own.
@@ -202,6 +220,7 @@ fn tree_of(world: World) -> Tree {
         size: contents.size,
         allocated: contents.allocated,
         active: days_ago(contents.idle_days),
+        is_finished: world.is_finished(name),
       }
 
       if name.is_litter { entry.active = none }
@@ -231,6 +250,7 @@ fn compare(seed: Int, has_random_terms: Bool, has_answers: Bool) -> (Int, Int) {
   expect not overlap(sent) and sent == world.bundles()
   for i, bundle in chosen.bundles {
     expect world.saving(sent[i]) == Int(bundle.quote.saving) and bundle.quote.saving > 0
+    expect world.idle_days(sent[i]).map(days => days_ago(days)) == bundle.quote.last_active
   }
 
   expect chosen.bundles.sum(bundle => bundle.quote.saving) == world.best_within("/")

@@ -12,6 +12,7 @@ pub data Quote {
   stored: ByteCount,
   freed: ByteCount,
   last_active: Moment,
+  idle_since: Moment,
   odds: Odds,
   saving: Cents,
 }
@@ -29,9 +30,11 @@ pub fn idle_days(last_active: Moment, now: Moment) -> Int {
 pub spec fn Quote.is_right(self, branch: Branch, terms: Terms, now: Moment) -> Bool {
   not branch.is_doubtful
     and branch.activity?.last == @last_active
+    and @last_active.seconds() <= now.seconds()
+    and branch.activity?.idle_since == @idle_since
     and @stored == branch.space.stored
     and @freed == branch.space.freed
-    and terms.odds_after(idle_days(@last_active, now)) == @odds
+    and terms.odds_after(idle_days(@idle_since, now)) == @odds
     and @saving == terms.saving(@freed, @stored, @odds)
 }
 
@@ -45,18 +48,22 @@ pub fn assess(branch: Branch, is_kept: Bool, terms: Terms, now: Moment) -> Stand
     :kept => is_kept
     :undated => branch.activity is none
     :recent => branch.activity is some(activity)
-      and every band in terms.recall_odds { idle_days(activity.last, now) < band.idle_days }
+      and (activity.last.seconds() > now.seconds()
+        or every band in terms.recall_odds { idle_days(activity.idle_since, now) < band.idle_days })
     :too_large => max(branch.space.stored, branch.space.freed) > Int.max_value()
   }
 
   if branch.is_doubtful { return :doubtful }
   if is_kept { return :kept }
-  last_active = branch.activity?.last else return :undated
-  odds = terms.odds_after(idle_days(last_active, now)) else return :recent
+  activity = branch.activity else return :undated
+  (last_active, idle_since) = (activity.last, activity.idle_since)
+  if last_active.seconds() > now.seconds() { return :recent }  // even if that file is finished
+  odds = terms.odds_after(idle_days(idle_since, now)) else return :recent
   if max(branch.space.stored, branch.space.freed) > Int.max_value() { return :too_large }
 
   (stored, freed) = (Int(branch.space.stored), Int(branch.space.freed))
-  :quoted(Quote { stored, freed, last_active, odds, saving: terms.saving(freed, stored, odds) })
+  saving = terms.saving(freed, stored, odds)
+  :quoted(Quote { stored, freed, last_active, idle_since, odds, saving })
 }
 
 // A branch with no quote is offered at no saving, so it's never chosen.
@@ -72,9 +79,11 @@ pub spec fn Bundle.is_honest(self, tree: Tree, terms: Terms, now: Moment) -> Boo
   @folder < tree.folders.size
     and (every doubt in tree.doubts { not tree.is_within(doubt.folder, @folder) })
     and tree.was_last_active(@folder, @quote.last_active)
+    and @quote.last_active.seconds() <= now.seconds()
+    and tree.is_idle_since(@folder, @quote.idle_since)
     and @quote.stored == tree.bytes_in(@folder, :stored)
     and @quote.freed == tree.bytes_in(@folder, :freed)
-    and terms.odds_after(idle_days(@quote.last_active, now)) == @quote.odds
+    and terms.odds_after(idle_days(@quote.idle_since, now)) == @quote.odds
     and @quote.saving == terms.saving(@quote.freed, @quote.stored, @quote.odds)
 }
 
@@ -175,13 +184,33 @@ pub fn make(tree: Tree, terms: Terms, now: Moment, kept: [Size] = []) -> Plan {
     }
   }
 
-  // Nothing in a bundle was active after the date that it's priced by, or after now.
+  // Nothing in a bundle was active after the date that's shown for it, or after now.
   claim every bundle in result.bundles {
     every at, folder in tree.folders {
       if tree.is_within(at, bundle.folder) and folder.activity?.last is some(active) {
         active <= bundle.quote.last_active and active.seconds() <= now.seconds()
       }
     }
+  }
+
+  // Only a finished file can be newer than the date that its bundle is priced by.
+  claim every bundle in result.bundles {
+    every entry in tree.entries {
+      if tree.is_within(entry.folder, bundle.folder) and entry.file.active is some(active) {
+        entry.file.is_finished or active <= bundle.quote.idle_since
+      }
+    }
+  }
+
+  // A bundle whose real files are all finished has the last odds, if the clock is past 1970.
+  claim every bundle in result.bundles {
+    is_finished = every entry in tree.entries {
+      not tree.is_within(entry.folder, bundle.folder)
+        or entry.file.active is none
+        or entry.file.is_finished
+    }
+
+    if is_finished and now.seconds() >= 0 { terms.recall_odds.last()?.odds == bundle.quote.odds }
   }
 
   // Each bundle's date and sizes are those of its own files.
@@ -225,8 +254,10 @@ pub fn make(tree: Tree, terms: Terms, now: Moment, kept: [Size] = []) -> Plan {
 
   prove every bundle in bundles {
     tree.was_last_active(bundle.folder, bundle.quote.last_active)
+      and tree.is_idle_since(bundle.folder, bundle.quote.idle_since)
   } by {
     date_is_exact(tree, branches, bundle.folder, bundle.quote.last_active)
+    date_is_exact(tree, branches, bundle.folder, bundle.quote.idle_since)
   }
 
   prove total_saving(bundles) == choose.total(offers, choice.picks)

@@ -1,4 +1,4 @@
-import ./samples { days_ago, file, now, simple_terms }
+import ./samples { days_ago, file, finished, now, simple_terms }
 import ./tree { Doubt, File }
 
 // The top folder, with a subfolder for each of these files.
@@ -41,6 +41,26 @@ test "being kept is given before any other reason but a doubt" {
   var found = tree_of([file(10, 2000), file(10, 5), File { ..file(10, 5), active: none }])
   found.add_doubt(Doubt { folder: 1, name: "x", reason: :mount_point })
   expect make(found, simple_terms(), now, [0]).standings == [:doubtful, :doubtful, :kept, :kept]
+}
+
+test "a finished file has the last odds in every branch that holds it, and keeps its date" {
+  found = tree_of([finished(file(10, 5)), file(20, 2000)])
+  expect sent(found) == ["top 2700"]
+  expect make(found, simple_terms(), now).bundles[0].quote.last_active == days_ago(5)
+
+  patient = Terms { ..simple_terms(), recall_odds: [terms.Band { idle_days: 1_000_000, odds: 0 }] }
+  expect make(found, patient, now).bundles.map(bundle => bundle.folder) == [1]
+}
+
+test "the other files count as usual, and finished litter gives no date" {
+  expect sent(tree_of([finished(file(10, 5)), file(5, 200)])) == ["top 800"]
+  expect sent(tree_of([finished(file(10, 5)), file(20, 7)])) == ["top/0 700"]
+  expect sent(tree_of([File { ..finished(file(10, 5)), active: none }])).is_empty()
+}
+
+test "being finished lifts no keep, and no future date" {
+  found = tree_of([finished(file(10, 0))])
+  expect sent(found, [1]).is_empty() and make(found, simple_terms(), now - 1s).bundles.is_empty()
 }
 
 test "a future date isn't dormant, even where any age will do" {

@@ -31,3 +31,5 @@ pub fn file(gigabytes: Int, idle_days: Int) -> File {
 pub fn linked(alone: File, number: Int, name_count: Int) -> File {
   File { ..alone, inode: Inode { device: 1, number, name_count, changed: now } }
 }
+
+pub fn finished(recent: File) -> File { File { ..recent, is_finished: true } }

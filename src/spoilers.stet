@@ -29,7 +29,8 @@ fn Culprit.places(self, tree: Tree) -> List<Place> {
   }
 }
 
-// Returns the branch as it would be without its newest file, under any of its names.
+// Returns the branch as it would be without its newest file, under any of its names. The true date
+// of the rest isn't known, or shown, so the date that counts stands in for it.
 fn without_newest(branch: Branch, newest: Activity, is_freed: Bool) -> Branch {
   lost = Space {
     stored: -newest.file.size,
@@ -39,7 +40,7 @@ fn without_newest(branch: Branch, newest: Activity, is_freed: Bool) -> Branch {
   Branch {
     ..branch,
     space: branch.space.plus(lost),
-    activity: newest.runner_up.map(last => Activity { ..newest, last }),
+    activity: newest.runner_up.map(last => Activity { ..newest, last, idle_since: last }),
   }
 }
 
@@ -66,13 +67,13 @@ fn spoiled_branches(
     :quoted(quote) = assess(rest, plan.standings[folder] is :kept, terms, now) else continue
 
     // A file whose date doesn't make the odds any worse isn't recent.
-    if terms.odds_after(idle_days(newest.last, now)) is some(odds) and odds <= quote.odds {
+    if terms.odds_after(idle_days(newest.idle_since, now)) is some(odds) and odds <= quote.odds {
       continue
     }
 
     gain = quote.saving - plan.saving_within(folder)
     if gain > 0 {
-      spoiled = Spoiled { folder, date: newest.last, quote, gain }
+      spoiled = Spoiled { folder, date: newest.idle_since, quote, gain }
       found.get_or_insert(culprit_of(newest), []).push(spoiled)
     }
   }

@@ -1,4 +1,4 @@
-import ./samples { file, linked, now, simple_terms }
+import ./samples { file, finished, linked, now, simple_terms }
 import ./tree { Doubt, File }
 
 // Makes top, top/a, top/a/b and top/c, with each file in the folder at its position.
@@ -43,6 +43,20 @@ test "a branch that is, holds or lies within a kept folder isn't listed" {
   found = tree_of([(1, file(1, 5)), (1, file(10, 2000)), (3, file(20, 2000))])
   expect listed(found, [3]) == ["top/a/0 spoils top/a by 700"]
   expect listed(found, [each(0, 1, 2)]).is_empty()
+}
+
+test "a finished file isn't recent, so an older one can be lone" {
+  expect listed(tree_of([(0, finished(file(10, 1))), (0, file(1, 5))]))
+    == ["top/1 spoils top by 700"]
+}
+
+test "a file that's finished under one name is still recent under another" {
+  twin = linked(file(1, 5), 1, 2)
+  files: List<(Size, File)> = [(1, finished(twin)), (3, twin)]
+  expect listed(tree_of(files + [(0, file(10, 2000))])) == ["top/a/0 top/c/1 spoils top by 700"]
+
+  // Moving both names out would leave nothing with a date.
+  expect listed(tree_of(files + [(0, File { ..file(10, 2000), active: none })])).is_empty()
 }
 
 test "a file that only makes the odds worse can spoil a branch" {

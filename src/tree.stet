@@ -10,7 +10,22 @@ pub data Inode { device: Int, number: Int, name_count: Int, changed: Moment }
 
 // Anything that isn't a folder. `allocated` is its space on this disk, and `size` is its length,
 // which is what a bundle has to hold. `active` is none for litter.
-pub data File { size: ByteCount, allocated: ByteCount, active: Moment?, inode: Inode? = none }
+pub data File {
+  size: ByteCount,
+  allocated: ByteCount,
+  active: Moment?,
+  inode: Inode? = none,
+  is_finished: Bool = false,  // whether an owner's answer covers its date, under this name
+}
+
+// This is over 1,000,000 days before 1970, so it's old enough for any entry of `recall_odds`.
+const long_ago = Moment.from_seconds(-100_000_000_000)
+
+// Returns the date that its age is counted from, or none for litter.
+pub fn File.idle_since(self) -> Moment? {
+  date = try @active
+  if @is_finished { long_ago } else { date }
+}
 
 // One name of a file, and the folder that it's in.
 pub data Place { folder: Size, name: Text }
@@ -99,10 +114,17 @@ pub type Tree {
   // A folder's activity is that of its newest file, litter aside.
   claim every entry in @entries {
     is_no_later(entry.file.active, @folders[entry.folder].activity?.last)
+      and is_no_later(entry.file.idle_since(), @folders[entry.folder].activity?.idle_since)
   }
 
   claim every at, folder in @folders {
     if folder.activity is some(activity) { activity.folder == at and activity.is_among(@entries) }
+  }
+
+  claim every at, folder in @folders {
+    if folder.activity is some(activity) {
+      any entry in @entries { entry.folder == at and entry.file.active == activity.last }
+    }
   }
 
   // A folder's totals are those of the names in it.
@@ -145,6 +167,16 @@ pub spec fn Tree.was_last_active(self, branch: Int, date: Moment) -> Bool {
   })
     and every entry in @entries {
       if @is_within(entry.folder, branch) { is_no_later(entry.file.active, date) }
+    }
+}
+
+// The same, for the dates that the files' ages are counted from.
+pub spec fn Tree.is_idle_since(self, branch: Int, date: Moment) -> Bool {
+  (any entry in @entries {
+    @is_within(entry.folder, branch) and entry.file.idle_since() == date
+  })
+    and every entry in @entries {
+      if @is_within(entry.folder, branch) { is_no_later(entry.file.idle_since(), date) }
     }
 }
 
@@ -231,8 +263,9 @@ pub fn Tree.add_file(edit self, at: Size, name: Str, file: File) {
   @entries = proof_only(@entries + [Entry { folder: at, name, file }])
   edit folder = @folders[at]
   folder.files += 1
-  if file.active is some(last) {
-    folder.activity = combined(folder.activity, Activity { last, file, folder: at, name })
+  if file.active is some(last) and file.idle_since() is some(idle_since) {
+    folder.activity =
+      combined(folder.activity, Activity { last, idle_since, file, folder: at, name })
   }
 
   if file.inode is some(inode) {

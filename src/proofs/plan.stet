@@ -12,6 +12,7 @@ proof fn honest_quote_is_found(
   claim assess(branches[bundle.folder], false, terms, now) == :quoted(bundle.quote)
 
   date_is_exact(tree, branches, bundle.folder, bundle.quote.last_active)
+  date_is_exact(tree, branches, bundle.folder, bundle.quote.idle_since)
 }
 
 // Any bundles that could be sent together are a choice that the chooser had, at the same savings.
