@@ -98,7 +98,7 @@ pub fn parse(source: [u8], today: Date) -> List<Answer> {
 
 // Returns the names that lead from the top folder down to the answer's, or none if no table of this
 // survey could show its path.
-fn Answer.names_below(self, top: Str) -> List<Str>? {
+pub fn Answer.names_below(self, top: Str) -> List<Str>? {
   if @path == top or "{@path}/" == top { return [] }
   below = try @path.strip_prefix(if top.ends_with("/") { top } else { "{top}/" })
   names = below.split('/').list()

@@ -5,6 +5,7 @@ import io
 import system
 import time
 import ./answers
+import ./finished { Finished }
 import ./plan
 import ./report
 import ./scan
@@ -71,13 +72,15 @@ fn main() -> u8 {
     List<answers.Answer>()
   }
 
+  top = name_of(options.folder) catch e { return stop(cannot_start, "{e}") }
   policy = scan.Policy {
     litter_patterns: options.litter,
     counts_atime: options.atime,
     counts_ctime: options.ctime,
+    finished: Finished.new(given, top),
   }
 
-  tree = scan.read_tree(options.folder.path(), name_of(options.folder), policy) catch e {
+  tree = scan.read_tree(options.folder.path(), top, policy) catch e {
     return stop(cannot_start, "{e}")
   }
 

@@ -303,6 +303,43 @@ test "the decisions say that a branch is kept, even if it has no date" with scen
   })
 }
 
+test "a finished folder is sent with its true date, and later work is a lone file" with scenarios {
+  with_lab(
+    [("a/x", 5, 1), ("a/b/y", 5, 200), ("c/x", 10, 1), ("c/later", 1, 0), ("new", 1, 1)],
+    () => {
+      expect answered("finished 2027-02-28 lab/a\nfinished 2027-02-28 lab/c").stdout.starts_with("""
+        Surveyed 5 files in 4 folders.
+
+        Send 1 bundle, to save 37.96 over 1 month:
+        SAVES    FREES   STORES  FILES  ODDS  LAST ACTIVE  BRANCH
+        37.96  41.0 kB  41.0 kB      2   0.1  2027-02-28   lab/a
+
+        Each of these branches could go whole, and save more, but for one recent file:
+        GAINS    FREES  FILE'S DATE  BRANCH  FILE
+        37.96  41.0 kB  2027-03-01   lab/c   lab/c/later
+
+        """)
+    },
+  )
+}
+
+test "only files up to the finished day are finished, by the date that the options choose"
+    with scenarios {
+  with_lab([("a/x", 1, 5)], () => {
+    expect sent_with("finished 2020-01-01 lab\n").is_empty()
+    expect sent_with("finished 2027-02-28 lab") == ["lab"]
+    expect answered("finished 2027-02-28 lab", "--ctime --show paths0") == CommandResult {}
+  })
+}
+
+test "a file that's dated later today holds back a folder that was finished today" with scenarios {
+  with_lab([("a/x", 5, 0), ("b/x", 5, 0)], () => {
+    date = FileTime.of(Clock.now() + 1m)
+    file_details.set_times("lab/a/x", date, date)
+    expect sent_with("finished 2027-03-01 lab") == ["lab/b"]
+  })
+}
+
 test "each keep of a typo, a file or a link is refused, whatever was to be shown" with scenarios {
   with_lab([("a/x", 1, 2000), ("ref/x", 1, 2000)], () => {
     file_details.make_symlink("/here/lab/a", "lab/link")

@@ -7,6 +7,7 @@ import io
 import system
 import unix { FileIdentity, FileInfo, Metadata }
 import xxh
+import ./finished { Cover, Finished }
 import ./litter
 import ./terms { ByteCount }
 import ./tree { Doubt, File, Inode, Reason, Tree }
@@ -18,6 +19,7 @@ pub data Policy {
   litter_patterns: List<Text> = [],
   counts_atime: Bool = false,
   counts_ctime: Bool = false,
+  finished: Finished = Finished.new(),
 }
 
 fn Policy.date_of(self, details: Metadata) -> Moment {
@@ -38,13 +40,13 @@ fn Policy.is_litter(self, name: Str, is_folder: Bool) -> Bool {
   }
 }
 
-data Level { folder: Size, is_litter: Bool }
+data Level { folder: Size, is_litter: Bool, cover: Cover }
 
 type Scan {
   policy: Policy,
   tree: Tree,
   // The folders that lead down to the current entry, by depth.
-  trail: List<Level> = [Level { folder: 0, is_litter: false }],
+  trail: List<Level>,
   listings: Map<Size, Listing>,  // for each folder that isn't litter
   device: Int,
   mount: Int?,
@@ -108,12 +110,13 @@ fn inode_of(details: Metadata) -> Inode? {
 }
 
 // Returns none if the file system reports sizes that no file could have.
-fn file_of(details: Metadata, active: Moment?) -> File? {
+fn file_of(details: Metadata, active: Moment?, is_finished: Bool) -> File? {
   File {
     size: try ByteCount.of(details.size),
     allocated: try ByteCount.of(try details.blocks.checked_mul(bytes_per_block)),
     active,
     inode: inode_of(details),
+    is_finished,
   }
 }
 
@@ -126,14 +129,15 @@ fn Scan.add_entry(edit self, entry: WalkEntry, parent: Level, name: Str) -> Walk
   if not is_litter { @listings[parent.folder].add_name(name, is_folder) }
   if is_folder {
     folder = @tree.add_folder(parent.folder, name)
-    @trail.push(Level { folder, is_litter })
+    @trail.push(Level { folder, is_litter, cover: @policy.finished.enter(parent.cover, name) })
     if not is_litter { @listings[folder] = Listing.new(details, identity?.created) }
     @check_date(folder, "", details.modified.moment())
     return :enter
   }
 
   date = @policy.date_of(details)
-  file = file_of(details, if is_litter { none } else { date }) else fail Reason.unreadable(:invalid)
+  active: Moment? = if is_litter { none } else { date }
+  file = file_of(details, active, parent.cover.includes(date)) else fail Reason.unreadable(:invalid)
   @check_date(parent.folder, name, date)
   @tree.add_file(parent.folder, name, file)
   if not is_litter { @listings[parent.folder].add_file(details, date) }
@@ -174,6 +178,7 @@ fn Scan.new(top: io.Folder, name: Str, policy: Policy) -> Scan {
   var scan = Scan {
     policy,
     tree: Tree.new(name),
+    trail: [Level { folder: 0, is_litter: false, cover: policy.finished.top() }],
     listings: Map.of_pairs([(0, Listing.new(details))]),
     device: details.device,
     mount: identity_of(top.handle, top.name)?.mount,

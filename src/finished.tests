@@ -1,0 +1,30 @@
+fn at(text: Str) -> Moment { time.parse(text) else panic("the tests' times are real") }
+
+fn cover_of(lines: [Str], path: Str) -> Cover {
+  today = time.date(at("2027-03-01T00:00:00Z"))
+  finished = Finished.new(answers.parse(lines.join("\n"), today), "lab")
+  var cover = finished.top()
+  for name in path.words() { cover = finished.enter(cover, name) }
+  cover
+}
+
+test "a file is finished up to the end of the day, at any depth" {
+  cover = cover_of(["finished 2026-12-20 {each("lab", "lab/a/")}"], each("a", "a b c"))
+  expect cover.includes(at("2026-12-20T23:59:59.999999Z")) and cover.includes(Moment.epoch())
+  expect not cover.includes(at("2026-12-21T00:00:00Z"))
+}
+
+test "no other folder's files are, even if it has the same name" {
+  lines = ["finished 2026-12-20 lab/a/b", "finished 2026-12-20 other", "keep 2026-12-20 lab"]
+  expect not cover_of(lines, each("", "a", "b", "a bb", "a c b", "c a b")).includes(Moment.epoch())
+}
+
+test "the latest day counts, whichever line or folder has it" {
+  (early, late) = (
+    "finished 2020-01-01 {each("lab/a", "lab/a/b")}",
+    "finished 2026-12-20 {each("lab/a", "lab/a/b")}",
+  )
+  for lines in [[early, late], [late, early]] {
+    expect cover_of(lines, "a b").includes(at("2026-12-20T12:00:00Z"))
+  }
+}
