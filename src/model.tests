@@ -1,6 +1,7 @@
 // Compares whole surveys of small random trees with a slow model, which knows folders only by their
 // paths, tries every set of bundles, and calls none of the survey's code.
 import random
+import ./costs
 import ./plan
 import ./prices { Prices, random_prices, simple_prices }
 import ./samples { days_ago, gb, linked, now }
@@ -113,6 +114,13 @@ pub fn World.after_sending(self, sent: [Text]) -> (Int, Int) {
 
 pub fn World.without(self, contents: Size) -> World {
   World { ..self, names: @names.filter(name => name.contents != contents) }
+}
+
+// Returns how much more would be saved without one keep of this folder.
+pub fn World.cost(self, folder: Str) -> Int {
+  var freer = copy self
+  _ = freer.kept.remove(@kept.find_where(other => other == folder) else panic("it's kept"))
+  freer.best_within(@folders[0]) - @best_within(@folders[0])
 }
 
 // Returns what's gained by moving this file out and sending the branch, if it's a spoiler there.
@@ -260,6 +268,9 @@ fn compare(seed: Int, has_random_terms: Bool, has_answers: Bool) -> (Int, Int) {
   uncounted = chosen.uncounted(found)
   expect chosen.bundles.sum(bundle => bundle.quote.freed) + uncounted.between_bundles == freed
   expect uncounted.kept_outside == kept
+
+  cost_of = costs.of_keeps(found, chosen, figures, now, kept_folders)
+  expect kept_folders.map(at => Int(cost_of[at])) == world.kept.map(path => world.cost(path))
 
   listed = spoilers.find(found, chosen, figures, now)
   expect listed.map(spoiler => LoneFile {

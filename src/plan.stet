@@ -67,7 +67,7 @@ pub fn assess(branch: Branch, is_kept: Bool, terms: Terms, now: Moment) -> Stand
 }
 
 // A branch with no quote is offered at no saving, so it's never chosen.
-fn Standing.saving(self) -> Cents {
+pub fn Standing.saving(self) -> Cents {
   if self is :quoted(quote) { quote.saving } else { 0 }
 }
 
