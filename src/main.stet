@@ -5,7 +5,9 @@ import io
 import system
 import time
 import ./answers
+import ./costs
 import ./finished { Finished }
+import ./outcomes
 import ./plan
 import ./report
 import ./scan
@@ -97,7 +99,10 @@ fn main() -> u8 {
   chosen = plan.make(tree, figures, now, kept)
   output = match options.show {
     :summary => {
-      report.summary(tree, chosen, figures, spoilers.find(tree, chosen, figures, now)).into_bytes()
+      lone_files = spoilers.find(tree, chosen, figures, now)
+      cost_of = costs.of_keeps(tree, chosen, figures, now, kept)
+      answered = located.map(answer => outcomes.of(answer, chosen, cost_of, today))
+      report.summary(tree, chosen, figures, lone_files, answered).into_bytes()
     }
     :decisions => report.decisions(tree, chosen).into_bytes()
     :paths0 => report.raw_paths(tree, chosen)

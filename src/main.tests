@@ -340,6 +340,71 @@ test "a file that's dated later today holds back a folder that was finished toda
   })
 }
 
+test "the summary says what came of each answer" with scenarios {
+  with_lab([("a/x", 1, 0), ("b/x", 1, 0), ("c/.DS_Store", 1, 0)], () => {
+    write_file(
+      "terms",
+      `
+        {
+          "months": 36, "hot_per_gb_month": 1000000, "cold_per_gb_month": 0,
+          "store_per_bundle": 0, "recall_per_bundle": 0, "recall_per_gb": 0,
+          "recall_odds": [{"idle_days": 0, "odds": 0.1}]
+        }
+        `,
+    )
+    lines = """
+      keep always lab/a
+      keep always lab/b
+      # asked twice
+      keep 2999-12-31 lab/b/
+      keep 2020-02-29 lab/gone
+      finished 2020-01-01 lab/a
+      finished 2020-01-01 lab/sent
+      finished 2020-01-01 lab/c
+      """
+    expect answered(lines) == CommandResult {
+      stdout: """
+        Surveyed 3 files in 4 folders.
+
+        No branch is worth sending.
+
+        The owners' answers:
+        LINE   COSTS  ANSWER               STATE       PATH
+           1  147.45  keep always          in force    lab/a
+           2    0.00  keep always          in force    lab/b
+           4    0.00  keep 2999-12-31      in force    lab/b
+           5       -  keep 2020-02-29      lapsed      lab/gone
+           6       -  finished 2020-01-01  newer work  lab/a
+           7       -  finished 2020-01-01  not found   lab/sent
+           8       -  finished 2020-01-01  in force    lab/c
+
+        """,
+    }
+  })
+}
+
+test "the answers come before the warnings, and count as found beneath one" with scenarios {
+  with_lab([("secret/x", 5, 2000)], () => {
+    file_details.chmod("lab/secret", 0)
+    result = answered("keep always lab/secret/any\\x20\nfinished 2027-03-01 lab/secret")
+    expect result.exit_code == 1 and result.stdout.ends_with("""
+      The owners' answers:
+      LINE  COSTS  ANSWER               STATE     PATH
+         1   0.00  keep always          in force  lab/secret/any\\x20
+         2      -  finished 2027-03-01  in force  lab/secret
+
+      No branch that holds one of these is sent:
+      WHY                           PATH
+      unreadable: access is denied  lab/secret
+
+      """)
+  })
+}
+
+test "a file with no answers in it changes nothing" with scenarios {
+  with_lab([("a/x", 5, 2000), ("new", 1, 1)], () => { expect answered("# none yet\n") == survey() })
+}
+
 test "each keep of a typo, a file or a link is refused, whatever was to be shown" with scenarios {
   with_lab([("a/x", 1, 2000), ("ref/x", 1, 2000)], () => {
     file_details.make_symlink("/here/lab/a", "lab/link")

@@ -3,6 +3,8 @@ import printf
 import system
 import time
 import unicode
+import ./answers { Wish }
+import ./outcomes { Outcome, State }
 import ./plan { Plan, Standing }
 import ./spoilers { Spoiler }
 import ./terms { Cents, Terms }
@@ -111,6 +113,33 @@ fn lone_files(tree: Tree, found: [Spoiler]) -> Text {
     + lined_up(["GAINS", "FREES", "FILE'S DATE", "BRANCH", "FILE"], 2, rows)
 }
 
+fn wish_text(wish: Wish) -> Text {
+  match wish {
+    :keep_always => "keep always"
+    :keep_until(day) => "keep {day}"
+    :finished(day) => "finished {day}"
+  }
+}
+
+table state_text(state: State) -> Str {
+  :in_force   => "in force"
+  :lapsed     => "lapsed"
+  :not_found  => "not found"
+  :newer_work => "newer work"
+}
+
+fn owners_answers(tree: Tree, answered: [Outcome]) -> Text {
+  rows: List<List<Text>> = answered.map(Outcome { located, state, cost } => [
+    "{located.answer.line}",
+    if cost is some(cents) { money(cents) } else { "-" },
+    wish_text(located.answer.wish),
+    state_text(state),
+    shown(if located.site is :folder(at) { tree.path(at) } else { located.answer.path }),
+  ])
+
+  "The owners' answers:\n" + lined_up(["LINE", "COSTS", "ANSWER", "STATE", "PATH"], 2, rows)
+}
+
 // Returns none for a doubt that another row stands for.
 fn explain(reason: Reason) -> Text? {
   match reason {
@@ -169,11 +198,18 @@ pub fn raw_paths(tree: Tree, plan: Plan) -> List<u8> {
   plan.bundles.flat_map(bundle => system.raw_name_bytes(tree.path(bundle.folder) + "\0"))
 }
 
-pub fn summary(tree: Tree, plan: Plan, terms: Terms, found: [Spoiler]) -> Text {
+pub fn summary(
+  tree: Tree,
+  plan: Plan,
+  terms: Terms,
+  found: [Spoiler],
+  answered: [Outcome],
+) -> Text {
   files = plan.branches[0].files.with_noun("file", "files")
   folders = tree.folders.size.with_noun("folder", "folders")
   var sections: List<Text> = ["Surveyed {files} in {folders}.\n", bundles(tree, plan, terms)]
   if found.size > 0 { sections.push(lone_files(tree, found)) }
+  if answered.size > 0 { sections.push(owners_answers(tree, answered)) }
   if tree.doubts.size > 0 { sections.push(doubts(tree)) }
 
   sections.join("\n")

@@ -238,7 +238,7 @@ fn after_change(change: fn()) -> (List<Text>, List<Text>) {
   for doubt in recheck(top, scan) { scan.tree.add_doubt(doubt) }
 
   chosen = plan.make(scan.tree, simple_terms(), Clock.now())
-  summary = report.summary(scan.tree, chosen, simple_terms(), [])
+  summary = report.summary(scan.tree, chosen, simple_terms(), [], [])
   rows = (summary.cut_text("PATH\n").1 else "").lines().map(row => row.words().list().join(" "))
   var clear = List<Text>()
   for at, branch in chosen.branches {
