@@ -3,6 +3,7 @@ import file_details
 import io
 import random
 import system { FileTime }
+import time
 import server/scenarios { main_host, write_file }
 import ./model { Contents, Name, World }
 import ./prices { Prices, random_prices }
@@ -25,12 +26,23 @@ data Data {
   is_symlink: Bool,
 }
 
+// An owner's answer. A day that's still to come has negative `days_ago`, and "always" has none.
+pub data Said { is_keep: Bool, days_ago: Int?, path: Text }
+
+pub fn Said.is_keeping(self) -> Bool { @is_keep and not (@days_ago is some(days) and days > 0) }
+
+pub fn Said.wish(self) -> Text {
+  day = if @days_ago is some(days) { "{time.date(Clock.now() - 24h * days)}" } else { "always" }
+  "{if @is_keep { "keep" } else { "finished" }} {day}"
+}
+
 pub type Lab {
   prices: Prices,
   directories: List<Directory>,
   files: List<Data>,
   counts_atime: Bool,
   ignores_pek: Bool,
+  answers: List<Said> = [],
 }
 
 // No path is made twice, so a folder can be named like a litter file, and a file like a litter
@@ -49,7 +61,7 @@ fn random_age(edit rng: random.Rng) -> Int {
   3000 + rng.below(2000)
 }
 
-pub fn random_lab(seed: Int) -> Lab {
+pub fn random_lab(seed: Int, has_answers: Bool = false) -> Lab {
   var rng = random.new(seed)
   var lab = Lab {
     prices: random_prices(edit rng, block),
@@ -62,6 +74,10 @@ pub fn random_lab(seed: Int) -> Lab {
   for _ in 0..rng.below(11) { lab.add_directory(edit rng) }
   for _ in 0..rng.below(36) { lab.add_file(edit rng) }
   lab.directories.sort_by(directory => directory.path[..])
+  if has_answers {
+    for _ in 0..2 + rng.below(6) { lab.add_answer(edit rng) }
+  }
+
   lab
 }
 
@@ -104,10 +120,28 @@ fn Lab.add_file(edit self, edit rng: random.Rng) {
   })
 }
 
+// Most are about a folder, though the walk may not reach it. The rest name a file or a link, or a
+// guess.
+fn Lab.add_answer(edit self, edit rng: random.Rng) {
+  folder = pick(edit rng, @directories).path
+  path = if not one_in(edit rng, 8) {
+    copy folder.trim_suffix("/")
+  } else if @files.size > 0 and one_in(edit rng, 2) {
+    pick(edit rng, @files).paths[0]
+  } else {
+    folder + pick(edit rng, folder_names)
+  }
+
+  is_keep = one_in(edit rng, 3)
+  ago: List<Int?> = if is_keep { [none, -1, 0, 1] } else { [0, 0, 1, 99, 100, 1000] }
+  @answers.push(Said { is_keep, days_ago: pick(edit rng, ago), path })
+}
+
 pub fn Lab.arguments(self) -> Text {
   "-t terms lab"
     + (if @counts_atime { " --atime" } else { "" })
     + (if @ignores_pek { " --litter *.pek" } else { "" })
+    + (if @answers.size > 0 { " --answers answers" } else { "" })
 }
 
 // Every symbolic link leads here, so a walk that followed one would count too much.
@@ -128,9 +162,10 @@ fn Data.write(self) {
   if not @is_readable { file_details.chmod(first, 0) }
 }
 
-// Puts it on the scenario's disk, with its terms.
+// Puts it on the scenario's disk, with its terms and its answers.
 pub fn Lab.write(self) {
   write_file("terms", @prices.json())
+  write_file("answers", @answers.map(said => "{said.wish()} {said.path}\n").join(""))
   io.make_folders("elsewhere")
   for directory in @directories { io.make_folders(system.any_path(directory.path)) }
   for file in @files { file.write() }
@@ -151,7 +186,18 @@ pub fn Lab.write(self) {
 pub type Trouble = denied | mount | future(idle_days: Int)
 
 // All that a walk can know. `paths` has the path of each of the world's names.
-pub data Seen { world: World, paths: List<Text>, troubles: List<(Text, Trouble)> }
+pub data Seen {
+  world: World,
+  paths: List<Text>,
+  troubles: List<(Text, Trouble)>,
+  answers: List<Said>,
+}
+
+pub fn Seen.is_found(self, path: Str) -> Bool {
+  @world.folders.has("{path}/") or @troubles.any(((troubled, trouble)) => {
+    trouble is :denied | :mount and "{path}/".starts_with("{troubled}/")
+  })
+}
 
 pub fn parent_of(path: Str) -> Text { path.trim_suffix("/").cut_last('/').0 + "/" }
 
@@ -169,7 +215,7 @@ fn Seen.hold_back(edit self, folder: Str, path: Str, trouble: Trouble) {
 
 pub fn Lab.seen(self) -> Seen {
   world = World { prices: @prices, folders: [], contents: [], names: [], doubtful: [] }
-  var seen = Seen { world, paths: [], troubles: [] }
+  var seen = Seen { world, paths: [], troubles: [], answers: @answers }
   unsearchable =
     @directories.filter(each_one => each_one.access is :unsearchable).map(each_one => each_one.path)
 
@@ -207,6 +253,13 @@ pub fn Lab.seen(self) -> Seen {
     // This disk has no holes, so those are left to the scripts.
     allocated = file.size.round_up(512)
     seen.world.contents.push(Contents { size: file.size, allocated, idle_days, outside })
+  }
+
+  for said in @answers {
+    if said.is_keeping() { seen.world.kept.push("{said.path}/") }
+    if not said.is_keep and said.days_ago is some(days) {
+      seen.world.finished.push(("{said.path}/", days))
+    }
   }
 
   seen

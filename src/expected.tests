@@ -1,7 +1,7 @@
 // What the program should print for a simulated disk, worked out from the model alone.
 import printf
 import time
-import ./disks { Seen, parent_of }
+import ./disks { Said, Seen, parent_of }
 import ./model { LoneFile, World }
 import ./prices { Prices, decimal }
 
@@ -23,6 +23,7 @@ fn date(idle_days: Int?) -> Text {
 fn World.if_whole(self, branch: Str) -> Text {
   if @saving(branch) is some(cents) { return money(cents) }
   if @doubtful.any(folder => folder.starts_with(branch)) { return "held back" }
+  if @is_kept(branch) { return "kept" }
   if @idle_days(branch) is none { "no date" } else { "too recent" }
 }
 
@@ -118,6 +119,39 @@ pub fn lone_file_lines(seen: Seen) -> List<Text> {
   }
 
   lines
+}
+
+pub fn state(seen: Seen, said: Said) -> Text {
+  if said.is_keep {
+    return if said.is_keeping() { "in force" } else { "lapsed" }
+  }
+
+  if not seen.is_found(said.path) { return "not found" }
+  is_newer = seen.world.idle_days("{said.path}/") is some(idle)
+    and said.days_ago is some(days)
+    and idle < days
+  if is_newer { "newer work" } else { "in force" }
+}
+
+pub fn answer_lines(seen: Seen) -> List<Text> {
+  List.filled_by(seen.answers.size, i => {
+    said = seen.answers[i]
+    cost = if said.is_keeping() { money(seen.world.cost("{said.path}/")) } else { "-" }
+    "{i + 1} {cost} {said.wish()} {state(seen, said)} {said.path}"
+  })
+}
+
+// Returns the errors for the keeps that aren't found.
+pub fn refusals(seen: Seen) -> Text {
+  var errors = ""
+  for i, said in seen.answers {
+    if said.is_keeping() and not seen.is_found(said.path) {
+      errors.add("coldsurvey: line {i + 1} of the answers: ")
+      errors.add("the survey found no folder to keep at {said.path}\n")
+    }
+  }
+
+  errors
 }
 
 // They're sorted, since no order is promised.

@@ -7,6 +7,7 @@ import system { FileTime }
 import server/scenarios { CommandResult, run_command, start_command, write_file }
 import ./disks { Seen, random_lab }
 import ./expected { lines_of }
+import ./model
 
 // A kB saves 1.00. A bundle costs 7.00 once it has been idle for 100 days, and 3.00 after 1,000.
 const terms_json = `
@@ -447,6 +448,10 @@ fn check_summary(seen: Seen, report: Str) {
   lone_files = expected.lone_file_lines(seen)
   if lone_files.size > 0 { expect sections.remove(0)[2..] == lone_files }
 
+  if seen.answers.size > 0 {
+    expect sections.remove(0)[2..] == expected.answer_lines(seen)
+  }
+
   if seen.troubles.size > 0 {
     expect sections.remove(0)[2..].sorted() == expected.trouble_lines(seen)
   }
@@ -454,12 +459,18 @@ fn check_summary(seen: Seen, report: Str) {
   expect sections.is_empty()
 }
 
-fn compare_with_model(seed: Int) {
-  lab = random_lab(seed)
+fn compare_with_model(seed: Int, has_answers: Bool = false) {
+  lab = random_lab(seed, has_answers)
   seen = lab.seen()
   scenarios.run(main, autostart: false, () => {
     lab.write()
     runs = Show.all.map(show => run_command("{lab.arguments()} --show {show.name}"))
+    refusals = expected.refusals(seen)
+    if refusals != "" {
+      expect runs.all(run => run == CommandResult { exit_code: 2, stderr: refusals })
+      return
+    }
+
     [summary, decisions, paths] = runs else panic("each way to show a plan is checked below")
     check_summary(seen, summary.stdout)
     expect lines_of(decisions.stdout) == expected.decision_lines(seen.world)
@@ -492,6 +503,30 @@ test "those disks have enough of everything for that to mean something" {
 }
 
 test "any other disk agrees with the model" (seed: u32) with scenarios { compare_with_model(seed) }
+
+test "so do those 500 with random answers" with scenarios {
+  compare_with_model(each(0..disk_count), has_answers: true)
+}
+
+test "those answers have enough of everything too" {
+  all_seen = List.filled_by(disk_count, seed => random_lab(seed, has_answers: true).seen())
+  accepted = all_seen.filter(seen => expected.refusals(seen) == "")
+  expect all_seen.size - accepted.size > 20
+  for state in ["in force", "lapsed", "not found", "newer work"] {
+    expect accepted.count(seen => seen.answers.any(said => expected.state(seen, said) == state))
+      > 20
+  }
+
+  worlds = accepted.map(seen => seen.world)
+  expect worlds.count(world => world.kept.any(folder => world.cost(folder) > 0)) > 20
+  expect worlds.count(world => world.kept.any(folder => not world.folders.has(folder))) > 20
+  expect worlds.count(world => world.bundles() != model.World { ..world, finished: [] }.bundles())
+    > 20
+}
+
+test "and so does any other disk with answers" (seed: u32) with scenarios {
+  compare_with_model(seed, has_answers: true)
+}
 
 // Surveys lab, and makes the change just before the survey's `operation`th file operation. Returns
 // none if it didn't have that many.
