@@ -46,5 +46,5 @@ def survey_during(folder, path, change):
     return running.communicate(timeout=60)[0]
 
 
-def sent(folder, **expected):
-    return survey(folder, "--show", "paths0", **expected).split(b"\0")[:-1]
+def sent(folder, *options, **expected):
+    return survey(folder, "--show", "paths0", *options, **expected).split(b"\0")[:-1]

@@ -187,6 +187,47 @@ def test_a_large_folder_that_moves_or_goes_has_one_row():
         assert held.splitlines() == [f"changed during the survey  {top}{path}" for path in rows], held[:500]
 
 
+def write_answers(lines):
+    with open("answers", "wb") as answers:
+        answers.write(b"".join(line + b"\n" for line in lines))
+
+
+def test_a_keep_can_name_any_path_that_a_table_shows():
+    top = b"own \xff\\"
+    names = [b"plain", b" a\nb\xff\x1b", b"back\\x20", b"#end ", "da\u200bta".encode()]
+    for name in names:
+        make(top + b"/" + name + b"/data")
+    make(top + b"/new", days=0)
+    os.symlink(top, "own-link")
+    for folder in [top, top + b"/", b"./" + top + b"//", b"own-link"]:
+        bundles = sent(folder)
+        rows = survey(folder, "--show", "decisions").splitlines()[2:]
+        assert len(bundles) == len(rows) == len(names), rows
+        for bundle, row in zip(bundles, rows):
+            write_answers([b"keep always " + row.split(None, 4)[4]])
+            assert sent(folder, "--answers", "answers") == [other for other in bundles if other != bundle]
+
+
+def test_five_thousand_answers():
+    make("asked/new", days=0)
+    for project in range(5000):
+        for run in range(10):
+            os.makedirs(f"asked/{project}/{run}")
+        with open(f"asked/{project}/0/data", "wb") as file:
+            file.write(b"x" * 4096)
+    today = time.strftime("%Y-%m-%d", time.gmtime()).encode()
+    write_answers([b"finished %s asked" % today] + [b"keep always asked/%d/1" % n for n in range(5000)])
+
+    # Processor time, unlike the clock's, doesn't depend on what else the machine is doing.
+    def timed(*options):
+        start = os.times().children_user
+        return survey("asked", *options), os.times().children_user - start
+
+    (_, plain), (report, answered) = timed(), timed("--answers", "answers")
+    assert b"Send 5000 bundles" in report.replace(b",", b"") and report.count(b" in force ") == 5001
+    assert answered < 2 * plain + 1, (plain, answered)
+
+
 def test_lost_output():
     make("lost/data")
     with open("/dev/full", "wb") as full:
