@@ -16,16 +16,49 @@ pub fn blocked(tree: Tree, branches: [Branch], kept: [Size]) -> List<Bool> {
   claim result.size == branches.size
   claim every at in 0..result.size { result[at] == not respects(tree, kept, at) }
 
+  is_inside = within_any(tree, kept)
+  holds = holding_any(branches, kept)
+  prove every at in 0..branches.size {
+    every folder in kept {
+      tree.is_within(folder, at) == (at <= folder < branches[at].end)
+    }
+  } by {
+    run_is_exact(tree, branches, folder, at)
+  }
+
+  List.filled_by(branches.size, at => is_inside[at] or holds[at])
+}
+
+fn within_any(tree: Tree, kept: [Size]) -> List<Bool> {
+  claim result.size == tree.folders.size
+  claim every at in 0..result.size {
+    result[at] == any folder in kept { tree.is_within(at, folder) }
+  }
+
   named = Set.of(kept)
   var is_inside = List<Bool>()
   for at, folder in tree.folders {
+    invariant is_inside.size == at
+    invariant every done in 0..at {
+      is_inside[done] == any outer in kept { tree.is_within(done, outer) }
+    }
+
     is_inside.push(named.has(at) or (at > 0 and is_inside[folder.parent]))
+  }
+
+  is_inside
+}
+
+fn holding_any(branches: [Branch], kept: [Size]) -> List<Bool> {
+  claim result.size == branches.size
+  claim every at in 0..result.size {
+    result[at] == any folder in kept { at <= folder < branches[at].end }
   }
 
   // A branch holds a kept folder if the first one from there on comes before its end.
   in_order = kept.sorted()
   List.filled_by(branches.size, at => {
     next = in_order.get(in_order.partition_point(folder => folder < at))
-    is_inside[at] or (next is some(folder) and folder < branches[at].end)
+    next is some(folder) and folder < branches[at].end
   })
 }

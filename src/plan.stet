@@ -260,6 +260,9 @@ pub fn make(tree: Tree, terms: Terms, now: Moment, kept: [Size] = []) -> Plan {
     date_is_exact(tree, branches, bundle.folder, bundle.quote.idle_since)
   }
 
+  prove every bundle in bundles { respects(tree, kept, bundle.folder) }
+  proof kept_folders_stay(tree, kept, bundles)
+
   prove total_saving(bundles) == choose.total(offers, choice.picks)
   prove every other: List<Bundle> {
     if is_allowed(tree, kept, terms, now, other) {
