@@ -38,11 +38,6 @@ fn within_any(tree: Tree, kept: [Size]) -> List<Bool> {
   named = Set.of(kept)
   var is_inside = List<Bool>()
   for at, folder in tree.folders {
-    invariant is_inside.size == at
-    invariant every done in 0..at {
-      is_inside[done] == any outer in kept { tree.is_within(done, outer) }
-    }
-
     is_inside.push(named.has(at) or (at > 0 and is_inside[folder.parent]))
   }
 

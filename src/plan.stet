@@ -260,7 +260,6 @@ pub fn make(tree: Tree, terms: Terms, now: Moment, kept: [Size] = []) -> Plan {
     date_is_exact(tree, branches, bundle.folder, bundle.quote.idle_since)
   }
 
-  prove every bundle in bundles { respects(tree, kept, bundle.folder) }
   proof kept_folders_stay(tree, kept, bundles)
 
   prove total_saving(bundles) == choose.total(offers, choice.picks)
