@@ -4,6 +4,8 @@
 - **Does a keep reach a kept file's other names?** I took it to cover only branches that are, hold or lie
   within the kept folder. So a branch elsewhere can be sent with a hard link to a kept file. The kept
   name and its data stay where they are, and save nothing.
+- **Is a path beneath a partly read folder always found?** Not if it leads through a subfolder that was
+  read in full, and has no such name. That subfolder could be sent, so the keep is refused, by rule 12.
 
 ## Rules that must always hold
 1. No folder is in two bundles.

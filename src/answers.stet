@@ -127,9 +127,10 @@ pub fn locate(tree: Tree, answers: [Answer]) -> List<Located> {
 }
 
 fn follow(names: [Str], subfolders: Map<(Size, Text), Size>, unseen: Set<(Size, Text)>) -> Site {
-  var at: Size = 0, is_unseen = false
+  var at: Size = 0
   for name in names {
-    is_unseen = is_unseen or unseen.has((at, "")) or unseen.has((at, name))
+    // Only the last folder that's found matters. If that was read in full, it could be sent.
+    is_unseen = unseen.has((at, "")) or unseen.has((at, name))
     at = subfolders.get((at, name)) else return if is_unseen { :unseen } else { :missing }
   }
 

@@ -101,7 +101,7 @@ test "a path starts with the top as the tables show it" {
 }
 
 test "a path at or beneath something unreadable, or a mount point, counts as found" {
-  expect site_of(each("lab/disk", "lab/disk/x/y", "lab/secret", "lab/a/x", "lab/a/b/x")) == :unseen
+  expect site_of(each("lab/disk", "lab/disk/x/y", "lab/secret", "lab/a/x", "lab/a/x/y")) == :unseen
   expect site_of("lab/a") == :folder(1)
 }
 
@@ -109,6 +109,10 @@ test "no other path does" {
   expect site_of(each("lab/b", "lab/soon", "lab/c/x", "lab/disk2", "labc", "c", "/", "./lab/c"))
     == :missing
   expect site_of("lab", "lab/x") == :missing
+}
+
+test "nor does a typo in a folder that was read in full, though the one above it wasn't" {
+  expect site_of("lab/a/b/x") == :missing
 }
 
 test "a path can't count as found by leaving something unreadable again" {
