@@ -26,6 +26,7 @@ all out to get the gain.
 
 | Option | What it does |
 |-|-|
+| `--answers FILE` | Takes the owners' answers into the plan, as described below |
 | `--show decisions` | Lists each level's decision instead: send, divide or leave |
 | `--show paths0` | Prints only the bundles' exact paths, for `xargs -0` or `tar --null -T -` |
 | `--litter '*.pek'` | Also ignores the dates of files with such names. It can be repeated |
@@ -33,8 +34,8 @@ all out to get the gain.
 | `--ctime` | Counts copying a file in, renaming it or changing its mode as activity |
 
 It exits with 0 for a full survey, 1 if some parts couldn't be read (the report still stands), 2 if it
-couldn't start, and 3 if output was lost. A million files in memory took 4 seconds and 55 MB, and
-about 95 MB as hard-linked pairs.
+couldn't start or refused the answers, and 3 if output was lost. A million files in memory took 4 seconds
+and 55 MB, and about 95 MB as hard-linked pairs. Five thousand answers add little to that.
 
 In a table, a path's backslashes are doubled, and these are shown as `\xNN` bytes: white space at the
 start or end of any name, invisible characters (Unicode's Default_Ignorable_Code_Point), characters that
@@ -68,19 +69,57 @@ still be sent:
 - A subfolder leaves after its second listing.
 - A subfolder's path is taken by a folder with the same names, sizes and dates.
 
+## The owners' answers
+`--answers FILE` reads one answer from each line:
+
+    keep always lab/shared/hg38
+    keep 2027-06-30 lab/trial/consent forms
+    finished 2026-12-20 lab/coral
+
+Spaces or tabs separate the three fields. White space at a line's ends is dropped, and blank lines and
+those starting with # are skipped. Days are UTC. Write a folder's path as this survey's tables show it,
+starting with the same name for the top, and with the same `\xNN` and `\\`. A final slash is allowed.
+
+- **keep** is in force to the end of its day. No branch that is, holds or lies within that folder is sent,
+  or listed for a lone recent file. In the decisions its IF WHOLE is "kept", unless it's "held back".
+- **finished** makes the files in that folder, at any depth and dated up to the end of that day, count as
+  idle long enough for the last entry of `recall_odds`. LAST ACTIVE still shows the true date. Later files
+  count as usual, and each name of a hard-linked file is judged by where it is. It lifts no keep, and
+  nothing else that holds a branch back.
+
+The summary lists the answers:
+
+    The owners' answers:
+    LINE  COSTS  ANSWER               STATE     PATH
+       1  40.50  keep always          in force  lab/shared/hg38
+       2   0.00  keep 2027-06-30      in force  lab/trial/consent forms
+       3      -  finished 2026-12-20  in force  lab/coral
+
+COSTS is how much more the plan would save without that keep alone. A keep past its day is "lapsed". A
+finished folder is "not found" if it isn't there, as after it's been sent, and has "newer work" if it holds
+a later file that isn't litter.
+
+There's no report if the file can't be read, a line is malformed, a finished day is after today, or a keep
+in force doesn't name a folder that the survey found. A path at or beneath something unreadable, or a
+mount point, counts as found.
+
 ## What's proved, and what's tested
-Proved of the plan, for any terms and any folders, files and doubts that the walk records:
+Proved of the plan, for any terms, any kept folders, and any folders, files and doubts that the walk
+records:
 - No folder is in two bundles.
 - Each bundle saves at least a cent. The saving is the formula above, rounded down, with the odds for
-  the bundle's age.
+  the bundle's age. That goes by its newest file that's neither litter nor marked as finished. If it has
+  only finished ones, it gets the last odds, so long as the clock is past 1970.
 - A bundle's sizes are those of its own files. It stores a hard-linked file once, and frees it only if
   every name was found and is in that bundle. So the bundles never count more as freed than removing
   them all would release.
-- A bundle's date is that of the newest file in it that isn't litter.
+- A bundle's date is that of the newest file in it that isn't litter, finished or not.
 - No bundle holds anything that was recorded as unreadable, dated in the future, changed during the
   survey or a mount point.
-- No other set of branches that could be sent, and don't overlap, saves more. That compares the sums of
-  the bundles' own savings, in whole cents, so it leaves out data that bundles only free together.
+- No bundle is, holds or lies within a kept folder, whatever is finished.
+- No other set of branches that could be sent, respect the keeps and don't overlap saves more. That
+  compares the sums of the bundles' own savings, in whole cents, so it leaves out data that bundles only
+  free together.
 
 It's also proved that the walk records folders in the depth-first order that these rely on. The compiler
 checks that the program can't write, rename or remove a file.
@@ -92,15 +131,17 @@ Only tested:
 - That the walk's record matches the disk. That includes each file's sizes and date, and recognizing
   litter, hard links, unreadable parts, future dates, mounts and folders that change meanwhile. Mounts
   are only simulated.
-- Reading the options and the terms.
+- Reading the options, the terms and the answers. So are which keeps are in force, finding each answer's
+  folder, refusing a keep that has none, and marking files as finished.
+- Each answer's COSTS and STATE.
 - The lone recent files, the two lines about hard-linked data that no bundle counts, the counts of
   files, and which way a tie goes.
 - All that's printed, including the paths, the decision at each level and which changed folders get a
   row, and the exit codes.
 
 Thousands of random trees are compared with a model that tries every set of bundles. So is each report
-on 500 random simulated disks, each with its own terms. Other random disks are changed partway through a
-survey, or have the names in each row of lone files moved out and are surveyed again.
-test/real_removal.py removes the bundles of random trees on a real disk, and checks the savings against
-what the kernel released. test/real_disk.py tries odd names, unreadable parts and very deep trees there,
-even when it's run by root.
+on 500 random simulated disks, each with its own terms. Both are tried with and without random answers.
+Other random disks are changed partway through a survey, or have the names in each row of lone files
+moved out and are surveyed again. test/real_removal.py removes the bundles of random trees on a real
+disk, and checks the savings against what the kernel released. test/real_disk.py tries odd names,
+unreadable parts, very deep trees and five thousand answers there, even when it's run by root.
