@@ -1,11 +1,7 @@
 # Notes
 
 ## Open questions about the spec
-- **Does a keep reach a kept file's other names?** I took it to cover only branches that are, hold or lie
-  within the kept folder. So a branch elsewhere can be sent with a hard link to a kept file. The kept
-  name and its data stay where they are, and save nothing.
-- **Is a path beneath a partly read folder always found?** Not if it leads through a subfolder that was
-  read in full, and has no such name. That subfolder could be sent, so the keep is refused, by rule 12.
+None.
 
 ## Rules that must always hold
 1. No folder is in two bundles.
@@ -71,6 +67,10 @@
   inside any line, even a comment, since a keep could hide behind it. White space is Unicode's.
 - An answer's path is matched by its spelling, and never looked up on the disk. One that's above the top,
   or has `.`, `..` or a doubled slash below the top, isn't found, even beneath something unreadable.
+- A keep doesn't reach a kept file's other names, so a branch elsewhere can be sent with a hard link to
+  it. The kept name and its data stay where they are, and save nothing.
+- A mistyped keep inside a subfolder that was read in full is refused, even if a folder above that one
+  was only partly read.
 - `--answers` is refused if it's given twice, since the first file's keeps would be lost.
 - The first malformed line is refused before the walk. Keeps that aren't found are all listed after it.
 - A file is finished if any answer for a folder around it covers its date, which is the one that `--atime`
