@@ -1,11 +1,13 @@
 # Notes
 
 ## Open questions about the spec
-None.
+- **With `--on`, is a date between now and that day still in the future?** I took it to be, by rule 3,
+  though a clock that showed that day would accept it. Nothing can have been changed at a time that hasn't
+  come, so the date is wrong, and the file may be in use. Its branch is held back, and it keeps its row.
 
 ## Rules that must always hold
 1. No folder is in two bundles.
-2. Every bundle saves money under the figures that I supplied.
+2. Every bundle saves money under the figures that I supplied, with its odds on the day that's planned for.
 3. A branch with anything unreadable or dated in the future, however deep, is never sent.
 4. Data that's still hard-linked outside the bundles is never counted as a saving.
 5. A branch is as recent as its newest real file. Litter and folder dates don't make it recent. The one
@@ -16,10 +18,11 @@ None.
 9. If I move out all the names in one row of lone recent files, that branch can go whole, and saves at
    least the row's gain more than the plan did there.
 10. Nothing in a folder that the second listing finds moved or gone is sent, whether it has a row or not.
-11. Nothing in a kept folder is ever sent, whatever the other answers say.
+11. Nothing is sent from a folder whose keep is in force on that day, whatever the other answers say.
 12. A keep is never dropped in silence.
 13. A finished answer lifts no keep, and nothing else that holds a branch back.
 14. Without `--answers`, every report is as it was before there were answers.
+15. Without `--on`, the plan is for now, and every report is as it was before there was that option.
 
 ## Other rules
 - A bundle frees its files' allocated blocks, and stores their full lengths, so holes cost and don't
@@ -51,8 +54,8 @@ None.
 - The survey isn't a snapshot. It can miss a write to a file that it has passed, a new hard link to
   one, a change to litter, and anything that happens after the second listing.
 - A mount point isn't entered, and holds back the branches around it. So does a Btrfs subvolume.
-- A date is in the future if it's a later second than this machine's clock. Only modification times
-  are checked, and those that `--atime` and `--ctime` add. Dates are shown in UTC.
+- A date is in the future if it's a later second than this machine's clock, even with `--on`. Only
+  modification times are checked, and those that `--atime` and `--ctime` add. Dates are shown in UTC.
 - A branch of 2^63 bytes or more is too large to send whole, though its parts may go.
 - A lone recent file is one whose date alone worsens its branch's odds or makes it too recent, where
   moving it out would let that branch go whole and save more than the plan does there. Its row
@@ -62,7 +65,11 @@ None.
 - Of the branches that one file spoils, the greatest gain is taken first, and the outer branch on a tie.
   One that holds, or lies within, a branch already taken for that file is skipped. Different files'
   branches can still nest, and then their gains don't add up.
-- Answers are judged by the day on which the survey starts, so no keep lapses partway through one.
+- Today is the day in UTC on which the survey starts. Answers are judged by that day, or by `--on`'s, so no
+  keep lapses partway through a survey.
+- If a survey runs past the end of `--on`'s day, the plan is still for that day, and a file that's saved
+  after it is too recent.
+- If `--on` is given twice, the last one counts.
 - In the answers, a backslash that doesn't begin `\xNN` or `\\` is malformed. So is a carriage return
   inside any line, even a comment, since a keep could hide behind it. White space is Unicode's.
 - An answer's path is matched by its spelling, and never looked up on the disk. One that's above the top,
