@@ -19,6 +19,7 @@ data Options {
   folder: cli.File,
   terms: cli.File,        // the prices and recall odds, as JSON
   answers: cli.File?,     // the folders that their owners keep, or have finished with
+  on: time.Date?,         // plan for the end of this day in UTC, given as YYYY-MM-DD
   show: Show = :summary,  // what to print
   litter: List<Text>,     // also ignore the dates of files with such names, as in '*.pek'
   atime: Bool,            // count reading a file as activity
@@ -31,6 +32,7 @@ Options is cli.Cli {
   folder as "FOLDER",
   terms as "-t --terms FILE",
   answers as "--answers FILE",
+  on as "--on DAY",
   show as "--show",
   litter as "--litter PATTERN"
 }
@@ -67,9 +69,20 @@ fn main() -> u8 {
   }
 
   today = time.date(Clock.now())
+  day = options.on else today
+  if day.is_before(today) {
+    return stop(cannot_start, "--on can't be before today, which is {today} in UTC")
+  }
+
   given = if options.answers is some(file) {
     text = io.read(file.path()) catch e { return stop(cannot_start, "{e}") }
-    answers.parse(text, today) catch e { return refuse_line(e.line, e.problem.message) }
+    answers.parse(text, day) catch e {
+      if e.problem is :future_day and options.on is not none {
+        return refuse_line(e.line, "the day that it was finished is after the day given to --on")
+      }
+
+      return refuse_line(e.line, e.problem.message)
+    }
   } else {
     List<answers.Answer>()
   }
@@ -87,7 +100,7 @@ fn main() -> u8 {
   }
 
   located = answers.locate(tree, given)
-  kept = answers.kept_folders(located, today) catch lost {
+  kept = answers.kept_folders(located, day) catch lost {
     for keep in lost.answers {
       _ = refuse_line(keep.line, "the survey found no folder to keep at {report.shown(keep.path)}")
     }
@@ -95,14 +108,15 @@ fn main() -> u8 {
     return cannot_start
   }
 
-  now = Clock.now()
+  // The walk went by the real clock, since a date that hasn't come yet is wrong on any day's plan.
+  now = if options.on is none { Clock.now() } else { plan.last_second(day) }
   chosen = plan.make(tree, figures, now, kept)
   output = match options.show {
     :summary => {
       lone_files = spoilers.find(tree, chosen, figures, now)
       cost_of = costs.of_keeps(tree, chosen, figures, now, kept)
-      answered = located.map(answer => outcomes.of(answer, chosen, cost_of, today))
-      report.summary(tree, chosen, figures, lone_files, answered).into_bytes()
+      answered = located.map(answer => outcomes.of(answer, chosen, cost_of, day))
+      report.summary(tree, chosen, figures, lone_files, answered, options.on).into_bytes()
     }
     :decisions => report.decisions(tree, chosen).into_bytes()
     :paths0 => report.raw_paths(tree, chosen)

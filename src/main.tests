@@ -4,6 +4,7 @@ import io
 import random
 import sim
 import system { FileTime }
+import tasks
 import server/scenarios { CommandResult, run_command, start_command, write_file }
 import ./disks { Seen, random_lab }
 import ./expected { lines_of }
@@ -440,6 +441,123 @@ test "answers that can't be read or understood stop the survey" with scenarios {
   })
 }
 
+test "a plan for a later day has that day's odds, and the files' true dates" with scenarios {
+  with_lab([("a/x", 5, 900), ("b/x", 10, 1), ("c/x", 5, 900), ("c/n", 0, 0), ("d/n", 0, 0)], () => {
+    expect survey("--on 2027-06-08") == CommandResult {
+      stdout: """
+        Surveyed 5 files in 5 folders.
+        Planned for 2027-06-08.
+
+        Send 2 bundles, to save 47.44 over 1 month:
+        SAVES    FREES   STORES  FILES  ODDS  LAST ACTIVE  BRANCH
+        33.96  41.0 kB  41.0 kB      1   0.5  2027-02-28   lab/b
+        13.48  20.5 kB  20.5 kB      1   0.5  2024-09-12   lab/a
+
+        Each of these branches could go whole, and save more, but for one recent file:
+        GAINS    FREES  FILE'S DATE  BRANCH  FILE
+        13.48  20.5 kB  2027-03-01   lab/c   lab/c/n
+
+        """,
+    }
+
+    expect survey("--on 2027-06-08 --show paths0") == CommandResult { stdout: "lab/a\0lab/b\0" }
+    expect survey("--on 2027-06-09 --show decisions") == CommandResult {
+      stdout: """
+        SAVES  IF WHOLE  DECISION  LAST ACTIVE  BRANCH
+        74.92     74.92  send      2027-03-01   lab
+
+        """,
+    }
+  })
+}
+
+fn set_date(path: Path, text: Str) {
+  date = FileTime.of(time.parse(text) else panic("the tests' times are real"))
+  file_details.set_times(path, date, date)
+}
+
+test "the hour at which a file was changed makes no difference to its age" with scenarios {
+  with_lab([("x", 5, 0)], () => {
+    write_file("terms", terms_json.replace(`"idle_days": 100,`, `"idle_days": 10,`))
+    _ = tasks.sleep(24h)
+    set_date("lab/x", "2027-03-01T{each("00:00:00", "12:00:00", "23:59:59.999999")}Z")
+    expect survey("--on 2027-03-10 --show paths0") == CommandResult {}
+    expect survey("--on 2027-03-11 --show paths0") == CommandResult { stdout: "lab\0" }
+  })
+}
+
+test "a plan can be for today, and then counts to the end of it" with scenarios {
+  with_lab([("x", 5, 0)], () => {
+    set_date("lab/x", "2026-11-21T23:59:59Z")
+    expect survey("--show paths0") == CommandResult {}
+    expect survey("--on 2027-03-01 --show paths0") == CommandResult { stdout: "lab\0" }
+    expect survey("--on 2027-03-01").stdout.lines()[1] == "Planned for 2027-03-01."
+    expect survey("--on 2090-01-01 --on 2027-03-01") == survey("--on 2027-03-01")
+  })
+}
+
+test "a day that's past, or isn't real, is refused" with scenarios {
+  with_lab([("x", 5, 2000)], () => {
+    expect survey("--on 2027-02-28") == CommandResult {
+      exit_code: 2,
+      stderr: "coldsurvey: --on can't be before today, which is 2027-03-01 in UTC\n",
+    }
+
+    for day in [
+      "2020-01-01",
+      "2090-02-30",
+      "2100-02-29",
+      "2090-1-1",
+      "20900101",
+      "12090-01-01",
+      "2090-01-01T00:00:00Z",
+      "'2090-01-01 '",
+      "tomorrow",
+      "''",
+      "",
+    ] {
+      result = survey("--on {day}")
+      expect result.exit_code == 2 and result.stdout == "" and result.stderr.contains("--on")
+    }
+  })
+}
+
+test "a keep is in force up to the planned day, and costs what it would then" with scenarios {
+  with_lab([("a/x", 5, 1), ("b/x", 10, 1)], () => {
+    lines = "keep 2090-01-01 lab/a\nkeep 2089-12-31 lab/b\nkeep 2089-12-31 lab/gone"
+    expect answered(lines, "--on 2090-01-01 --show paths0") == CommandResult { stdout: "lab/b\0" }
+    expect answered(lines, "--on 2090-01-01").stdout.ends_with("""
+      LINE  COSTS  ANSWER           STATE     PATH
+         1  20.48  keep 2090-01-01  in force  lab/a
+         2      -  keep 2089-12-31  lapsed    lab/b
+         3      -  keep 2089-12-31  lapsed    lab/gone
+
+      """)
+  })
+}
+
+test "a folder can be finished on the planned day, but no later" with scenarios {
+  with_lab([("a/x", 5, 0), ("b/x", 5, 0)], () => {
+    expect answered("finished 2027-03-05 lab/a", "--on 2027-03-05 --show paths0")
+      == CommandResult { stdout: "lab/a\0" }
+    expect answered("keep always lab/b\nfinished 2027-03-06 lab/a", "--on 2027-03-05")
+      == CommandResult {
+        exit_code: 2,
+        stderr: "coldsurvey: line 2 of the answers: "
+          + "the day that it was finished is after the day given to --on\n",
+      }
+  })
+}
+
+test "a date that hasn't come yet holds its branch back, whatever day is planned" with scenarios {
+  with_lab([("a/x", 5, 2000), ("b/x", 5, 2000), ("b/soon", 1, -1)], () => {
+    (lines, day) = (each("", "finished 2027-03-02 lab"), each("2027-03-02", "9999-12-31"))
+    expect answered(lines, "--on {day} --show paths0") == CommandResult { stdout: "lab/a\0" }
+    expect answered(lines, "--on {day}").stdout
+      .ends_with("dated in the future: 2027-03-02  lab/b/soon\n")
+  })
+}
+
 fn check_summary(seen: Seen, report: Str) {
   var sections = report.split_text("\n\n").map(section => lines_of(section))
   expect sections.remove(0) == [expected.count_line(seen.world)]
@@ -797,6 +915,19 @@ test "a file that's being written during the survey is still a lone recent file"
     () => file_details.append("lab/log", "more", 0o644),
     summary => summary.ends_with("  lab/log\n") and not summary.contains("WHY"),
   )
+}
+
+test "a survey that outlasts the planned day still keeps to it" with scenarios {
+  with_lab([("a/x", 5, 2000), ("b/x", 5, 2000), ("c/x", 5, 2000)], () => {
+    _ = tasks.sleep(plan.last_second(time.date(Clock.now())) - Clock.now() - 1s)
+    write_file("answers", "keep 2027-03-01 lab/a\nfinished 2027-03-01 lab")
+    result = survey_during(12, "--on 2027-03-01 --answers answers --show paths0", () => {
+      _ = tasks.sleep(10s)
+      file_details.append("lab/c/x", "more", 0o644)
+    })
+
+    expect result == CommandResult { stdout: "lab/b\0" }
+  })
 }
 
 test "a bundle isn't named by a symbolic link that leads to it" with scenarios {

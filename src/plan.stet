@@ -1,6 +1,7 @@
 // Prices every branch of a tree, and decides which to send.
 part proofs/plan
 
+import time { Date }
 import ./branches { Branch, date_is_exact, reaches_any_depth, run_is_exact, summarize, summarizes }
 import ./choose { Choice, Offer }
 import ./keeps { respects }
@@ -25,6 +26,8 @@ pub fn idle_days(last_active: Moment, now: Moment) -> Int {
 
   (now.seconds() - last_active.seconds()).floor_div(86_400)
 }
+
+pub fn last_second(day: Date) -> Moment { day.start_of_day() + 24h - 1s }
 
 // Whether the quote has the branch's own figures, and the saving that the terms give for them.
 pub spec fn Quote.is_right(self, branch: Branch, terms: Terms, now: Moment) -> Bool {

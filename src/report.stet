@@ -204,10 +204,14 @@ pub fn summary(
   terms: Terms,
   found: [Spoiler],
   answered: [Outcome],
+  planned_for: time.Date? = none,
 ) -> Text {
   files = plan.branches[0].files.with_noun("file", "files")
   folders = tree.folders.size.with_noun("folder", "folders")
-  var sections: List<Text> = ["Surveyed {files} in {folders}.\n", bundles(tree, plan, terms)]
+  var heading = "Surveyed {files} in {folders}.\n"
+  if planned_for is some(day) { heading.add("Planned for {day}.\n") }
+
+  var sections: List<Text> = [heading, bundles(tree, plan, terms)]
   if found.size > 0 { sections.push(lone_files(tree, found)) }
   if answered.size > 0 { sections.push(owners_answers(tree, answered)) }
   if tree.doubts.size > 0 { sections.push(doubts(tree)) }
