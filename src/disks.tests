@@ -29,7 +29,9 @@ data Data {
 // An owner's answer. A day that's still to come has negative `days_ago`, and "always" has none.
 pub data Said { is_keep: Bool, days_ago: Int?, path: Text }
 
-pub fn Said.is_keeping(self) -> Bool { @is_keep and not (@days_ago is some(days) and days > 0) }
+pub fn Said.is_keeping(self, world: World) -> Bool {
+  @is_keep and not (@days_ago is some(days) and days + world.days_ahead > 0)
+}
 
 pub fn Said.wish(self) -> Text {
   day = if @days_ago is some(days) { "{time.date(Clock.now() - 24h * days)}" } else { "always" }
@@ -43,6 +45,7 @@ pub type Lab {
   counts_atime: Bool,
   ignores_pek: Bool,
   answers: List<Said> = [],
+  days_ahead: Int? = none,  // for --on
 }
 
 // No path is made twice, so a folder can be named like a litter file, and a file like a litter
@@ -61,7 +64,7 @@ fn random_age(edit rng: random.Rng) -> Int {
   3000 + rng.below(2000)
 }
 
-pub fn random_lab(seed: Int, has_answers: Bool = false) -> Lab {
+pub fn random_lab(seed: Int, has_answers: Bool = false, has_day: Bool = false) -> Lab {
   var rng = random.new(seed)
   var lab = Lab {
     prices: random_prices(edit rng, block),
@@ -74,6 +77,7 @@ pub fn random_lab(seed: Int, has_answers: Bool = false) -> Lab {
   for _ in 0..rng.below(11) { lab.add_directory(edit rng) }
   for _ in 0..rng.below(36) { lab.add_file(edit rng) }
   lab.directories.sort_by(directory => directory.path[..])
+  if has_day { lab.add_day(edit rng) }
   if has_answers {
     for _ in 0..2 + rng.below(6) { lab.add_answer(edit rng) }
   }
@@ -120,6 +124,15 @@ fn Lab.add_file(edit self, edit rng: random.Rng) {
   })
 }
 
+// Half of the files that are old enough are made younger, to reach their age only on that day.
+fn Lab.add_day(edit self, edit rng: random.Rng) {
+  ahead = pick(edit rng, [0, 1, 2, 99, 100, 900, 1000, 3000])
+  @days_ahead = ahead
+  for edit file in @files {
+    if file.idle_days >= ahead and one_in(edit rng, 2) { file.idle_days -= ahead }
+  }
+}
+
 // Most are about a folder, though the walk may not reach it. The rest name a file or a link, or a
 // guess.
 fn Lab.add_answer(edit self, edit rng: random.Rng) {
@@ -134,14 +147,24 @@ fn Lab.add_answer(edit self, edit rng: random.Rng) {
 
   is_keep = one_in(edit rng, 3)
   ago: List<Int?> = if is_keep { [none, -1, 0, 1] } else { [0, 0, 1, 99, 100, 1000] }
-  @answers.push(Said { is_keep, days_ago: pick(edit rng, ago), path })
+  var said = Said { is_keep, days_ago: pick(edit rng, ago), path }
+
+  // Half are dated from the planned day, and not from today.
+  if @days_ahead is some(ahead) and one_in(edit rng, 2) {
+    said.days_ago = said.days_ago.map(days => days - ahead)
+  }
+
+  @answers.push(said)
 }
+
+pub fn Lab.planned_day(self) -> time.Date? { time.date(Clock.now() + 24h * (try @days_ahead)) }
 
 pub fn Lab.arguments(self) -> Text {
   "-t terms lab"
     + (if @counts_atime { " --atime" } else { "" })
     + (if @ignores_pek { " --litter *.pek" } else { "" })
     + (if @answers.size > 0 { " --answers answers" } else { "" })
+    + (if @planned_day() is some(day) { " --on {day}" } else { "" })
 }
 
 // Every symbolic link leads here, so a walk that followed one would count too much.
@@ -214,7 +237,15 @@ fn Seen.hold_back(edit self, folder: Str, path: Str, trouble: Trouble) {
 }
 
 pub fn Lab.seen(self) -> Seen {
-  world = World { prices: @prices, folders: [], contents: [], names: [], doubtful: [] }
+  world = World {
+    prices: @prices,
+    folders: [],
+    contents: [],
+    names: [],
+    doubtful: [],
+    days_ahead: @days_ahead else 0,
+  }
+
   var seen = Seen { world, paths: [], troubles: [], answers: @answers }
   unsearchable =
     @directories.filter(each_one => each_one.access is :unsearchable).map(each_one => each_one.path)
@@ -256,7 +287,7 @@ pub fn Lab.seen(self) -> Seen {
   }
 
   for said in @answers {
-    if said.is_keeping() { seen.world.kept.push("{said.path}/") }
+    if said.is_keeping(world) { seen.world.kept.push("{said.path}/") }
     if not said.is_keep and said.days_ago is some(days) {
       seen.world.finished.push(("{said.path}/", days))
     }

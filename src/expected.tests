@@ -50,9 +50,10 @@ pub fn decision_lines(world: World) -> List<Text> {
   lines
 }
 
-pub fn count_line(world: World) -> Text {
+pub fn heading_lines(world: World, has_day: Bool) -> List<Text> {
   files = world.names.size.with_noun("file", "files")
-  "Surveyed {files} in {world.folders.size.with_noun("folder", "folders")}."
+  counts = "Surveyed {files} in {world.folders.size.with_noun("folder", "folders")}."
+  if has_day { [counts, "Planned for {date(-world.days_ahead)}."] } else { [counts] }
 }
 
 pub fn bundle_lines(world: World) -> List<Text> {
@@ -123,7 +124,7 @@ pub fn lone_file_lines(seen: Seen) -> List<Text> {
 
 pub fn state(seen: Seen, said: Said) -> Text {
   if said.is_keep {
-    return if said.is_keeping() { "in force" } else { "lapsed" }
+    return if said.is_keeping(seen.world) { "in force" } else { "lapsed" }
   }
 
   if not seen.is_found(said.path) { return "not found" }
@@ -136,7 +137,7 @@ pub fn state(seen: Seen, said: Said) -> Text {
 pub fn answer_lines(seen: Seen) -> List<Text> {
   List.filled_by(seen.answers.size, i => {
     said = seen.answers[i]
-    cost = if said.is_keeping() { money(seen.world.cost("{said.path}/")) } else { "-" }
+    cost = if said.is_keeping(seen.world) { money(seen.world.cost("{said.path}/")) } else { "-" }
     "{i + 1} {cost} {said.wish()} {state(seen, said)} {said.path}"
   })
 }
@@ -145,7 +146,7 @@ pub fn answer_lines(seen: Seen) -> List<Text> {
 pub fn refusals(seen: Seen) -> Text {
   var errors = ""
   for i, said in seen.answers {
-    if said.is_keeping() and not seen.is_found(said.path) {
+    if said.is_keeping(seen.world) and not seen.is_found(said.path) {
       errors.add("coldsurvey: line {i + 1} of the answers: ")
       errors.add("the survey found no folder to keep at {said.path}\n")
     }

@@ -558,9 +558,9 @@ test "a date that hasn't come yet holds its branch back, whatever day is planned
   })
 }
 
-fn check_summary(seen: Seen, report: Str) {
+fn check_summary(seen: Seen, has_day: Bool, report: Str) {
   var sections = report.split_text("\n\n").map(section => lines_of(section))
-  expect sections.remove(0) == [expected.count_line(seen.world)]
+  expect sections.remove(0) == expected.heading_lines(seen.world, has_day)
   expect sections.remove(0) == expected.bundle_lines(seen.world)
 
   lone_files = expected.lone_file_lines(seen)
@@ -577,8 +577,8 @@ fn check_summary(seen: Seen, report: Str) {
   expect sections.is_empty()
 }
 
-fn compare_with_model(seed: Int, has_answers: Bool = false) {
-  lab = random_lab(seed, has_answers)
+fn compare_with_model(seed: Int, has_answers: Bool = false, has_day: Bool = false) {
+  lab = random_lab(seed, has_answers, has_day)
   seen = lab.seen()
   scenarios.run(main, autostart: false, () => {
     lab.write()
@@ -590,7 +590,7 @@ fn compare_with_model(seed: Int, has_answers: Bool = false) {
     }
 
     [summary, decisions, paths] = runs else panic("each way to show a plan is checked below")
-    check_summary(seen, summary.stdout)
+    check_summary(seen, has_day, summary.stdout)
     expect lines_of(decisions.stdout) == expected.decision_lines(seen.world)
     expect paths.stdout
       == seen.world.bundles().map(bundle => expected.shown(bundle) + "\0").join("")
@@ -644,6 +644,52 @@ test "those answers have enough of everything too" {
 
 test "and so does any other disk with answers" (seed: u32) with scenarios {
   compare_with_model(seed, has_answers: true)
+}
+
+test "so do 500 that are planned for a random day" with scenarios {
+  compare_with_model(each(0..disk_count), has_answers: each(false, true), has_day: true)
+}
+
+test "those days make enough of a difference" {
+  all_seen =
+    List.filled_by(disk_count, seed => random_lab(seed, has_answers: true, has_day: true).seen())
+  expect all_seen.count(seen => {
+    seen.world.bundles() != model.World { ..seen.world, days_ahead: 0 }.bundles()
+  }) > 20
+
+  expect all_seen.count(seen => seen.answers.any(said => {
+    said.is_keeping(model.World { ..seen.world, days_ahead: 0 }) and not said.is_keeping(seen.world)
+  })) > 20
+
+  expect all_seen.count(seen => seen.troubles.any(trouble => {
+    trouble.1 is :future(idle_days) and idle_days + seen.world.days_ahead >= 0
+  })) > 20
+}
+
+test "and so does any other disk on any such day" (seed: u32, has_answers: Bool) with scenarios {
+  compare_with_model(seed, has_answers, has_day: true)
+}
+
+test "a plan for a later day is the one that waiting for it gives" with scenarios {
+  lab = random_lab(each(0..disk_count), has_answers: true, has_day: true)
+
+  // Waiting makes a date from the future look right, so those are left to the model.
+  if lab.seen().troubles.any(trouble => trouble.1 is :future(-1)) { return }
+
+  scenarios.run(main, autostart: false, () => {
+    lab.write()
+    day = lab.planned_day() else panic("it has a day")
+    planned = Show.all.map(show => run_command("{lab.arguments()} --show {show.name}"))
+    plain = lab.arguments().replace(" --on {day}", "")
+    evening = time.parse("{day}T23:59:00Z") else panic("it's a real time")
+    _ = tasks.sleep(evening - Clock.now())
+
+    expect Show.all.map(show => run_command("{plain} --show {show.name}"))
+      == planned.map(run => CommandResult {
+        ..run,
+        stdout: run.stdout.replace("Planned for {day}.\n", ""),
+      })
+  })
 }
 
 // Surveys lab, and makes the change just before the survey's `operation`th file operation. Returns

@@ -22,6 +22,7 @@ pub data World {
   doubtful: List<Text>,
   kept: List<Text> = [],
   finished: List<(Text, Int)> = [],  // each folder, and how many days ago it was finished
+  days_ahead: Int = 0,               // from today to the day that's planned for
 }
 
 pub fn World.names_in(self, branch: Str) -> List<Name> {
@@ -45,7 +46,7 @@ fn World.is_finished(self, name: Name) -> Bool {
 pub fn World.odds(self, branch: Str) -> Int? {
   last_band = try @prices.bands.map(band => band.0).max()
   ages = @names_in(branch).filter(name => not name.is_litter).map(name => {
-    if @is_finished(name) { last_band } else { @contents[name.contents].idle_days }
+    if @is_finished(name) { last_band } else { @contents[name.contents].idle_days + @days_ahead }
   })
 
   @prices.odds(try ages.min())
