@@ -558,6 +558,79 @@ test "a date that hasn't come yet holds its branch back, whatever day is planned
   })
 }
 
+// The owner's cases have two new files, and a kB saves 36.00.
+fn with_new_files(recall: Int, bands: Str, scene: fn()) {
+  with_lab([("a/x", 1, 0), ("b/y", 1, 0)], () => {
+    write_file(
+      "terms",
+      """
+        \{
+          "months": 36, "hot_per_gb_month": 1000000, "cold_per_gb_month": 0, "store_per_bundle": 0,
+          "recall_per_bundle": {recall}, "recall_per_gb": 0, "recall_odds": {bands}
+        }
+        """,
+    )
+    scene()
+  })
+}
+
+test "new files are dormant decades from now, if the terms allow" with scenarios {
+  with_new_files(0, `[{"idle_days": 365, "odds": 0.1}]`, () => {
+    expect survey("--on 2090-01-01 --show paths0") == CommandResult { stdout: "lab\0" }
+  })
+}
+
+test "and not if they ask for centuries" with scenarios {
+  with_new_files(0, `[{"idle_days": 100000, "odds": 0.1}]`, () => {
+    expect survey("--on 2090-01-01") == CommandResult {
+      stdout: """
+        Surveyed 2 files in 3 folders.
+        Planned for 2090-01-01.
+
+        No branch is worth sending.
+
+        """,
+    }
+  })
+}
+
+test "a keep's cost goes by the odds that its branch would have on the planned day" with scenarios {
+  bands = `[{"idle_days": 365, "odds": 0.5}, {"idle_days": 100000, "odds": 0.1}]`
+  with_new_files(100, bands, () => {
+    expect answered("keep always lab\nkeep 2399-12-31 lab/gone\n", "--on 2400-01-01")
+      == CommandResult {
+        stdout: """
+          Surveyed 2 files in 3 folders.
+          Planned for 2400-01-01.
+
+          No branch is worth sending.
+
+          The owners' answers:
+          LINE   COSTS  ANSWER           STATE     PATH
+             1  284.91  keep always      in force  lab
+             2       -  keep 2399-12-31  lapsed    lab/gone
+
+          """,
+      }
+
+    expect answered("keep 2090-01-01 lab\nfinished 2090-01-01 lab/a\n", "--on 2090-01-01")
+      == CommandResult {
+        stdout: """
+          Surveyed 2 files in 3 folders.
+          Planned for 2090-01-01.
+
+          No branch is worth sending.
+
+          The owners' answers:
+          LINE   COSTS  ANSWER               STATE     PATH
+             1  244.91  keep 2090-01-01      in force  lab
+             2       -  finished 2090-01-01  in force  lab/a
+
+          """,
+      }
+  })
+}
+
 fn check_summary(seen: Seen, has_day: Bool, report: Str) {
   var sections = report.split_text("\n\n").map(section => lines_of(section))
   expect sections.remove(0) == expected.heading_lines(seen.world, has_day)

@@ -228,6 +228,19 @@ def test_five_thousand_answers():
     assert answered < 2 * plain + 1, (plain, answered)
 
 
+def test_a_later_day_in_any_time_zone():
+    make("ahead/new/data", days=0)
+    make("ahead/future/data")
+    make("ahead/future/soon", days=-2)
+    changed = os.stat("ahead/new/data").st_mtime
+    day = lambda days: time.strftime("%Y-%m-%d", time.gmtime(changed + days * 86400))
+    for zone in ["EAST-14", "WEST+12", "UTC"]:
+        os.environ["TZ"] = zone
+        assert sent("ahead", "--on", day(364)) == []
+        assert sent("ahead", "--on", day(365)) == sent("ahead", "--on", "9999-12-31") == [b"ahead/new"]
+        assert survey("ahead", "--on", day(-1), exit_code=2) == b""
+
+
 def test_lost_output():
     make("lost/data")
     with open("/dev/full", "wb") as full:
