@@ -42,7 +42,7 @@ pub fn Finished.enter(self, parent: Cover, name: Str) -> Cover {
 }
 
 // Whether a file of this date comes after the end of that day.
-pub fn is_newer(date: Moment, day: Date) -> Bool { time.date(date).is_after(day) }
+pub fn is_newer(date: Moment, day: Date) -> Bool { date >= day.start_of_day() + 24h }
 
 // Whether a file of this date is finished, if it's directly in this folder.
 pub fn Cover.includes(self, date: Moment) -> Bool { @day is some(day) and not is_newer(date, day) }

@@ -14,6 +14,11 @@ test "a file is finished up to the end of the day, at any depth" {
   expect not cover.includes(at("2026-12-21T00:00:00Z"))
 }
 
+test "a date past the year 9999 is newer than the last day that can be planned for" {
+  last = at("9999-12-31T23:59:59Z")
+  expect not is_newer(last, time.date(last)) and is_newer(last + 1s, time.date(last))
+}
+
 test "no other folder's files are, even if it has the same name" {
   lines = ["finished 2026-12-20 lab/a/b", "finished 2026-12-20 other", "keep 2026-12-20 lab"]
   expect not cover_of(lines, each("", "a", "b", "a bb", "a c b", "c a b")).includes(Moment.epoch())
