@@ -59,6 +59,14 @@ fn refuse_line(line: Int, why: Str) -> u8 {
 fn main() -> u8 {
   claim never uses files except [files.read]
 
+  // With --on, the plan is priced for that day, and is given the keeps that are in force on it.
+  claim before plan.make(_, _, priced_at, keeps) {
+    last cli.read<Options> returned asked
+      and if asked.on is some(on) {
+        priced_at == plan.last_second(on) and last answers.kept_folders(_, on) returned keeps
+      }
+  }
+
   options = cli.read<Options>("coldsurvey") catch e { return cli.report(e) }
   source = io.read(options.terms.path()) catch e { return stop(cannot_start, "{e}") }
   figures = terms.parse(source) catch e { return stop(cannot_start, "{options.terms.text()}: {e}") }

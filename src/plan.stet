@@ -27,7 +27,16 @@ pub fn idle_days(last_active: Moment, now: Moment) -> Int {
   (now.seconds() - last_active.seconds()).floor_div(86_400)
 }
 
-pub fn last_second(day: Date) -> Moment { day.start_of_day() + 24h - 1s }
+pub fn last_second(day: Date) -> Moment {
+  // An age that's counted to it goes by the calendar, at whatever hour the file was changed.
+  claim every changed_on: Date {
+    every hour: time.TimeOfDay {
+      idle_days(changed_on.at(hour), result) == time.days_between(changed_on, day)
+    }
+  }
+
+  day.start_of_day() + 24h - 1s
+}
 
 // Whether the quote has the branch's own figures, and the saving that the terms give for them.
 pub spec fn Quote.is_right(self, branch: Branch, terms: Terms, now: Moment) -> Bool {
