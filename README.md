@@ -27,6 +27,7 @@ all out to get the gain.
 | Option | What it does |
 |-|-|
 | `--answers FILE` | Takes the owners' answers into the plan, as described below |
+| `--on DAY` | Plans for the day of the move, as described below |
 | `--show decisions` | Lists each level's decision instead: send, divide or leave |
 | `--show paths0` | Prints only the bundles' exact paths, for `xargs -0` or `tar --null -T -` |
 | `--litter '*.pek'` | Also ignores the dates of files with such names. It can be repeated |
@@ -99,13 +100,30 @@ COSTS is how much more the plan would save without that keep alone. A keep past 
 finished folder is "not found" if it isn't there, as after it's been sent, and has "newer work" if it holds
 a later file that isn't litter.
 
-There's no report if the file can't be read, a line is malformed, a finished day is after today, or a keep
-in force doesn't name a folder that the survey found. A path at or beneath something unreadable, or a
-mount point, counts as found.
+There's no report if the file can't be read, a line is malformed, a finished day is after today (or after
+`--on`'s day), or a keep in force doesn't name a folder that the survey found. A path at or beneath
+something unreadable, or a mount point, counts as found.
+
+## Planning for the day of the move
+`--on 2027-09-01` plans for the last second of that day in UTC, with the disk as it is now. It works with
+every other option. The summary says so, and the decisions and paths0 keep their form:
+
+    Surveyed 6 files in 5 folders.
+    Planned for 2027-09-01.
+
+- Ages are counted up to then, for bundles, lone recent files and COSTS. A file that was last changed on
+  2027-03-01, at any hour, has been idle 10 days on 2027-03-11.
+- A keep whose day is earlier has lapsed, so **the plan can send a folder that's still kept today.** A
+  finished day can be that day, but no later.
+- `months` isn't shortened, and the tables show each file's true date.
+- A date that's in the future now still holds its branch back, even if it's before that day.
+
+The day can be today or later. If it's earlier, or isn't a real day as YYYY-MM-DD, there's no report, and
+the exit code is 2.
 
 ## What's proved, and what's tested
-Proved of the plan, for any terms, any kept folders, and any folders, files and doubts that the walk
-records:
+Proved of the plan, for any terms, any time, any kept folders, and any folders, files and doubts that the
+walk records:
 - No folder is in two bundles.
 - Each bundle saves at least a cent. The saving is the formula above, rounded down, with the odds for
   the bundle's age. That goes by its newest file that's neither litter nor marked as finished. If it has
@@ -121,6 +139,9 @@ records:
   compares the sums of the bundles' own savings, in whole cents, so it leaves out data that bundles only
   free together.
 
+With `--on`, it's proved that the plan is priced for that day, with ages in whole calendar days, and that
+it's given the keeps that were picked out for that day.
+
 It's also proved that the walk records folders in the depth-first order that these rely on. The compiler
 checks that the program can't write, rename or remove a file.
 
@@ -134,6 +155,7 @@ Only tested:
 - Reading the options, the terms and the answers. So are which keeps are in force, finding each answer's
   folder, refusing a keep that has none, and marking files as finished.
 - Each answer's COSTS and STATE.
+- Refusing a day that's past, and that the finished days, COSTS, STATE and lone files go by `--on`'s.
 - The lone recent files, the two lines about hard-linked data that no bundle counts, the counts of
   files, and which way a tie goes.
 - All that's printed, including the paths, the decision at each level and which changed folders get a
@@ -141,6 +163,7 @@ Only tested:
 
 Thousands of random trees are compared with a model that tries every set of bundles. So is each report
 on 500 random simulated disks, each with its own terms. Both are tried with and without random answers.
+Random disks are also planned for random days, and compared with the model, and with waiting for that day.
 Other random disks are changed partway through a survey, or have the names in each row of lone files
 moved out and are surveyed again. test/real_removal.py removes the bundles of random trees on a real
 disk, and checks the savings against what the kernel released. test/real_disk.py tries odd names,
