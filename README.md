@@ -122,40 +122,44 @@ The day can be today or later. If it's earlier, or isn't a real day as YYYY-MM-D
 the exit code is 2.
 
 ## What's proved, and what's tested
-Proved of the plan, for any terms, any time, any kept folders, and any folders, files and doubts that the
-walk records:
+The survey walks the disk and records what it finds. Then it makes a plan from that record, the terms, the
+time and the list of kept folders. These rules are proved of the plan, whatever it's given:
 - No folder is in two bundles.
 - Each bundle saves at least a cent. The saving is the formula above, rounded down, with the odds for
-  the bundle's age. That goes by its newest file that's neither litter nor marked as finished. If it has
-  only finished ones, it gets the last odds, so long as the clock is past 1970.
+  the bundle's age. Its age is that of its newest file that's neither litter nor finished. If it has only
+  finished ones, it gets the last entry of `recall_odds`, so long as the clock is past 1970.
 - A bundle's sizes are those of its own files. It stores a hard-linked file once, and frees it only if
   every name was found and is in that bundle. So the bundles never count more as freed than removing
   them all would release.
 - A bundle's date is that of the newest file in it that isn't litter, finished or not.
 - No bundle holds anything that was recorded as unreadable, dated in the future, changed during the
   survey or a mount point.
-- No bundle is, holds or lies within a kept folder, whatever is finished.
-- No other set of branches that could be sent, respect the keeps and don't overlap saves more. That
-  compares the sums of the bundles' own savings, in whole cents, so it leaves out data that bundles only
-  free together.
+- No bundle is, holds or lies within a folder on the list of kept ones, whatever is finished.
+- No other choice of bundles that follows these rules saves more. This adds up each bundle's own saving,
+  in whole cents, so it leaves out hard-linked data that bundles only free together.
 
-With `--on`, it's proved that the plan is priced for that day, with ages in whole calendar days, and that
-it's given the keeps that were picked out for that day.
+With `--on`, it's also proved that the plan is priced for that day, with ages in whole calendar days. The
+compiler checks that the program can't write, rename or remove a file.
 
-It's also proved that the walk records folders in the depth-first order that these rely on. The compiler
-checks that the program can't write, rename or remove a file.
+**The proofs are about the record, and the disk can change during the walk.** A file that's written or
+hard-linked after the walk has passed it is planned for as it was. A folder that's moved can be recorded
+again in its new place, as if it were another folder. **It can be sent from there, even if it's kept.**
+That's a known bug, which REVIEWS.md describes.
 
-The proofs start at what the walk records, and stop at the plan. They don't rule out a panic: indexes
-and sums that aren't proved safe are checked as the program runs. So are the limits on the terms.
+The proofs don't rule out a crash. Indexes and sums that aren't proved safe are checked as the program
+runs, and so are the limits on the terms.
 
 Only tested:
 - That the walk's record matches the disk. That includes each file's sizes and date, and recognizing
   litter, hard links, unreadable parts, future dates, mounts and folders that change meanwhile. Mounts
   are only simulated.
-- Reading the options, the terms and the answers. So are which keeps are in force, finding each answer's
-  folder, refusing a keep that has none, and marking files as finished.
-- Each answer's COSTS and STATE.
-- Refusing a day that's past, and that the finished days, COSTS, STATE and lone files go by `--on`'s.
+- Reading the options, the terms and the answers.
+- Making the list of kept folders: deciding which keeps are in force, finding their folders, and refusing
+  a keep that has none.
+- Without `--on`, that the plan is given that list and the current time.
+- Which files are finished, and each answer's COSTS and STATE.
+- With `--on`, that a past day is refused, and that finished days, COSTS, STATE and lone recent files are
+  judged by the planned day.
 - The lone recent files, the two lines about hard-linked data that no bundle counts, the counts of
   files, and which way a tie goes.
 - All that's printed, including the paths, the decision at each level and which changed folders get a
