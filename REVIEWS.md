@@ -1,5 +1,75 @@
 # Reviews
 
+## 2027-01-09, a second review, of commit 246f91b
+I found one narrow bug. The code hasn't changed since the review below, so its bug and questions stand.
+
+### Bug: work that's saved as the survey breaks a lease is sent as dormant
+**Input.** A program holds a write lease on an old file, and has changes that it hasn't written yet. When
+the survey asks for the file, it writes them and then lets go, as a lease's holder is meant to. README.md
+names Samba as such a program, though I only tried this script. In an empty folder, with `$PROGRAM` for the
+built program:
+
+    mkdir -p lab/p
+    head -c 40960 /dev/zero > lab/p/data
+    touch -d 2020-01-01 lab/p/data
+    touch lab/new1 lab/new2
+    echo '{"months": 1, "hot_per_gb_month": 1000000, "cold_per_gb_month": 0, "store_per_bundle": 1,
+      "recall_per_bundle": 2, "recall_per_gb": 0, "recall_odds": [{"idle_days": 10, "odds": 0}]}' > terms
+    python3 -c 'if True:
+      import fcntl, os, signal, subprocess
+      signal.pthread_sigmask(signal.SIG_BLOCK, [signal.SIGIO])
+      with open("lab/p/data", "r+b") as file:
+        file.write(b"new work")  # only buffered so far
+        fcntl.fcntl(file, fcntl.F_SETLEASE, fcntl.F_WRLCK)
+        survey = subprocess.Popen([os.environ["PROGRAM"], "-t", "terms", "lab"])
+        signal.sigtimedwait([signal.SIGIO], 60)
+      survey.wait()'
+
+**Right answer.** lab/p isn't sent, since a branch is as recent as its newest real file (NOTES.md, rule 5).
+The file had today's date before the survey managed to open it. NOTES.md excuses a write to a file that the
+walk "has passed", but here the walk was waiting at that file, for that write. It's close to question 1
+below, but it needs no unlucky timing, as the survey itself brings the write about.
+
+**What it did.** In 20 runs of 20, it sent lab/p with no warning, and exited with 0. A second survey
+straight afterwards says "No branch is worth sending."
+
+    SAVES    FREES   STORES  FILES  ODDS  LAST ACTIVE  BRANCH
+    39.96  41.0 kB  41.0 kB      1     0  2020-01-01   lab/p
+
+### For the owner to decide
+I saw each of these. They follow from the written rules, but could hurt a user. The numbers go on from the
+review below.
+
+9. **Should an answers file that's cut short be refused?** `finished 2027-01-08 c/p/old`, cut after `c/`,
+   finishes the whole top. All of it was sent, with other folders' work from four days ago, and exit code 0.
+   A file that's cut to nothing is accepted too, so any keeps are lost. Asking for a final newline would
+   catch the first case, and the joined files of question 3.
+10. **Is every `._` file litter, whatever its size?** A 50 MB file from today called `._run1.h5.Ab12Cd` was
+    ignored, and its folder was sent as last active in 2020. So was `._config.yml.swp`. Those are the names
+    that rsync and vim give their working copies of `_run1.h5` and `_config.yml`.
+11. **Should a folder be sent while active work links to it?** With a symbolic link from an active
+    k/act/ref to ../ref, k/ref is sent with no warning. This is question 4, without a keep.
+12. **Should one very long path widen every row of lone recent files?** The BRANCH column is padded to its
+    longest path. With 3,000 rows, the summary took 14 MB of memory and was 152 kB long. One more row,
+    6,000 folders deep with names of 255 bytes, made that 8.8 GB and 4.6 GB. Nobody would make such a tree
+    by hand, but any user of the disk could. paths0 isn't affected.
+
+### What else I tried, and found right
+- 6,000 random real trees against a model of my own, with `--atime`, `--ctime`, `--litter`, keeps, pipes,
+  links and each way of being unreadable. The bundles, exit codes and 10,412 rows of decisions agreed. In 736
+  of them I moved out the first lone file's names, and the model's gain was exactly the row's.
+- 52,000 surveys while two processes kept swapping files, folders, pipes and symbolic links. None panicked
+  or hung, and each still reported the one dormant folder that was left alone.
+- Interrupting, stopping and resuming a survey, a closed standard output, and limits of 5 to 256 open files.
+- Abbreviated, empty and misplaced options. Terms with exponents, quoted numbers and a byte order mark.
+- paths0 into tar, with backslashes and `*` in names. A top that starts with a dash, or goes through a link
+  and then `..` to another parent.
+- Two mount points that the machine already had, and a keep beneath one.
+- Twenty hard-linked snapshots of 50,000 files, a million names dated in the future, and 100,000 lone files.
+  None took over 6 seconds or 320 MB.
+
+I didn't try bind mounts, network disks or a real Samba server.
+
 ## 2027-01-09, of commit 9b9615f
 I found one bug, by running the built program on real disks.
 
