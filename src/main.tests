@@ -441,6 +441,32 @@ test "answers that can't be read or understood stop the survey" with scenarios {
   })
 }
 
+test "a line that a keep was joined to is refused, whatever was to be shown" with scenarios {
+  (lines, line) = each(
+    ("finished 2020-01-01 lab/akeep always lab/b\n", 1),
+    ("# spring round\nkeep 2020-02-29 lab/a keep\t2999-12-31  lab/b\n", 2),
+    ("keep always lab/a\n\n# that is all from mekeep always lab/b\n", 3),
+    ("# keep always lab/a\u{2028}keep always lab/b\n", 1),
+  )
+
+  with_lab([("a/x", 1, 2000), ("b/x", 1, 2000)], () => {
+    expect answered(lines, "--show {each(Show.all).name}") == CommandResult {
+      exit_code: 2,
+      stderr: "coldsurvey: line {line} of the answers: a keep has to start its own line. "
+        + "If this is part of a folder's name, spell it \\x6beep\n",
+    }
+  })
+}
+
+test "a keep can still be commented out, or be part of a folder's name" with scenarios {
+  with_lab([("a/x", 1, 2000), ("keep always this/x", 1, 2000), ("keep always/x", 1, 2000)], () => {
+    expect sent_with(
+      "# keep always lab/a\n ## keep 2999-12-31 lab/a\n# please keep these\n"
+        + "keep always lab/\\x6beep always this\nkeep always lab/keep always\r\n"
+    ) == ["lab/a"]
+  })
+}
+
 test "a plan for a later day has that day's odds, and the files' true dates" with scenarios {
   with_lab([("a/x", 5, 900), ("b/x", 10, 1), ("c/x", 5, 900), ("c/n", 0, 0), ("d/n", 0, 0)], () => {
     expect survey("--on 2027-06-08") == CommandResult {
