@@ -75,6 +75,53 @@ test "whatever follows a keep, it's read or the file is refused" (rest: List<u8>
   expect answers[0] == Answer { line: 1, wish: :keep_always, path: "a" }
 }
 
+const owners_files: List<Text> = [
+  "keep always lab/b\n",
+  " \tkeep\t2999-12-31  lab/b c\r\nfinished 2020-01-01 lab/d\n",
+  "\u{feff}keep 2020-01-01 lab/\\x6beep always b\n",
+  "finished 2020-01-01 lab/a \u{2028}\r\n",
+  "## from the spring round #\n\nkeep always lab/e\n",
+]
+
+fn keeps_in(source: [u8]) -> List<(Wish, Text)> {
+  parse(source, today)
+    .filter(answer => answer.wish is not :finished(_))
+    .map(answer => (answer.wish, answer.path))
+}
+
+test "no keep is lost by joining two files, wherever the first one ends" {
+  (first, second) =
+    (owners_files[each(0..owners_files.size)], owners_files[each(0..owners_files.size)])
+  for end in 0..=first.size {
+    start = first.bytes[..end]
+    last_line = start.split('\n').list().last() else panic("there's always one part")
+
+    // This can't be told from a keep that was commented out on purpose.
+    if last_line.has('#') and last_line.all(byte => byte is '#' | ' ') { continue }
+
+    joined = keeps_in(concat([start, second])) catch _ { continue }
+    expect keeps_in(second).all(keep => joined.has(keep))
+  }
+}
+
+const comment_pieces: List<Text> = ["keep", " always", "\t2020-01-01", " ", "\u{a0}", "#", "é"]
+
+test "a comment is refused just if the rest of it, after some of its text, would be a keep" {
+  var comments: List<Text> = ["#{comment_pieces[each(0..comment_pieces.size)]}"]
+  for _ in 0..4 {
+    comments = comments.flat_map(start => comment_pieces.map(piece => start + piece))
+  }
+
+  for comment in comments.flat_map(start => [start, "{start} x"]) {
+    hides_keep = unicode.char_indices(comment).any(((at, _)) => {
+      comment[..at].chars.any(char => char is not '#' | ' ' | '\t' | '\u{a0}')
+        and ((keeps_in("{comment[at..]}\n").size > 0) catch _ { false })
+    })
+
+    expect (parse("{comment}\n", today).is_empty() catch _ { false }) == not hides_keep
+  }
+}
+
 // Makes a, a/b and c below the top, which also has a mount point, an unreadable file and a file
 // from the future. The listing of `a` failed partway, and `c` has changed.
 fn site_of(path: Str, top: Str = "lab") -> Site {
