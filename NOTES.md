@@ -4,6 +4,10 @@
 - **With `--on`, is a date between now and that day still in the future?** I took it to be, by rule 3,
   though a clock that showed that day would accept it. Nothing can have been changed at a time that hasn't
   come, so the date is wrong, and the file may be in use. Its branch is held back, and it keeps its row.
+- **Should a keep that's joined to a bare `#` be refused?** If one file ends in `####` with no newline, the
+  next one's first line becomes `####keep always lab/b`. That can't be told from a keep that was commented
+  out, which is allowed, so it's a comment and the keep is lost, despite rule 12. Asking for a space between
+  `#` and `keep` would catch most of these.
 
 ## Rules that must always hold
 1. No folder is in two bundles.
@@ -19,7 +23,7 @@
    least the row's gain more than the plan did there.
 10. Nothing in a folder that the second listing finds moved or gone is sent, whether it has a row or not.
 11. Nothing is sent from a folder whose keep is in force on that day, whatever the other answers say.
-12. A keep is never dropped in silence.
+12. A keep is never dropped in silence, even if its line was joined to another.
 13. A finished answer lifts no keep, and nothing else that holds a branch back.
 14. Without `--answers`, every report is as it was before there were answers.
 15. Without `--on`, the plan is for now, and every report is as it was before there was that option.
@@ -72,6 +76,7 @@
 - If `--on` is given twice, the last one counts.
 - In the answers, a backslash that doesn't begin `\xNN` or `\\` is malformed. So is a carriage return
   inside any line, even a comment, since a keep could hide behind it. White space is Unicode's.
+- A keep that's joined to another line is refused even if its YYYY-MM-DD isn't a real day.
 - An answer's path is matched by its spelling, and never looked up on the disk. One that's above the top,
   or has `.`, `..` or a doubled slash below the top, isn't found, even beneath something unreadable.
 - A keep doesn't reach a kept file's other names, so a branch elsewhere can be sent with a hard link to

@@ -81,6 +81,11 @@ Spaces or tabs separate the three fields. White space at a line's ends is droppe
 those starting with # are skipped. Days are UTC. Write a folder's path as this survey's tables show it,
 starting with the same name for the top, and with the same `\xNN` and `\\`. A final slash is allowed.
 
+A line is malformed, even a comment, if a keep begins in it after anything but white space and #. That's
+what comes of joining a file with no final newline to another. A keep here is `keep`, then `always` or a
+YYYY-MM-DD, then more text. So `# keep always lab/b` is still a comment, and a folder that's really
+called `keep always this` has to be written as `lab/\x6beep always this`.
+
 - **keep** is in force to the end of its day. No branch that is, holds or lies within that folder is sent,
   or listed for a lone recent file. In the decisions its IF WHOLE is "kept", unless it's "held back".
 - **finished** makes the files in that folder, at any depth and dated up to the end of that day, count as

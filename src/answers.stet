@@ -12,6 +12,7 @@ pub data Answer { line: Int, wish: Wish, path: Text }
 
 pub table Problem | message: Str {
   carriage_return | "a carriage return can only end a line"
+  joined_keep     | `a keep has to start its own line. If this is part of a folder's name, spell it \x6beep`
   missing_field   | "expected keep or finished, then a day, and then a path"
   unknown_word    | "an answer has to start with keep or finished"
   bad_day         | "expected a real day as YYYY-MM-DD, or for a keep, always"
@@ -67,10 +68,34 @@ pub fn read_back(shown: Str) -> Text? {
   system.decode_file_name(bytes)
 }
 
+// Whether it has the form YYYY-MM-DD, even if there's no such day.
+fn looks_like_day(text: Str) -> Bool {
+  text.bytes.map(byte => if byte.is_digit() { '0' } else { byte }) == "0000-00-00".bytes
+}
+
+// Whether a keep begins after something other than white space and #, as it does where a file with
+// no final newline was joined to another.
+fn has_joined_keep(text: Str) -> Bool {
+  var rest = unicode.split_prefix_where(text, char => char.is_space() or char == '#').1
+  rest = rest.trim_prefix("keep")  // This one is where it belongs.
+  while not rest.is_empty() {
+    (word, after) = cut_field(rest)
+    (when, more) = cut_field(after)
+    if word.ends_with("keep") and (when == "always" or looks_like_day(when)) and more != "" {
+      return true
+    }
+
+    rest = after
+  }
+
+  false
+}
+
 // Returns none for a blank line or a comment.
 fn read_line(line: Int, text: Str, today: Date) -> Answer? {
   // In a file whose lines end with just this, one comment would hide every keep after it.
   if text.has('\r') { fail Problem.carriage_return }
+  if has_joined_keep(text) { fail Problem.joined_keep }
   if text.is_empty() or text.starts_with("#") { return none }
 
   (word, rest) = cut_field(text)

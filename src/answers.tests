@@ -57,6 +57,8 @@ test "a malformed line is refused by its number" {
     (`keep always lab\x2`, Problem.bad_escape),
     (`keep 2020-01-01 lab\x+2`, Problem.bad_escape),
     ("# spring\rkeep always lab/a", Problem.carriage_return),
+    ("keep always lab/keep always this", Problem.joined_keep),
+    ("# springkeep 2027-02-30 lab/a", Problem.joined_keep),
     ("finished 2027-03-02 lab/a", Problem.future_day),
   )
   expect parse("keep always a\n\n{text}\nnonsense", today) fails Refusal { line: 3, problem }
