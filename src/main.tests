@@ -404,7 +404,9 @@ test "the answers come before the warnings, and count as found beneath one" with
 }
 
 test "a file with no answers in it changes nothing" with scenarios {
-  with_lab([("a/x", 5, 2000), ("new", 1, 1)], () => { expect answered("# none yet\n") == survey() })
+  with_lab([("a/x", 5, 2000), ("new", 1, 1)], () => {
+    expect answered(each("# none yet\n", "# no answers yet\n\n", "\n")) == survey()
+  })
 }
 
 test "each keep of a typo, a file or a link is refused, whatever was to be shown" with scenarios {
@@ -464,6 +466,20 @@ test "a keep can still be commented out, or be part of a folder's name" with sce
       "# keep always lab/a\n ## keep 2999-12-31 lab/a\n# please keep these\n"
         + "keep always lab/\\x6beep always this\nkeep always lab/keep always\r\n"
     ) == ["lab/a"]
+  })
+}
+
+test "answers that were cut short are refused" with scenarios {
+  unended = "the last line has no newline, so the file may have been cut short"
+  (lines, message) = each(
+    ("finished 2027-02-28 lab/", "line 1 of the answers: {unended}"),
+    ("keep always lab/a\nfinished 2020-01-01 lab/", "line 2 of the answers: {unended}"),
+    ("", "the answers file is empty, so it may have been cut short"),
+  )
+
+  with_lab([("a/x", 1, 4), ("old/x", 1, 4)], () => {
+    expect answered(lines, "--show {each(Show.all).name}")
+      == CommandResult { exit_code: 2, stderr: "coldsurvey: {message}\n" }
   })
 }
 
