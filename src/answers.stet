@@ -108,6 +108,9 @@ fn read_line(line: Int, text: Str, today: Date) -> Answer? {
 }
 
 pub fn parse(source: [u8], today: Date) -> List<Answer> {
+  // No part of a line is taken for all of it, and no lost file for one that has no answers.
+  claim if succeeds { source.last() == '\n' }
+
   var answers = List<Answer>()
   for index, text in system.decode_file_name(source).lines() {
     line = index + 1

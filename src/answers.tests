@@ -106,6 +106,21 @@ test "no keep is lost by joining two files, wherever the first one ends" {
   }
 }
 
+test "a file that's cut anywhere is refused, or else has lost only whole lines" {
+  whole = concat([owners_files[each(0..owners_files.size)], owners_files[each(0..2)]])
+  answers = parse(whole, today)
+  for end in 0..=whole.size {
+    start = whole[..end]
+    left: List<Answer>? = parse(start, today) catch _ { none }
+    line_count = start.count(byte => byte == '\n')
+    if start.last() == '\n' {
+      expect left == answers.filter(answer => answer.line <= line_count)
+    } else {
+      expect left is none
+    }
+  }
+}
+
 const comment_pieces: List<Text> = ["keep", " always", "\t2020-01-01", " ", "\u{a0}", "#", "é"]
 
 test "a comment is refused just if the rest of it, after some of its text, would be a keep" {
