@@ -81,6 +81,10 @@ Spaces or tabs separate the three fields. White space at a line's ends is droppe
 those starting with # are skipped. Days are UTC. Write a folder's path as this survey's tables show it,
 starting with the same name for the top, and with the same `\xNN` and `\\`. A final slash is allowed.
 
+The file may have been cut short if it's empty, or if its last line has no newline, so both are refused.
+One with only comments or blank lines is fine. **A cut at a line's end can't be seen,** and loses the
+answers after it.
+
 A line is malformed, even a comment, if a keep begins in it after anything but white space and #. That's
 what comes of joining a file with no final newline to another. A keep here is `keep`, then `always` or a
 YYYY-MM-DD, then more text. So `# keep always lab/b` is still a comment, and a folder that's really
@@ -105,9 +109,9 @@ COSTS is how much more the plan would save without that keep alone. A keep past 
 finished folder is "not found" if it isn't there, as after it's been sent, and has "newer work" if it holds
 a later file that isn't litter.
 
-There's no report if the file can't be read, a line is malformed, a finished day is after today (or after
-`--on`'s day), or a keep in force doesn't name a folder that the survey found. A path at or beneath
-something unreadable, or a mount point, counts as found.
+There's no report if the file is empty or can't be read, a line is malformed, a finished day is after today
+(or after `--on`'s day), or a keep in force doesn't name a folder that the survey found. A path at or
+beneath something unreadable, or a mount point, counts as found.
 
 ## Planning for the day of the move
 `--on 2027-09-01` plans for the last second of that day in UTC, with the disk as it is now. It works with

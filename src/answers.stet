@@ -11,6 +11,7 @@ pub type Wish = keep_always | keep_until(Date) | finished(Date)
 pub data Answer { line: Int, wish: Wish, path: Text }
 
 pub table Problem | message: Str {
+  no_newline      | "the last line has no newline, so the file may have been cut short"
   carriage_return | "a carriage return can only end a line"
   joined_keep     | `a keep has to start its own line. If this is part of a folder's name, spell it \x6beep`
   missing_field   | "expected keep or finished, then a day, and then a path"
@@ -21,6 +22,7 @@ pub table Problem | message: Str {
 }
 
 pub data Refusal { line: Int, problem: Problem }
+pub data EmptyFile {}
 
 pub fn Wish.is_keep_in_force(self, today: Date) -> Bool {
   match self {
@@ -111,8 +113,11 @@ pub fn parse(source: [u8], today: Date) -> List<Answer> {
   // No part of a line is taken for all of it, and no lost file for one that has no answers.
   claim if succeeds { source.last() == '\n' }
 
+  if source.is_empty() { fail EmptyFile {} }
+
+  whole_lines = source.count(byte => byte == '\n')
   var answers = List<Answer>()
-  for index, text in system.decode_file_name(source).lines() {
+  for index, text in system.decode_file_name(source).lines().first_items(whole_lines) {
     line = index + 1
     answer = read_line(line, unicode.trim(text), today) catch problem {
       fail Refusal { line, problem }
@@ -121,6 +126,7 @@ pub fn parse(source: [u8], today: Date) -> List<Answer> {
     answers.push(answer else continue)
   }
 
+  if source.last() != '\n' { fail Refusal { line: whole_lines + 1, problem: :no_newline } }
   answers
 }
 

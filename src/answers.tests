@@ -4,13 +4,16 @@ fn day(text: Str) -> Date { Date.parse(text) else panic("the tests' days are rea
 
 const today = day("2027-03-01")
 
-fn path_in(line: [u8]) -> List<u8> { system.raw_name_bytes(parse(line, today)[0].path) }
+fn path_in(line: [u8]) -> List<u8> {
+  system.raw_name_bytes(parse(concat([line, "\n"]), today)[0].path)
+}
 
 test "each answer has its line, its wish and its path" {
   source = """
     keep always lab/shared/hg38
     keep 2027-06-30 lab/trial/consent forms
     finished 2026-12-20 lab/coral
+
     """
   expect parse(source, today) == [
     Answer { line: 1, wish: :keep_always, path: "lab/shared/hg38" },
@@ -23,7 +26,7 @@ test "blank lines and comments are skipped, but counted" {
   source =
     "\u{feff}# spring\r\n\r\n \t\u{a0}\n  #keep always x\n \tkeep \t always\t\ta \t#b\u{a0} \r\n"
   expect parse(source, today) == [Answer { line: 5, wish: :keep_always, path: "a \t#b" }]
-  expect parse("", today).is_empty() and parse(['#', 0xe9], today).is_empty()
+  expect parse("\n", today).is_empty() and parse(['#', 0xe9, '\n'], today).is_empty()
 }
 
 test "a path's escapes are read back, and it loses one final slash" {
@@ -64,8 +67,15 @@ test "a malformed line is refused by its number" {
   expect parse("keep always a\n\n{text}\nnonsense", today) fails Refusal { line: 3, problem }
 }
 
+test "a last line without a newline is refused for that, whatever it holds" {
+  text = each("keep always b", "keep always b\r", "# done", " ", "nonsense", "akeep always b")
+  expect parse("keep always a\n{text}", today) fails Refusal { line: 2, problem: :no_newline }
+  expect parse("\u{feff}", today) fails Refusal { line: 1, problem: :no_newline }
+  expect parse("", today) fails EmptyFile {}
+}
+
 test "today is a day to finish on, and the last that a keep until then is in force" {
-  expect parse("finished 2027-03-01 a", today)[0].wish == :finished(today)
+  expect parse("finished 2027-03-01 a\n", today)[0].wish == :finished(today)
   expect Wish.keep_until(today).is_keep_in_force(today)
   expect not Wish.keep_until(today).is_keep_in_force(day("2027-03-02"))
   expect Wish.keep_always.is_keep_in_force(day("9999-12-31"))
@@ -73,7 +83,7 @@ test "today is a day to finish on, and the last that a keep until then is in for
 }
 
 test "whatever follows a keep, it's read or the file is refused" (rest: List<u8>) {
-  answers = parse(concat(["keep always a\n", rest]), today) catch _ { return }
+  answers = parse(concat(["keep always a\n", rest, each("", "\n")]), today) catch _ { return }
   expect answers[0] == Answer { line: 1, wish: :keep_always, path: "a" }
 }
 
@@ -149,7 +159,7 @@ fn site_of(path: Str, top: Str = "lab") -> Site {
   found.add_doubt(Doubt { folder: 0, name: "soon", reason: :future_date(Moment.epoch()) })
   found.add_doubt(Doubt { folder: 1, name: "", reason: :unreadable(:other) })
   found.add_doubt(Doubt { folder: 3, name: "", reason: :changed })
-  locate(found, parse("keep always {path}", today))[0].site
+  locate(found, parse("keep always {path}\n", today))[0].site
 }
 
 test "a path starts with the top as the tables show it" {
@@ -187,7 +197,7 @@ test "only a keep in force has to be found" {
   source = "keep 2027-02-28 lab/x\nfinished 2027-02-28 lab/x\nkeep 2027-03-01 lab\n"
   expect kept_folders(locate(Tree.new("lab"), parse(source, today)), today) == [0]
 
-  typo = parse("{source}keep 2027-03-01 lab/x", today)
+  typo = parse("{source}keep 2027-03-01 lab/x\n", today)
   expect kept_folders(locate(Tree.new("lab"), typo), today) fails LostKeeps {
     answers: [Answer { line: 4, .. }],
   }

@@ -2,7 +2,7 @@ fn at(text: Str) -> Moment { time.parse(text) else panic("the tests' times are r
 
 fn cover_of(lines: [Str], path: Str) -> Cover {
   today = time.date(at("2027-03-01T00:00:00Z"))
-  finished = Finished.new(answers.parse(lines.join("\n"), today), "lab")
+  finished = Finished.new(answers.parse(lines.join("\n") + "\n", today), "lab")
   var cover = finished.top()
   for name in path.words() { cover = finished.enter(cover, name) }
   cover

@@ -85,11 +85,13 @@ fn main() -> u8 {
   given = if options.answers is some(file) {
     text = io.read(file.path()) catch e { return stop(cannot_start, "{e}") }
     answers.parse(text, day) catch e {
-      if e.problem is :future_day and options.on is not none {
-        return refuse_line(e.line, "the day that it was finished is after the day given to --on")
+      return match e {
+        answers.EmptyFile(_) =>
+          stop(cannot_start, "the answers file is empty, so it may have been cut short")
+        answers.Refusal { line, problem: :future_day } if options.on is not none =>
+          refuse_line(line, "the day that it was finished is after the day given to --on")
+        answers.Refusal { line, problem } => refuse_line(line, problem.message)
       }
-
-      return refuse_line(e.line, e.problem.message)
     }
   } else {
     List<answers.Answer>()

@@ -279,8 +279,8 @@ test "nothing in a kept folder is sent, whatever else is said of it" with scenar
 
 test "a keep is in force to the end of its day, and then does nothing" with scenarios {
   with_lab([("a/x", 1, 2000), ("b/x", 1, 2000)], () => {
-    expect sent_with("keep 2027-03-01 lab/a") == ["lab/b"]
-    expect sent_with("keep 2027-02-28 lab/a") == ["lab"]
+    expect sent_with("keep 2027-03-01 lab/a\n") == ["lab/b"]
+    expect sent_with("keep 2027-02-28 lab/a\n") == ["lab"]
     expect sent_with(
       "# from the spring round\r\n\r\nkeep 2020-02-29 lab/a\r\nkeep 2020-02-29 lab/gone\r\n"
     ) == ["lab"]
@@ -309,18 +309,19 @@ test "a finished folder is sent with its true date, and later work is a lone fil
   with_lab(
     [("a/x", 5, 1), ("a/b/y", 5, 200), ("c/x", 10, 1), ("c/later", 1, 0), ("new", 1, 1)],
     () => {
-      expect answered("finished 2027-02-28 lab/a\nfinished 2027-02-28 lab/c").stdout.starts_with("""
-        Surveyed 5 files in 4 folders.
+      expect answered("finished 2027-02-28 lab/a\nfinished 2027-02-28 lab/c\n").stdout
+        .starts_with("""
+          Surveyed 5 files in 4 folders.
 
-        Send 1 bundle, to save 37.96 over 1 month:
-        SAVES    FREES   STORES  FILES  ODDS  LAST ACTIVE  BRANCH
-        37.96  41.0 kB  41.0 kB      2   0.1  2027-02-28   lab/a
+          Send 1 bundle, to save 37.96 over 1 month:
+          SAVES    FREES   STORES  FILES  ODDS  LAST ACTIVE  BRANCH
+          37.96  41.0 kB  41.0 kB      2   0.1  2027-02-28   lab/a
 
-        Each of these branches could go whole, and save more, but for one recent file:
-        GAINS    FREES  FILE'S DATE  BRANCH  FILE
-        37.96  41.0 kB  2027-03-01   lab/c   lab/c/later
+          Each of these branches could go whole, and save more, but for one recent file:
+          GAINS    FREES  FILE'S DATE  BRANCH  FILE
+          37.96  41.0 kB  2027-03-01   lab/c   lab/c/later
 
-        """)
+          """)
     },
   )
 }
@@ -329,8 +330,8 @@ test "only files up to the finished day are finished, by the date that the optio
     with scenarios {
   with_lab([("a/x", 1, 5)], () => {
     expect sent_with("finished 2020-01-01 lab\n").is_empty()
-    expect sent_with("finished 2027-02-28 lab") == ["lab"]
-    expect answered("finished 2027-02-28 lab", "--ctime --show paths0") == CommandResult {}
+    expect sent_with("finished 2027-02-28 lab\n") == ["lab"]
+    expect answered("finished 2027-02-28 lab\n", "--ctime --show paths0") == CommandResult {}
   })
 }
 
@@ -338,7 +339,7 @@ test "a file that's dated later today holds back a folder that was finished toda
   with_lab([("a/x", 5, 0), ("b/x", 5, 0)], () => {
     date = FileTime.of(Clock.now() + 1m)
     file_details.set_times("lab/a/x", date, date)
-    expect sent_with("finished 2027-03-01 lab") == ["lab/b"]
+    expect sent_with("finished 2027-03-01 lab\n") == ["lab/b"]
   })
 }
 
@@ -363,6 +364,7 @@ test "the summary says what came of each answer" with scenarios {
       finished 2020-01-01 lab/a
       finished 2020-01-01 lab/sent
       finished 2020-01-01 lab/c
+
       """
     expect answered(lines) == CommandResult {
       stdout: """
@@ -388,7 +390,7 @@ test "the summary says what came of each answer" with scenarios {
 test "the answers come before the warnings, and count as found beneath one" with scenarios {
   with_lab([("secret/x", 5, 2000)], () => {
     file_details.chmod("lab/secret", 0)
-    result = answered("keep always lab/secret/any\\x20\nfinished 2027-03-01 lab/secret")
+    result = answered("keep always lab/secret/any\\x20\nfinished 2027-03-01 lab/secret\n")
     expect result.exit_code == 1 and result.stdout.ends_with("""
       The owners' answers:
       LINE  COSTS  ANSWER               STATE     PATH
@@ -412,7 +414,8 @@ test "a file with no answers in it changes nothing" with scenarios {
 test "each keep of a typo, a file or a link is refused, whatever was to be shown" with scenarios {
   with_lab([("a/x", 1, 2000), ("ref/x", 1, 2000)], () => {
     file_details.make_symlink("/here/lab/a", "lab/link")
-    lines = "keep always lab/a\nkeep always lab/refs\nkeep always lab/a/x\nkeep 2027-03-01 lab/link"
+    lines =
+      "keep always lab/a\nkeep always lab/refs\nkeep always lab/a/x\nkeep 2027-03-01 lab/link\n"
     expect answered(lines, "--show {each(Show.all).name}") == CommandResult {
       exit_code: 2,
       stderr: """
@@ -428,8 +431,8 @@ test "each keep of a typo, a file or a link is refused, whatever was to be shown
 test "answers that can't be read or understood stop the survey" with scenarios {
   with_lab([("a/x", 1, 2000)], () => {
     write_file("early", "# too early to say\n\nfinished 2999-12-31 lab/a\n")
-    write_file("bad", "keep lab/a")
-    write_file("good", "keep always lab/a")
+    write_file("bad", "keep lab/a\n")
+    write_file("good", "keep always lab/a\n")
     for (files, message) in [
       ("x", `"x": no such file or folder`),
       ("early", "line 3 of the answers: the day that it was finished is after today"),
@@ -566,7 +569,7 @@ test "a day that's past, or isn't real, is refused" with scenarios {
 
 test "a keep is in force up to the planned day, and costs what it would then" with scenarios {
   with_lab([("a/x", 5, 1), ("b/x", 10, 1)], () => {
-    lines = "keep 2090-01-01 lab/a\nkeep 2089-12-31 lab/b\nkeep 2089-12-31 lab/gone"
+    lines = "keep 2090-01-01 lab/a\nkeep 2089-12-31 lab/b\nkeep 2089-12-31 lab/gone\n"
     expect answered(lines, "--on 2090-01-01 --show paths0") == CommandResult { stdout: "lab/b\0" }
     expect answered(lines, "--on 2090-01-01").stdout.ends_with("""
       LINE  COSTS  ANSWER           STATE     PATH
@@ -580,9 +583,9 @@ test "a keep is in force up to the planned day, and costs what it would then" wi
 
 test "a folder can be finished on the planned day, but no later" with scenarios {
   with_lab([("a/x", 5, 0), ("b/x", 5, 0)], () => {
-    expect answered("finished 2027-03-05 lab/a", "--on 2027-03-05 --show paths0")
+    expect answered("finished 2027-03-05 lab/a\n", "--on 2027-03-05 --show paths0")
       == CommandResult { stdout: "lab/a\0" }
-    expect answered("keep always lab/b\nfinished 2027-03-06 lab/a", "--on 2027-03-05")
+    expect answered("keep always lab/b\nfinished 2027-03-06 lab/a\n", "--on 2027-03-05")
       == CommandResult {
         exit_code: 2,
         stderr: "coldsurvey: line 2 of the answers: "
@@ -593,7 +596,7 @@ test "a folder can be finished on the planned day, but no later" with scenarios 
 
 test "a date that hasn't come yet holds its branch back, whatever day is planned" with scenarios {
   with_lab([("a/x", 5, 2000), ("b/x", 5, 2000), ("b/soon", 1, -1)], () => {
-    (lines, day) = (each("", "finished 2027-03-02 lab"), each("2027-03-02", "9999-12-31"))
+    (lines, day) = (each("\n", "finished 2027-03-02 lab\n"), each("2027-03-02", "9999-12-31"))
     expect answered(lines, "--on {day} --show paths0") == CommandResult { stdout: "lab/a\0" }
     expect answered(lines, "--on {day}").stdout
       .ends_with("dated in the future: 2027-03-02  lab/b/soon\n")
@@ -1081,7 +1084,7 @@ test "a file that's being written during the survey is still a lone recent file"
 test "a survey that outlasts the planned day still keeps to it" with scenarios {
   with_lab([("a/x", 5, 2000), ("b/x", 5, 2000), ("c/x", 5, 2000)], () => {
     _ = tasks.sleep(plan.last_second(time.date(Clock.now())) - Clock.now() - 1s)
-    write_file("answers", "keep 2027-03-01 lab/a\nfinished 2027-03-01 lab")
+    write_file("answers", "keep 2027-03-01 lab/a\nfinished 2027-03-01 lab\n")
     result = survey_during(12, "--on 2027-03-01 --answers answers --show paths0", () => {
       _ = tasks.sleep(10s)
       file_details.append("lab/c/x", "more", 0o644)
