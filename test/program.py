@@ -33,17 +33,19 @@ def survey(folder, *options, exit_code=0):
     return done.stdout
 
 
-def survey_during(folder, path, change):
+def survey_during(folder, path, change, *options):
     """Makes the change as the survey opens the file at `path`, where a lease keeps it waiting."""
     signal.pthread_sigmask(signal.SIG_BLOCK, [signal.SIGIO])
     with open(path, "r+b") as leased:
         fcntl.fcntl(leased, fcntl.F_SETLEASE, fcntl.F_WRLCK)
         running = subprocess.Popen(
-            [os.environ["PROGRAM"], "-t", "terms", folder], stdout=subprocess.PIPE)
+            [os.environ["PROGRAM"], "-t", "terms", folder, *options],
+            stdout=subprocess.PIPE, stderr=subprocess.PIPE, preexec_fn=obey_modes)
         assert signal.sigtimedwait([signal.SIGIO], 60)
         change()
         fcntl.fcntl(leased, fcntl.F_SETLEASE, fcntl.F_UNLCK)
-    return running.communicate(timeout=60)[0]
+    output, errors = running.communicate(timeout=60)
+    return subprocess.CompletedProcess(running.args, running.returncode, output, errors)
 
 
 def sent(folder, *options, **expected):

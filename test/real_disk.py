@@ -163,7 +163,7 @@ def test_changes_during_the_survey():
         make(f"{top}/c/slow{below}/data")
         make(f"{top}/c/work/new", days=0)
         report = survey_during(
-            top, f"{top}/c/slow{below}/data", lambda: os.rename(f"{top}/c/work", f"{top}/a/work"))
+            top, f"{top}/c/slow{below}/data", lambda: os.rename(f"{top}/c/work", f"{top}/a/work")).stdout
         bundles, held = report.decode().split("No branch that holds")
         assert f"  {top}/b\n" in bundles and f"changed during the survey  {top}/a\n" in held, report
         assert not any(f"  {top}{path}\n" in bundles for path in ["", "/a"]), report
@@ -181,7 +181,7 @@ def test_a_large_folder_that_moves_or_goes_has_one_row():
             os.makedirs(f"{top}/a/{number}")
         make(f"{top}/a/7/data")
         make(f"{top}/z/data")
-        report = survey_during(top, f"{top}/z/data", lambda: change(f"{top}/a")).decode()
+        report = survey_during(top, f"{top}/z/data", lambda: change(f"{top}/a")).stdout.decode()
         bundles, held = report.split("PATH\n")
         assert "Send 1 bundle" in bundles and f"  {top}/z\n" in bundles, bundles
         assert held.splitlines() == [f"changed during the survey  {top}{path}" for path in rows], held[:500]
@@ -206,6 +206,25 @@ def test_a_keep_can_name_any_path_that_a_table_shows():
         for bundle, row in zip(bundles, rows):
             write_answers([b"keep always " + row.split(None, 4)[4]])
             assert sent(folder, "--answers", "answers") == [other for other in bundles if other != bundle]
+
+
+def test_a_kept_folder_that_moves_or_goes_is_refused():
+    move = lambda kept: os.rename(kept, f"{os.path.dirname(kept)}/shared/hg38")
+    for (top, change), show in itertools.product([
+        ("kept-moved", move),
+        ("kept-removed", shutil.rmtree),
+        ("kept-copied", lambda kept: (move(kept), shutil.copytree(f"{kept[:-4]}shared/hg38", kept))),
+        ("kept-remade", lambda kept: (shutil.rmtree(kept), os.mkdir(kept))),  # This often reuses the inode.
+    ], ["summary", "decisions", "paths0"]):
+        top = f"{top}-{show}"
+        for name in ["hg38/ref", "m/slow", "shared/old"]:
+            make(f"{top}/{name}")
+        write_answers([b"# the reference", f"keep always {top}/hg38".encode()])
+        done = survey_during(
+            top, f"{top}/m/slow", lambda: change(f"{top}/hg38"), "--answers", "answers", "--show", show)
+        assert (done.returncode, done.stdout, done.stderr.decode()) == (2, b"", (
+            f"coldsurvey: line 2 of the answers: the folder to keep at {top}/hg38 "
+            "moved or went during the survey\n")), done
 
 
 def test_five_thousand_answers():
