@@ -23,7 +23,8 @@
    least the row's gain more than the plan did there.
 10. Nothing in a folder that the second listing finds moved or gone is sent, whether it has a row or not.
 11. Nothing is sent from a folder whose keep is in force on that day, whatever the other answers say.
-12. A keep is never dropped in silence, even if its line was joined to another.
+12. A keep is never dropped in silence, even if its line was joined to another or its folder moved during
+    the walk.
 13. A finished answer lifts no keep, and nothing else that holds a branch back.
 14. Without `--answers`, every report is as it was before there were answers.
 15. Without `--on`, the plan is for now, and every report is as it was before there was that option.
@@ -77,14 +78,17 @@
 - In the answers, a backslash that doesn't begin `\xNN` or `\\` is malformed. So is a carriage return
   inside any line, even a comment, since a keep could hide behind it. White space is Unicode's.
 - A keep that's joined to another line is refused even if its YYYY-MM-DD isn't a real day.
-- An answer's path is matched by its spelling, and never looked up on the disk. One that's above the top,
+- An answer's path is matched by its spelling, and never resolved on the disk. One that's above the top,
   or has `.`, `..` or a doubled slash below the top, isn't found, even beneath something unreadable.
 - A keep doesn't reach a kept file's other names, so a branch elsewhere can be sent with a hard link to
   it. The kept name and its data stay where they are, and save nothing.
 - A mistyped keep inside a subfolder that was read in full is refused, even if a folder above that one
   was only partly read.
 - `--answers` is refused if it's given twice, since the first file's keeps would be lost.
-- The first malformed line is refused before the walk. Keeps that aren't found are all listed after it.
+- The first malformed line is refused before the walk. Keeps that aren't found, or whose folders moved or
+  went, are all listed after it. One whose folder left before the walk got there is said not to be found.
+- A kept folder is watched from the start of the walk to the end of the second listing, even if it's litter
+  or unreadable. If a folder around it becomes unreadable meanwhile, it still counts as found.
 - A file is finished if any answer for a folder around it covers its date, which is the one that `--atime`
   and `--ctime` choose. "newer work" goes by that line's own day, even if another line covers the file.
 - Each keep's COSTS leaves the other lines in force, so a keep that's repeated, or lies within another,

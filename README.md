@@ -113,6 +113,9 @@ There's no report if the file is empty or can't be read, a line is malformed, a 
 (or after `--on`'s day), or a keep in force doesn't name a folder that the survey found. A path at or
 beneath something unreadable, or a mount point, counts as found.
 
+A keep in force is also refused if its folder moves or goes during the survey, alone or with a folder around
+it, even if a new folder takes its name. Changes inside a kept folder that stays in place refuse nothing.
+
 ## Planning for the day of the move
 `--on 2027-09-01` plans for the last second of that day in UTC, with the disk as it is now. It works with
 every other option. The summary says so, and the decisions and paths0 keep their form:
@@ -152,8 +155,8 @@ compiler checks that the program can't write, rename or remove a file.
 
 **The proofs are about the record, and the disk can change during the walk.** A file that's written or
 hard-linked after the walk has passed it is planned for as it was. A folder that's moved can be recorded
-again in its new place, as if it were another folder. **It can be sent from there, even if it's kept.**
-That's a known bug, which REVIEWS.md describes.
+again in its new place, as if it were another folder, and be sent from there. So a keep is refused if its
+folder is seen to have moved. Seeing that is only tested.
 
 The proofs don't rule out a crash. Indexes and sums that aren't proved safe are checked as the program
 runs, and so are the limits on the terms.

@@ -199,6 +199,6 @@ test "only a keep in force has to be found" {
 
   typo = parse("{source}keep 2027-03-01 lab/x\n", today)
   expect kept_folders(locate(Tree.new("lab"), typo), today) fails LostKeeps {
-    answers: [Answer { line: 4, .. }],
+    keeps: [Located { answer: Answer { line: 4, .. }, .. }],
   }
 }

@@ -56,6 +56,12 @@ fn refuse_line(line: Int, why: Str) -> u8 {
   stop(cannot_start, "line {line} of the answers: {why}")
 }
 
+fn why_lost(keep: answers.Located) -> Text {
+  path = report.shown(keep.answer.path)
+  if keep.site is :missing { return "the survey found no folder to keep at {path}" }
+  "the folder to keep at {path} moved or went during the survey"
+}
+
 fn main() -> u8 {
   claim never uses files except [files.read]
 
@@ -105,16 +111,14 @@ fn main() -> u8 {
     finished: Finished.new(given, top),
   }
 
-  tree = scan.read_tree(options.folder.path(), top, policy) catch e {
+  kept_paths = answers.kept_paths(given, top, day)
+  tree = scan.read_tree(options.folder.path(), top, policy, kept_paths) catch e {
     return stop(cannot_start, "{e}")
   }
 
   located = answers.locate(tree, given)
   kept = answers.kept_folders(located, day) catch lost {
-    for keep in lost.answers {
-      _ = refuse_line(keep.line, "the survey found no folder to keep at {report.shown(keep.path)}")
-    }
-
+    for keep in lost.keeps { _ = refuse_line(keep.answer.line, why_lost(keep)) }
     return cannot_start
   }
 

@@ -1,5 +1,5 @@
 // Walks a folder on the disk. Whatever is there but can't be examined is recorded as a doubt.
-part recheck
+part recheck, routes
 
 import file_details
 import file_trees { WalkAction, WalkEntry }
@@ -190,11 +190,22 @@ fn Scan.new(top: io.Folder, name: Str, policy: Policy) -> Scan {
 }
 
 // Walks the folder at `path`, which the tree calls `name`. It follows no link below it, and stays
-// on its file system. It fails only if that folder itself can't be listed.
-pub fn read_tree(path: Path, name: Str, policy: Policy = Policy {}) -> Tree {
+// on its file system. It fails only if that folder itself can't be listed. `kept` has the folders
+// that mustn't move meanwhile, each as the names that lead down to it.
+pub fn read_tree(
+  path: Path,
+  name: Str,
+  policy: Policy = Policy {},
+  kept: [List<Text>] = [],
+) -> Tree {
   top = io.Folder.open_to_read(path)
   var scan = Scan.new(top, name, policy)
+  routes = Map.of(kept, names => (names, scan.route_to(top, names)))
   file_trees.walk_in(top, entry => scan.visit(entry))
   for doubt in recheck(top, scan) { scan.tree.add_doubt(doubt) }
+  for names, route in routes {
+    if route.is_broken_in(scan.route_to(top, names)) { _ = scan.tree.departed.add(names) }
+  }
+
   scan.tree
 }

@@ -100,6 +100,8 @@ pub type Tree {
   pub readonly folders: List<Folder>,
   pub readonly linked: Map<Inode, LinkedFile> = Map(),
   pub readonly doubts: List<Doubt> = [],
+  // The kept folders that moved or went during the survey, each as the names that led down to it.
+  pub departed: Set<List<Text>> = Set(),
   // Every name that was added. Only the totals above are stored, and claims tie them to this.
   pub readonly entries: ProofOnly<List<Entry>> = proof_only([]),
 }
