@@ -1125,6 +1125,18 @@ test "but not for any change that leaves its folder in place" with scenarios {
   })
 }
 
+// At this depth the walk closes the folders near the top, and gives up on one that has changed.
+test "nor for a change above a very deep folder" with scenarios {
+  operation = 1 + 20 * each(0..60)
+  with_lab([("m/k/{"d/".repeat(80)}x", 1, 2000)], () => {
+    write_file("answers", "keep always lab/m/k\n")
+    _ = tasks.sleep(1s)
+    result =
+      survey_during(operation, "--answers answers", () => write_file("lab/m/new", "")) else return
+    expect result.exit_code is 0 | 1 and result.stdout.contains("keep always  in force")
+  })
+}
+
 test "nor is a lapsed keep, or a finished folder, that leaves" with scenarios {
   with_kept(:plain, (options, operation) => {
     write_file("answers", "keep 2027-03-01 lab/m/k\nfinished 2027-03-01 lab/m/k\n")

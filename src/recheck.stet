@@ -163,16 +163,37 @@ fn Recheck.doubts(edit self) -> List<Doubt> {
   doubts
 }
 
-fn recheck(top: io.Folder, first: Scan) -> List<Doubt> {
-  count = first.tree.folders.size
+// Whether any folder that the first walk recorded on this path was found to have moved or gone.
+fn Recheck.has_lost(self, names: [Text]) -> Bool {
+  var at: Size = 0
+  for name in names {
+    at = @subfolders.get((at, name)) else return false
+
+    // There's no telling in litter, or at or beneath a folder where the walk failed.
+    if not @first.listings.has(at) or @failures.has(at) { return false }
+    if not @is_in_place[at] { return true }
+  }
+
+  false
+}
+
+// Records the folders that changed, and the kept ones that moved or went.
+fn Scan.recheck(edit self, top: io.Folder) {
+  count = @tree.folders.size
   var second = Recheck {
-    first,
-    subfolders: first.tree.subfolders(),
+    first: self,
+    subfolders: @tree.subfolders(),
     unsettled: List.filled(count, 0),
     is_in_place: List.filled_by(count, at => at == 0),
   }
 
   second.listings[0] = Listing.new(file_details.metadata_of(top))
   file_trees.walk_in(top, entry => second.visit(entry))
-  second.doubts()
+  doubts = second.doubts()
+  departed = @routes.keys().filter(names => {
+    second.has_lost(names) or @routes[names].is_broken_in(@route_to(top, names))
+  })
+
+  for doubt in doubts { @tree.add_doubt(doubt) }
+  @tree.departed = Set.of(departed)
 }

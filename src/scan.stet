@@ -47,7 +47,8 @@ type Scan {
   tree: Tree,
   // The folders that lead down to the current entry, by depth.
   trail: List<Level>,
-  listings: Map<Size, Listing>,  // for each folder that isn't litter
+  listings: Map<Size, Listing>,            // for each folder that isn't litter
+  routes: Map<List<Text>, Route> = Map(),  // to each kept folder, as they were before the walk
   device: Int,
   mount: Int?,
   now: Moment,
@@ -200,12 +201,8 @@ pub fn read_tree(
 ) -> Tree {
   top = io.Folder.open_to_read(path)
   var scan = Scan.new(top, name, policy)
-  routes = Map.of(kept, names => (names, scan.route_to(top, names)))
+  scan.routes = Map.of(kept, names => (names, scan.route_to(top, names)))
   file_trees.walk_in(top, entry => scan.visit(entry))
-  for doubt in recheck(top, scan) { scan.tree.add_doubt(doubt) }
-  for names, route in routes {
-    if route.is_broken_in(scan.route_to(top, names)) { _ = scan.tree.departed.add(names) }
-  }
-
+  scan.recheck(top)
   scan.tree
 }

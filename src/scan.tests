@@ -235,7 +235,7 @@ fn after_change(change: fn()) -> (List<Text>, List<Text>) {
   file_trees.walk_in(top, entry => scan.visit(entry))
   Fs.time += 1_000_000_000
   change()
-  for doubt in recheck(top, scan) { scan.tree.add_doubt(doubt) }
+  scan.recheck(top)
 
   chosen = plan.make(scan.tree, simple_terms(), Clock.now())
   summary = report.summary(scan.tree, chosen, simple_terms(), [], [])
@@ -294,4 +294,33 @@ test "nor is one that can't be listed again" {
   make_sample()
   (rows, _) = after_change(() => file_details.chmod("top/a", 0))
   expect rows == ["top/a", "top/a/deep"].map(path => "unreadable: access is denied {path}")
+}
+
+test "a kept folder that the second listing misses has departed, though it came after the start" {
+  make_sample()
+  top = io.Folder.open_to_read("top")
+  var scan = new_scan()
+  names: List<Text> = ["a", "late"]
+  scan.routes[names] = scan.route_to(top, names)
+  io.make_folders("top/a/late")
+  file_trees.walk_in(top, entry => scan.visit(entry))
+
+  has_left = each(false, true)
+  if has_left { io.rename("top/a/late", "top/b/late") }
+  scan.recheck(top)
+  expect scan.tree.departed.has(names) == has_left
+}
+
+test "a disk that renumbers its folders hasn't replaced them, but one that reuses a number has" {
+  (then, later) = (FileTime.from_seconds(1), FileTime.from_seconds(2))
+  mark = Mark { inode: 7, changed: then, created: 1 }
+  expect mark.is_same(Mark { ..mark, inode: 8 }) and mark.is_same(Mark { ..mark, changed: later })
+  expect not mark.is_same(Mark { ..mark, changed: later, created: 2 })
+}
+
+test "a keep beneath a mount point isn't looked up there" {
+  make_sample()
+  Fs.mount("top/a")
+  route = new_scan().route_to(io.Folder.open_to_read("top"), ["a", "deep"])
+  expect route == Route { is_rest_unseen: true }
 }
