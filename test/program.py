@@ -34,7 +34,10 @@ def survey(folder, *options, exit_code=0):
 
 
 def survey_during(folder, path, change, *options):
-    """Makes the change as the survey opens the file at `path`, where a lease keeps it waiting."""
+    """Makes the change as the survey opens the file at `path`, where a lease keeps it waiting.
+
+    The change is passed that file, as the lease's holder has it open.
+    """
     signal.pthread_sigmask(signal.SIG_BLOCK, [signal.SIGIO])
     with open(path, "r+b") as leased:
         fcntl.fcntl(leased, fcntl.F_SETLEASE, fcntl.F_WRLCK)
@@ -42,7 +45,8 @@ def survey_during(folder, path, change, *options):
             [os.environ["PROGRAM"], "-t", "terms", folder, *options],
             stdout=subprocess.PIPE, stderr=subprocess.PIPE, preexec_fn=obey_modes)
         assert signal.sigtimedwait([signal.SIGIO], 60)
-        change()
+        change(leased)
+        leased.flush()
         fcntl.fcntl(leased, fcntl.F_SETLEASE, fcntl.F_UNLCK)
     output, errors = running.communicate(timeout=60)
     return subprocess.CompletedProcess(running.args, running.returncode, output, errors)

@@ -163,10 +163,38 @@ def test_changes_during_the_survey():
         make(f"{top}/c/slow{below}/data")
         make(f"{top}/c/work/new", days=0)
         report = survey_during(
-            top, f"{top}/c/slow{below}/data", lambda: os.rename(f"{top}/c/work", f"{top}/a/work")).stdout
+            top, f"{top}/c/slow{below}/data", lambda _: os.rename(f"{top}/c/work", f"{top}/a/work")).stdout
         bundles, held = report.decode().split("No branch that holds")
         assert f"  {top}/b\n" in bundles and f"changed during the survey  {top}/a\n" in held, report
         assert not any(f"  {top}{path}\n" in bundles for path in ["", "/a"]), report
+
+
+def test_work_that_is_saved_as_a_lease_is_broken():
+    def save_by_renaming(leased):
+        make(f"{leased.name}.new", days=0)
+        os.rename(f"{leased.name}.new", leased.name)
+
+    def grow_and_keep_the_date(leased):
+        leased.write(os.urandom(3 * BLOCKS))
+        leased.flush()
+        os.fsync(leased.fileno())
+        age(leased.name)
+
+    for top, save, is_sent in [
+        ("saved", lambda leased: leased.write(b"new work"), False),
+        ("saved-by-renaming", save_by_renaming, False),
+        ("grown", grow_and_keep_the_date, True),
+        ("unsaved", lambda _: None, True),
+    ]:
+        make(f"{top}/p/data")
+        make(f"{top}/new1", days=0)
+        make(f"{top}/new2", days=0)
+        done = survey_during(top, f"{top}/p/data", save)
+        assert done.returncode == 0 and (b"Send 1 bundle" in done.stdout) == is_sent, done
+
+        # A rename changes the folder too, which gives it a row that a later survey doesn't have.
+        if save is not save_by_renaming:
+            assert done.stdout == survey(top), done
 
 
 def test_a_large_folder_that_moves_or_goes_has_one_row():
@@ -181,7 +209,7 @@ def test_a_large_folder_that_moves_or_goes_has_one_row():
             os.makedirs(f"{top}/a/{number}")
         make(f"{top}/a/7/data")
         make(f"{top}/z/data")
-        report = survey_during(top, f"{top}/z/data", lambda: change(f"{top}/a")).stdout.decode()
+        report = survey_during(top, f"{top}/z/data", lambda _: change(f"{top}/a")).stdout.decode()
         bundles, held = report.split("PATH\n")
         assert "Send 1 bundle" in bundles and f"  {top}/z\n" in bundles, bundles
         assert held.splitlines() == [f"changed during the survey  {top}{path}" for path in rows], held[:500]
@@ -221,7 +249,7 @@ def test_a_kept_folder_that_moves_or_goes_is_refused():
             make(f"{top}/{name}")
         write_answers([b"# the reference", f"keep always {top}/hg38".encode()])
         done = survey_during(
-            top, f"{top}/m/slow", lambda: change(f"{top}/hg38"), "--answers", "answers", "--show", show)
+            top, f"{top}/m/slow", lambda _: change(f"{top}/hg38"), "--answers", "answers", "--show", show)
         assert (done.returncode, done.stdout, done.stderr.decode()) == (2, b"", (
             f"coldsurvey: line 2 of the answers: the folder to keep at {top}/hg38 "
             "moved or went during the survey\n")), done
