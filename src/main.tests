@@ -1201,6 +1201,30 @@ test "a file that's being written during the survey is still a lone recent file"
   )
 }
 
+type Save = appended | truncated | touched | postdated | linked_outside
+
+test "whatever is done to a file before the survey has it open is in the report" with scenarios {
+  (path, save) = (each("lab/a/x", "lab/a/b/y", "lab/z"), each(Save.all))
+  (file, operation) = (system.any_path(path), each(1..=most_operations))
+  with_lab([("a/x", 5, 2000), ("a/b/y", 5, 2000), ("z", 5, 2000)], () => {
+    // If taking its permission away at this point is noticed, the file isn't open yet.
+    locked = survey_during(operation, "", () => file_details.chmod(file, 0)) else return
+    expect operation < most_operations  // So no operation is left out.
+    if locked.exit_code == 0 { return }
+
+    file_details.chmod(file, 0o644)
+    during = survey_during(operation, "", () => match save {
+      :appended => file_details.append(file, "more", 0o644)
+      :truncated => io.open_to_write(file).resize(0)
+      :touched => set_date(file, "2027-02-28T00:00:00Z")
+      :postdated => set_date(file, "2090-01-01T00:00:00Z")
+      :linked_outside => file_details.make_hard_link(file, "elsewhere")
+    })
+
+    expect during == survey()
+  })
+}
+
 test "a survey that outlasts the planned day still keeps to it" with scenarios {
   with_lab([("a/x", 5, 2000), ("b/x", 5, 2000), ("c/x", 5, 2000)], () => {
     _ = tasks.sleep(plan.last_second(time.date(Clock.now())) - Clock.now() - 1s)
