@@ -28,6 +28,7 @@
 13. A finished answer lifts no keep, and nothing else that holds a branch back.
 14. Without `--answers`, every report is as it was before there were answers.
 15. Without `--on`, the plan is for now, and every report is as it was before there was that option.
+16. Work that's saved before the survey gets a file open is never taken as dormant.
 
 ## Other rules
 - A bundle frees its files' allocated blocks, and stores their full lengths, so holes cost and don't

@@ -46,7 +46,8 @@ another alphabet. `--show paths0` is always exact, so use it rather than retypin
 
 **Take care on a live file server.** The survey opens each file, to test its permission. If another
 program holds a lease on the file, as Samba can, that asks the holder to let go, and the survey can
-wait 45 seconds for each such file.
+wait 45 seconds for each such file. The file counts with the date and sizes that it has once its holder
+has let go.
 
 ## The terms
 Copy example-terms.json, and put in your own figures. All are required. Prices are in any one

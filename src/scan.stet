@@ -93,7 +93,8 @@ fn Scan.examine(self, entry: WalkEntry) -> (Metadata, FileIdentity?) {
     identity = identity_of(opened.handle, opened.name)
     if identity?.mount != @mount { fail Reason.mount_point }
 
-    (details, identity)
+    // Opening a file waits for the holder of any lease, who may save its changes before letting go.
+    (if details.kind is :file { file_details.metadata_of(opened) } else { details }, identity)
   } catch io.Error(e) {
     fail Reason.unreadable(e.reason)
   }
