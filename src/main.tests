@@ -137,6 +137,29 @@ test "a hard-linked recent file gets one row, with all its names in the branch" 
   })
 }
 
+// Gives the folder a dormant file, and a lone recent one.
+fn write_spoiled(folder: Str, blocks: Int) {
+  write_file("{folder}/x", List.filled(blocks * 4096, u8(1)))
+  set_date(system.any_path("{folder}/x"), "2020-01-01T00:00:00Z")
+  write_file("{folder}/n", "")
+}
+
+test "a very long path doesn't widen the other rows of lone files" with scenarios {
+  long = "lab/{"w".repeat(197)}"
+  with_lab([], () => {
+    write_spoiled("lab/short", 5)
+    write_spoiled(long, 10)
+    file_details.make_hard_link(system.any_path("{long}/n"), system.any_path("{long}/o"))
+    expect survey().stdout.ends_with("""
+      GAINS    FREES  FILE'S DATE  BRANCH     FILE
+      37.96  41.0 kB  2027-03-01   {long}  {long}/n
+                                              {long}/o
+      17.48  20.5 kB  2027-03-01   lab/short  lab/short/n
+
+      """)
+  })
+}
+
 test "a dormant folder isn't shown with an active folder's name" with scenarios {
   (name, spelled) = each(("data ", `data\x20`), ("da\u{200b}ta", `da\xe2\x80\x8bta`))
   with_lab([("data/new", 1, 1), ("data/newer", 1, 0), ("{name}/x", 5, 2000)], () => {
