@@ -160,6 +160,41 @@ test "a very long path doesn't widen the other rows of lone files" with scenario
   })
 }
 
+// The limit is on the characters that are shown, which aren't bytes or a terminal's columns.
+test "a path widens other lines of a report only if it's shown as 200 characters or fewer"
+    with scenarios {
+  (piece, count, is_short) = each(
+    ("w", 194, true),
+    ("w", 195, false),
+    ("\u{1}", 48, true),
+    ("\u{1}", 49, false),
+    ("é", 120, true),
+    ("語", 80, true),
+    ("aaaa\u{301}", 39, false),
+  )
+
+  // Each table has a row for a plain path, and one for a path that's at least this long.
+  folder = "lab/a{piece.repeat(count)}a"
+  with_lab([("b/x", 5, 2000), ("c/x", 5, 2000), ("c/n", 0, 0), ("d/soon", 0, -1)], () => {
+    write_spoiled(folder, 10)
+    other = folder.replace("lab/a", "lab/e")
+    write_spoiled("{other}/sent", 1)
+    io.remove(system.any_path("{other}/sent/n"))
+    write_file("{other}/soon", "")
+    set_date(system.any_path("{other}/soon"), "2090-01-01T00:00:00Z")
+
+    lines = "keep always lab/d\nkeep 2020-01-01 {report.shown(other)}\n"
+    tables = answered(lines).stdout + answered(lines, "--show decisions").stdout
+    widest = tables.lines()
+        .filter(line => not line.contains("lab/a") and not line.contains("lab/e"))
+        .map(line => line.size)
+        .max()
+      else panic("it has headings")
+    expect (widest > 100) == is_short
+    expect tables.contains("  {report.shown(folder)}/n\n")
+  })
+}
+
 test "a dormant folder isn't shown with an active folder's name" with scenarios {
   (name, spelled) = each(("data ", `data\x20`), ("da\u{200b}ta", `da\xe2\x80\x8bta`))
   with_lab([("data/new", 1, 1), ("data/newer", 1, 0), ("{name}/x", 5, 2000)], () => {

@@ -312,6 +312,33 @@ def test_deeper_than_a_path_can_be():
         subprocess.run(["rm", "-rf", "deep"], check=True)
 
 
+def test_one_long_path_among_many_lone_files():
+    for project in range(3000):
+        os.makedirs(f"wide/{project}")
+        with open(f"wide/{project}/data", "wb") as file:
+            file.write(b"x" * 4096)
+        age(f"wide/{project}/data")
+        open(f"wide/{project}/new", "w").close()
+    plain = survey("wide").splitlines()
+
+    start = os.open(".", os.O_RDONLY)
+    os.chdir("wide")
+    for _ in range(400):
+        open("new", "w").close()  # So only the deepest folder has a lone file.
+        os.mkdir("d" * 255)
+        os.chdir("d" * 255)
+    make("./data", size=4096)
+    make("./new", days=0, size=0)
+    os.fchdir(start)
+    try:
+        lines = survey("wide").splitlines()
+        branch = b"wide" + (b"/" + b"d" * 255) * 400
+        assert lines[-1].endswith(b"   %s  %s/new" % (branch, branch))
+        assert len(plain) > 3000 and lines[1:-1] == plain[1:]
+    finally:
+        subprocess.run(["rm", "-rf", "wide"], check=True)
+
+
 def test_many_files():
     make("many/new", days=0)
     for project in range(200):
