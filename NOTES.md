@@ -67,6 +67,7 @@
   moving it out would let that branch go whole and save more than the plan does there. Its row
   has every name that it has in the branch, even as litter or in a finished folder, one to a line, in
   byte order of their paths.
+- The 200 characters that a path can have and still widen its column are code points, so `\xNN` is four.
 - A branch that's sent, or lies within a bundle, gets no row for a lone recent file.
 - Of the branches that one file spoils, the greatest gain is taken first, and the outer branch on a tie.
   One that holds, or lies within, a branch already taken for that file is skipped. Different files'

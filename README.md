@@ -22,7 +22,8 @@ Build it with `stet build`, which writes tmp/main. For a folder called research:
     dated in the future: 2036-02-07  research/radar/log.csv
 
 If a recent file is hard-linked, its other names in that branch follow on lines of their own. Move them
-all out to get the gain.
+all out to get the gain. A branch that's shown as more than 200 characters is printed in full, but doesn't
+widen its column.
 
 | Option | What it does |
 |-|-|

@@ -94,23 +94,39 @@ fn linked_data(tree: Tree, plan: Plan, terms: Terms) -> Text {
   text
 }
 
+// A path with more characters doesn't count toward its column's width, or it would pad every row.
+const longest_lined_up = 200
+
 fn lone_files(tree: Tree, found: [Spoiler]) -> Text {
+  branches = found.map(spoiler => shown(tree.path(spoiler.branch.folder)))
+  var width = "BRANCH".size
+  for branch in branches {
+    if branch.char_count() <= longest_lined_up { width = max(width, unicode.display_width(branch)) }
+  }
+
   var rows = List<List<Text>>()
-  for Spoiler { branch, places } in found {
+  for at, Spoiler { branch, places } in found {
     var paths = places.map(place => tree.path(place.folder, place.name))
     paths.sort_by(path => system.raw_name_bytes(path))
     rows.push([
       money(branch.gain),
       size(branch.quote.freed),
       "{time.date(branch.date)}",
-      shown(tree.path(branch.folder)),
-      shown(paths[0]),
+      branch_and_file(branches[at], width, shown(paths[0])),
     ])
-    for path in paths[1..] { rows.push(["", "", "", "", shown(path)]) }
+    for path in paths[1..] {
+      rows.push(["", "", "", branch_and_file("", width, shown(path))])
+    }
   }
 
   "Each of these branches could go whole, and save more, but for one recent file:\n"
-    + lined_up(["GAINS", "FREES", "FILE'S DATE", "BRANCH", "FILE"], 2, rows)
+    + lined_up(["GAINS", "FREES", "FILE'S DATE", branch_and_file("BRANCH", width, "FILE")], 2, rows)
+}
+
+// These two columns share a table's last cell, which is the only one that's never padded.
+fn branch_and_file(branch: Str, width: Int, file: Str) -> Text {
+  if branch.char_count() > longest_lined_up { return "{branch}  {file}" }
+  "{unicode.pad_end(branch, width)}  {file}"
 }
 
 fn wish_text(wish: Wish) -> Text {
