@@ -1,9 +1,6 @@
 # Notes
 
 ## Open questions about the spec
-- **With `--on`, is a date between now and that day still in the future?** I took it to be, by rule 3,
-  though a clock that showed that day would accept it. Nothing can have been changed at a time that hasn't
-  come, so the date is wrong, and the file may be in use. Its branch is held back, and it keeps its row.
 - **Should a keep that's joined to a bare `#` be refused?** If one file ends in `####` with no newline, the
   next one's first line becomes `####keep always lab/b`. That can't be told from a keep that was commented
   out, which is allowed, so it's a comment and the keep is lost, despite rule 12. Asking for a space between
@@ -57,11 +54,10 @@
 - A folder beneath one that has moved or gone gets no "changed" row, even if a new folder has taken that
   one's name. The outermost one's row stands for them all, even if that's its second row. Rows for
   other reasons stay.
-- The survey isn't a snapshot. It can miss a write to a file that it has passed, a new hard link to
-  one, a change to litter, and anything that happens after the second listing.
 - A mount point isn't entered, and holds back the branches around it. So does a Btrfs subvolume.
-- A date is in the future if it's a later second than this machine's clock, even with `--on`. Only
-  modification times are checked, and those that `--atime` and `--ctime` add. Dates are shown in UTC.
+- A date is in the future if it's a later second than this machine's clock, even if it's before
+  `--on`'s day. Only modification times are checked, and those that `--atime` and `--ctime` add. Dates are
+  shown in UTC.
 - A branch of 2^63 bytes or more is too large to send whole, though its parts may go.
 - A lone recent file is one whose date alone worsens its branch's odds or makes it too recent, where
   moving it out would let that branch go whole and save more than the plan does there. Its row

@@ -66,11 +66,24 @@ is the litter in src/litter.stet, such as .DS_Store and Thumbs.db. A branch is h
 or folders are added, moved or removed while it's being surveyed. A folder that has moved or gone gets
 one row for all that was beneath it. NOTES.md has the finer rules.
 
-The survey finds such changes by listing the folders a second time. That misses three cases, which can
-still be sent:
+## What a survey can miss
+A survey isn't a snapshot. It walks the disk, and then lists the folders a second time to find what has
+changed. It can miss each of these changes, and still send the branch:
+- A file is written, or its dates or permissions are changed, after the survey has opened it. That includes
+  a save by a lease's holder that didn't let go in time.
+- A file gets a new hard link after the survey has opened it. Its space still counts as freed.
+- Litter is added, changed, moved or removed. Litter that's moved can count in two bundles.
 - The top folder is itself renamed.
-- A subfolder leaves after its second listing.
-- A subfolder's path is taken by a folder with the same names, sizes and dates.
+- A subfolder's path is taken by a folder with the same names, sizes and dates, unless that path is kept.
+- A folder changes or leaves after its second listing. A kept folder is looked up once more, when they've
+  all been listed.
+- Something moves to where the walk hasn't been yet. It's planned for in its new place, even if it came out
+  of a kept folder.
+- A kept folder moves, and a folder that was around it becomes unreadable, which hides the move.
+- Anything happens between the survey and the move.
+
+**A folder can be sent though active or kept work has a symbolic link to it,** which breaks the link. No link
+is followed, so there's no warning. Keep the folder that the link leads to.
 
 ## The owners' answers
 `--answers FILE` reads one answer from each line:
@@ -152,8 +165,9 @@ time and the list of kept folders. These rules are proved of the plan, whatever 
 - No other choice of bundles that follows these rules saves more. This adds up each bundle's own saving,
   in whole cents, so it leaves out hard-linked data that bundles only free together.
 
-With `--on`, it's also proved that the plan is priced for that day, with ages in whole calendar days. The
-compiler checks that the program can't write, rename or remove a file.
+With `--on`, it's also proved that the plan is priced for that day, with ages in whole calendar days. It's
+proved that the reader of the answers refuses any that don't end with a newline. The compiler checks that the
+program can't write, rename or remove a file.
 
 **The proofs are about the record, and the disk can change during the walk.** A file that's written or
 hard-linked after the walk has passed it is planned for as it was. A folder that's moved can be recorded
@@ -167,9 +181,9 @@ Only tested:
 - That the walk's record matches the disk. That includes each file's sizes and date, and recognizing
   litter, hard links, unreadable parts, future dates, mounts and folders that change meanwhile. Mounts
   are only simulated.
-- Reading the options, the terms and the answers.
+- Reading the options, the terms and the answers, which includes refusing a keep that's joined to a line.
 - Making the list of kept folders: deciding which keeps are in force, finding their folders, and refusing
-  a keep that has none.
+  a keep that has none, or whose folder has moved or gone.
 - Without `--on`, that the plan is given that list and the current time.
 - Which files are finished, and each answer's COSTS and STATE.
 - With `--on`, that a past day is refused, and that finished days, COSTS, STATE and lone recent files are
@@ -183,6 +197,7 @@ Thousands of random trees are compared with a model that tries every set of bund
 on 500 random simulated disks, each with its own terms. Both are tried with and without random answers.
 Random disks are also planned for random days, and compared with the model, and with waiting for that day.
 Other random disks are changed partway through a survey, or have the names in each row of lone files
-moved out and are surveyed again. test/real_removal.py removes the bundles of random trees on a real
+moved out and are surveyed again. Kept folders are moved, and files are saved, at each point of a survey.
+Answers are cut and joined at each byte. test/real_removal.py removes the bundles of random trees on a real
 disk, and checks the savings against what the kernel released. test/real_disk.py tries odd names,
-unreadable parts, very deep trees and five thousand answers there, even when it's run by root.
+unreadable parts, leases, very deep trees and five thousand answers there, even when it's run by root.
