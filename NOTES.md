@@ -23,8 +23,8 @@
 12. A keep is never dropped in silence, even if its line was joined to another or its folder moved during
     the walk.
 13. A finished answer lifts no keep, and nothing else that holds a branch back.
-14. Without `--answers`, every report is as it was before there were answers.
-15. Without `--on`, the plan is for now, and every report is as it was before there was that option.
+14. Without `--answers`, every report is as it would be if there were no such option.
+15. Without `--on`, the plan is for now, and every report is as it would be if there were no such option.
 16. Work that's saved before the survey gets a file open is never taken as dormant.
 
 ## Other rules
