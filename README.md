@@ -103,7 +103,8 @@ answers after it.
 A line is malformed, even a comment, if a keep begins in it after anything but white space and #. That's
 what comes of joining a file with no final newline to another. A keep here is `keep`, then `always` or a
 YYYY-MM-DD, then more text. So `# keep always lab/b` is still a comment, and a folder that's really
-called `keep always this` has to be written as `lab/\x6beep always this`.
+called `keep always this` has to be written as `lab/\x6beep always this`. **A keep is lost if it's
+joined to a last line of nothing but `#` and white space,** since `####keep always lab/b` is a comment.
 
 - **keep** is in force to the end of its day. No branch that is, holds or lies within that folder is sent,
   or listed for a lone recent file. In the decisions its IF WHOLE is "kept", unless it's "held back".
@@ -132,6 +133,7 @@ A keep in force is also refused if its folder moves or goes during the survey, a
 it, even if a new folder takes its name. Changes inside a kept folder that stays in place refuse nothing.
 
 ## Planning for the day of the move
+A plan is for now unless `--on` is given.
 `--on 2027-09-01` plans for the last second of that day in UTC, with the disk as it is now. It works with
 every other option. The summary says so, and the decisions and paths0 keep their form:
 
