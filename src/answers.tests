@@ -1,6 +1,5 @@
+import ./dates { day }
 import ./tree { Doubt }
-
-fn day(text: Str) -> Date { Date.parse(text) else panic("the tests' days are real") }
 
 const today = day("2027-03-01")
 

@@ -2,9 +2,10 @@
 import file_details
 import io
 import random
-import system { FileTime }
+import system
 import time
 import server/scenarios { main_host, write_file }
+import ./dates { set_age }
 import ./model { Contents, Name, World }
 import ./prices { Prices, random_prices }
 
@@ -170,8 +171,6 @@ pub fn Lab.arguments(self) -> Text {
 // Every symbolic link leads here, so a walk that followed one would count too much.
 const link_target = "/here/lab"
 
-fn days_ago(days: Int) -> FileTime { FileTime.of(Clock.now() - 24h * days) }
-
 fn Data.write(self) {
   first = system.any_path(@paths[0])
   if @is_symlink {
@@ -181,7 +180,7 @@ fn Data.write(self) {
   }
 
   for path in @paths[1..] { file_details.make_hard_link(first, system.any_path(path)) }
-  file_details.set_times(first, days_ago(@idle_days), days_ago(@unread_days))
+  set_age(@paths[0], @idle_days, @unread_days)
   if not @is_readable { file_details.chmod(first, 0) }
 }
 
@@ -195,7 +194,7 @@ pub fn Lab.write(self) {
   for directory in @directories.reversed() {
     name = directory.path.trim_suffix("/")
     path = system.any_path(name)
-    file_details.set_times(path, days_ago(directory.idle_days), days_ago(0))
+    set_age(name, directory.idle_days, unread_days: 0)
     match directory.access {
       :open => {}
       :unlisted => file_details.chmod(path, 0)

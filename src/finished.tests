@@ -1,7 +1,7 @@
-fn at(text: Str) -> Moment { time.parse(text) else panic("the tests' times are real") }
+import ./dates { day, moment }
 
 fn cover_of(lines: [Str], path: Str) -> Cover {
-  today = time.date(at("2027-03-01T00:00:00Z"))
+  today = day("2027-03-01")
   finished = Finished.new(answers.parse(lines.join("\n") + "\n", today), "lab")
   var cover = finished.top()
   for name in path.words() { cover = finished.enter(cover, name) }
@@ -10,12 +10,12 @@ fn cover_of(lines: [Str], path: Str) -> Cover {
 
 test "a file is finished up to the end of the day, at any depth" {
   cover = cover_of(["finished 2026-12-20 {each("lab", "lab/a/")}"], each("a", "a b c"))
-  expect cover.includes(at("2026-12-20T23:59:59.999999Z")) and cover.includes(Moment.epoch())
-  expect not cover.includes(at("2026-12-21T00:00:00Z"))
+  expect cover.includes(moment("2026-12-20T23:59:59.999999Z")) and cover.includes(Moment.epoch())
+  expect not cover.includes(moment("2026-12-21T00:00:00Z"))
 }
 
 test "a date past the year 9999 is newer than the last day that can be planned for" {
-  last = at("9999-12-31T23:59:59Z")
+  last = moment("9999-12-31T23:59:59Z")
   expect not is_newer(last, time.date(last)) and is_newer(last + 1s, time.date(last))
 }
 
@@ -30,6 +30,6 @@ test "the latest day counts, whichever line or folder has it" {
     "finished 2026-12-20 {each("lab/a", "lab/a/b")}",
   )
   for lines in [[early, late], [late, early]] {
-    expect cover_of(lines, "a b").includes(at("2026-12-20T12:00:00Z"))
+    expect cover_of(lines, "a b").includes(moment("2026-12-20T12:00:00Z"))
   }
 }

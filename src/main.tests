@@ -6,34 +6,14 @@ import sim
 import system { FileTime }
 import tasks
 import server/scenarios { CommandResult, run_command, start_command, write_file }
+import ./dates { moment, set_age, set_date }
 import ./disks { Seen, random_lab }
 import ./expected { lines_of }
 import ./model
-
-// A kB saves 1.00. A bundle costs 7.00 once it has been idle for 100 days, and 3.00 after 1,000.
-const terms_json = `
-  {
-    "months": 1, "hot_per_gb_month": 1000000, "cold_per_gb_month": 0,
-    "store_per_bundle": 2, "recall_per_bundle": 10, "recall_per_gb": 0,
-    "recall_odds": [{"idle_days": 100, "odds": 0.5}, {"idle_days": 1000, "odds": 0.1}]
-  }
-  `
-
-// Runs a scene on a machine with these files below lab. Each has a name, a size in blocks of 4,096
-// bytes, and the days since it was changed.
-fn with_lab(files: [(Str, Int, Int)], scene: fn()) {
-  scenarios.run(main, autostart: false, files: [("terms", terms_json)], () => {
-    for (name, blocks, idle_days) in files {
-      write_file("lab/{name}", List.filled(blocks * 4096, u8(1)))
-      date = FileTime.of(Clock.now() - 24h * idle_days)
-      file_details.set_times(system.any_path("lab/{name}"), date, date)
-    }
-
-    scene()
-  })
+import ./prices { Prices, million }
+import ./scenes/lab {
+  answered, lab_prices, owners_prices, survey, with_lab, write_blocks, write_terms,
 }
-
-fn survey(options: Str = "") -> CommandResult { run_command("-t terms lab {options}") }
 
 test "bundles are listed with the best first, and then spoilers" with scenarios {
   with_lab([("a/x", 5, 2000), ("b/c/y", 10, 200), ("b/z", 10, 300), ("d/new", 50, 1)], () => {
@@ -90,7 +70,7 @@ test "the options say what counts as activity" with scenarios {
     expect survey("--litter *.pek").stdout.contains("Send 1 bundle, to save 17.48")
     expect survey("--litter *.pek --ctime").stdout.contains("No branch is worth sending")
 
-    file_details.set_times("lab/x", FileTime.from_seconds(0), FileTime.of(Clock.now()))
+    set_date("lab/x", Moment.epoch(), accessed: Clock.now())
     expect survey("--litter *.pek").stdout.contains("Send 1 bundle")
     expect survey("--litter *.pek --atime").stdout.contains("No branch is worth sending")
   })
@@ -139,8 +119,7 @@ test "a hard-linked recent file gets one row, with all its names in the branch" 
 
 // Gives the folder a dormant file, and a lone recent one.
 fn write_spoiled(folder: Str, blocks: Int) {
-  write_file("{folder}/x", List.filled(blocks * 4096, u8(1)))
-  set_date(system.any_path("{folder}/x"), "2020-01-01T00:00:00Z")
+  write_blocks("{folder}/x", blocks, 2000)
   write_file("{folder}/n", "")
 }
 
@@ -181,7 +160,7 @@ test "a path widens other lines of a report only if it's shown as 200 characters
     write_spoiled("{other}/sent", 1)
     io.remove(system.any_path("{other}/sent/n"))
     write_file("{other}/soon", "")
-    set_date(system.any_path("{other}/soon"), "2090-01-01T00:00:00Z")
+    set_date("{other}/soon", moment("2090-01-01T00:00:00Z"))
 
     lines = "keep always lab/d\nkeep 2020-01-01 {report.shown(other)}\n"
     tables = answered(lines).stdout + answered(lines, "--show decisions").stdout
@@ -313,12 +292,6 @@ test "a reader that goes away ends the tool with 141" with scenarios {
   })
 }
 
-// The machine's clock says 2027-03-01.
-fn answered(lines: Str, options: Str = "") -> CommandResult {
-  write_file("answers", lines)
-  survey("--answers answers {options}")
-}
-
 fn sent_with(lines: Str) -> List<Text> {
   result = answered(lines, "--show paths0")
   expect result.exit_code == 0 and result.stderr == ""
@@ -395,24 +368,14 @@ test "only files up to the finished day are finished, by the date that the optio
 
 test "a file that's dated later today holds back a folder that was finished today" with scenarios {
   with_lab([("a/x", 5, 0), ("b/x", 5, 0)], () => {
-    date = FileTime.of(Clock.now() + 1m)
-    file_details.set_times("lab/a/x", date, date)
+    set_date("lab/a/x", Clock.now() + 1m)
     expect sent_with("finished 2027-03-01 lab\n") == ["lab/b"]
   })
 }
 
 test "the summary says what came of each answer" with scenarios {
   with_lab([("a/x", 1, 0), ("b/x", 1, 0), ("c/.DS_Store", 1, 0)], () => {
-    write_file(
-      "terms",
-      `
-        {
-          "months": 36, "hot_per_gb_month": 1000000, "cold_per_gb_month": 0,
-          "store_per_bundle": 0, "recall_per_bundle": 0, "recall_per_gb": 0,
-          "recall_odds": [{"idle_days": 0, "odds": 0.1}]
-        }
-        `,
-    )
+    write_terms(owners_prices(0))
     lines = """
       keep always lab/a
       keep always lab/b
@@ -574,16 +537,11 @@ test "a plan for a later day has that day's odds, and the files' true dates" wit
   })
 }
 
-fn set_date(path: Path, text: Str) {
-  date = FileTime.of(time.parse(text) else panic("the tests' times are real"))
-  file_details.set_times(path, date, date)
-}
-
 test "the hour at which a file was changed makes no difference to its age" with scenarios {
   with_lab([("x", 5, 0)], () => {
-    write_file("terms", terms_json.replace(`"idle_days": 100,`, `"idle_days": 10,`))
+    write_terms(Prices { ..lab_prices(), bands: [(10, 500_000), (1000, 100_000)] })
     _ = tasks.sleep(24h)
-    set_date("lab/x", "2027-03-01T{each("00:00:00", "12:00:00", "23:59:59.999999")}Z")
+    set_date("lab/x", moment("2027-03-01T{each("00:00:00", "12:00:00", "23:59:59.999999")}Z"))
     expect survey("--on 2027-03-10 --show paths0") == CommandResult {}
     expect survey("--on 2027-03-11 --show paths0") == CommandResult { stdout: "lab\0" }
   })
@@ -591,7 +549,7 @@ test "the hour at which a file was changed makes no difference to its age" with 
 
 test "a plan can be for today, and then counts to the end of it" with scenarios {
   with_lab([("x", 5, 0)], () => {
-    set_date("lab/x", "2026-11-21T23:59:59Z")
+    set_date("lab/x", moment("2026-11-21T23:59:59Z"))
     expect survey("--show paths0") == CommandResult {}
     expect survey("--on 2027-03-01 --show paths0") == CommandResult { stdout: "lab\0" }
     expect survey("--on 2027-03-01").stdout.lines()[1] == "Planned for 2027-03-01."
@@ -661,30 +619,22 @@ test "a date that hasn't come yet holds its branch back, whatever day is planned
   })
 }
 
-// The owner's cases have two new files, and a kB saves 36.00.
-fn with_new_files(recall: Int, bands: Str, scene: fn()) {
+// The owner's cases have two new files.
+fn with_new_files(prices: Prices, scene: fn()) {
   with_lab([("a/x", 1, 0), ("b/y", 1, 0)], () => {
-    write_file(
-      "terms",
-      """
-        \{
-          "months": 36, "hot_per_gb_month": 1000000, "cold_per_gb_month": 0, "store_per_bundle": 0,
-          "recall_per_bundle": {recall}, "recall_per_gb": 0, "recall_odds": {bands}
-        }
-        """,
-    )
+    write_terms(prices)
     scene()
   })
 }
 
 test "new files are dormant decades from now, if the terms allow" with scenarios {
-  with_new_files(0, `[{"idle_days": 365, "odds": 0.1}]`, () => {
+  with_new_files(owners_prices(365), () => {
     expect survey("--on 2090-01-01 --show paths0") == CommandResult { stdout: "lab\0" }
   })
 }
 
 test "and not if they ask for centuries" with scenarios {
-  with_new_files(0, `[{"idle_days": 100000, "odds": 0.1}]`, () => {
+  with_new_files(owners_prices(100_000), () => {
     expect survey("--on 2090-01-01") == CommandResult {
       stdout: """
         Surveyed 2 files in 3 folders.
@@ -698,8 +648,13 @@ test "and not if they ask for centuries" with scenarios {
 }
 
 test "a keep's cost goes by the odds that its branch would have on the planned day" with scenarios {
-  bands = `[{"idle_days": 365, "odds": 0.5}, {"idle_days": 100000, "odds": 0.1}]`
-  with_new_files(100, bands, () => {
+  prices = Prices {
+    ..owners_prices(0),
+    recall: 100 * million,
+    bands: [(365, 500_000), (100_000, 100_000)],
+  }
+
+  with_new_files(prices, () => {
     expect answered("keep always lab\nkeep 2399-12-31 lab/gone\n", "--on 2400-01-01")
       == CommandResult {
         stdout: """
@@ -945,9 +900,7 @@ fn write_random_files(edit rng: random.Rng) {
   io.make_folders("elsewhere")
   for number in 0..2 + rng.below(5) {
     name = "lab/{random_path(edit rng, 1 + rng.below(2))}/{["x", "y"][rng.below(2)]}"
-    write_file(name, List.filled(4096 * (1 + rng.below(9)), u8(1)))
-    date = FileTime.of(Clock.now() - 24h * if rng.below(5) == 0 { 1 } else { 2000 })
-    file_details.set_times(system.any_path(name), date, date)
+    write_blocks(name, 1 + rng.below(9), if rng.below(5) == 0 { 1 } else { 2000 })
     if rng.below(5) == 0 {
       file_details.make_hard_link(system.any_path(name), "elsewhere/{number}")
     }
@@ -981,7 +934,7 @@ data Truth { savings: Map<Text, Int>, total: Int }
 
 fn truth() -> Truth {
   tree = scan.read_tree("lab", "lab")
-  chosen = plan.make(tree, terms.parse(terms_json), Clock.now())
+  chosen = plan.make(tree, terms.parse(lab_prices().json()), Clock.now())
   var savings = Map<Text, Int>()
   for folder, standing in chosen.standings {
     if standing is :quoted(quote) { savings[tree.path(folder)] = Int(quote.saving) }
@@ -1102,7 +1055,7 @@ fn Kept.path(self) -> Path { system.any_path(@folder) }
 fn Kept.make(self) {
   file = "{@folder}/sub/x"
   write_file(file, "12345")
-  set_date(system.any_path(file), "{if self is :future { 2090 } else { 2020 }}-01-01T00:00:00Z")
+  set_date(file, moment("{if self is :future { 2090 } else { 2020 }}-01-01T00:00:00Z"))
   if self is :unlisted | :unseen { file_details.chmod(@path(), 0o300) }
 }
 
@@ -1274,8 +1227,8 @@ test "whatever is done to a file before the survey has it open is in the report"
     during = survey_during(operation, "", () => match save {
       :appended => file_details.append(file, "more", 0o644)
       :truncated => io.open_to_write(file).resize(0)
-      :touched => set_date(file, "2027-02-28T00:00:00Z")
-      :postdated => set_date(file, "2090-01-01T00:00:00Z")
+      :touched => set_date(path, moment("2027-02-28T00:00:00Z"))
+      :postdated => set_date(path, moment("2090-01-01T00:00:00Z"))
       :linked_outside => file_details.make_hard_link(file, "elsewhere")
     })
 
@@ -1307,8 +1260,7 @@ test "a bundle isn't named by a symbolic link that leads to it" with scenarios {
 fn write_recent_file(edit rng: random.Rng, name: Str) {
   source = system.any_path("elsewhere/{name}")
   io.save(source, List.filled(4096 * rng.below(3), u8(1)))
-  date = FileTime.of(Clock.now() - 24h * [1, 200][rng.below(2)])
-  file_details.set_times(source, date, date)
+  set_age("elsewhere/{name}", [1, 200][rng.below(2)])
   for number in 0..1 + rng.below(4) {
     folder = "lab/{random_path(edit rng, 1 + rng.below(2))}"
     io.make_folders(system.any_path(folder))

@@ -12,7 +12,7 @@ pub data Prices {
   bands: List<(Int, Int)>,
 }
 
-const million = 1_000_000
+pub const million = 1_000_000
 const gb = 1_000_000_000
 
 // The same figures as `samples.simple_terms`.

@@ -2,6 +2,7 @@ import system { FakeDisk, FileTime }
 import tasks
 import unix { FileControl }
 import ./branches
+import ./dates { set_age, set_date }
 import ./links
 import ./plan
 import ./report
@@ -9,16 +10,12 @@ import ./samples { simple_terms }
 
 with Fs, Disk, FileInfo, FileControl = FakeDisk.new()
 
-fn set_date(path: Path, date: Moment) {
-  file_details.set_times(path, FileTime.of(date), FileTime.of(date))
-}
-
 // Makes top/a/deep/x, top/a/y and top/b/z, which were last changed 10, 20 and 30 days ago.
 fn make_sample() {
   Fs.time = Clock.now().micros() * 1000
   for (name, days) in [("a/deep/x", 10), ("a/y", 20), ("b/z", 30)] {
     Fs.write_file("top/{name}", "12345")
-    set_date(system.any_path("top/{name}"), Clock.now() - 24h * days)
+    set_age("top/{name}", days)
   }
 }
 
@@ -64,7 +61,7 @@ test "litter from the future is still a doubt" {
 test "a file's other dates count only if they're asked for" {
   make_sample()
   now = Clock.now()
-  file_details.set_times("top/b/z", FileTime.of(now - 9h), FileTime.of(now - 5h))
+  set_date("top/b/z", now - 9h, accessed: now - 5h)
   (policy, expected) = each(
     (Policy {}, now - 9h),
     (Policy { counts_atime: true }, now - 5h),
@@ -199,7 +196,7 @@ test "a future date on a file or a folder is a doubt" {
   make_sample()
   name = each("top", "top/a/deep", "top/a/y")
   date = Clock.now() + each(1s, 24h * 70_000)
-  set_date(system.any_path(name), date)
+  set_date(name, date)
   expect doubts() == [(name, :future_date(date))]
 }
 

@@ -1,9 +1,11 @@
 """Runs the built program for the scripts in this folder."""
 import ctypes
 import fcntl
+import json
 import os
 import signal
 import subprocess
+import time
 
 CAPABILITY_VERSION = 0x20080522
 CAP_DAC_OVERRIDE, CAP_DAC_READ_SEARCH = 1, 2
@@ -23,6 +25,21 @@ def obey_modes():
 
     # Otherwise root would get them back on starting the program.
     assert libc.prctl(PR_SET_NO_NEW_PRIVS, *map(ctypes.c_ulong, [1, 0, 0, 0])) == 0
+
+
+def write_terms(months, store_per_bundle, recall_per_bundle):
+    """A kB saves 1.00 a month, and a branch is dormant after a year, with odds of 0.1."""
+    with open("terms", "w") as terms:
+        json.dump({
+            "months": months, "hot_per_gb_month": 1000000, "cold_per_gb_month": 0,
+            "store_per_bundle": store_per_bundle, "recall_per_bundle": recall_per_bundle, "recall_per_gb": 0,
+            "recall_odds": [{"idle_days": 365, "odds": 0.1}],
+        }, terms)
+
+
+def age(path, days=1000):
+    date = time.time() - days * 86400
+    os.utime(path, (date, date), follow_symlinks=False)
 
 
 def survey(folder, *options, exit_code=0):

@@ -2,7 +2,6 @@
 """Runs the built program on a real disk, for what a simulated one can't show."""
 import io
 import itertools
-import json
 import os
 import shutil
 import subprocess
@@ -11,22 +10,12 @@ import tarfile
 import time
 
 sys.dont_write_bytecode = True
-from program import sent, survey, survey_during
+from program import age, sent, survey, survey_during, write_terms
 
 BLOCKS = 65536  # a whole number of blocks on any usual disk
 
 # A kB saves 1.00, and a bundle costs 3.00.
-with open("terms", "w") as terms:
-    json.dump({
-        "months": 1, "hot_per_gb_month": 1000000, "cold_per_gb_month": 0,
-        "store_per_bundle": 2, "recall_per_bundle": 10, "recall_per_gb": 0,
-        "recall_odds": [{"idle_days": 365, "odds": 0.1}],
-    }, terms)
-
-
-def age(path, days=1000, **where):
-    date = time.time() - days * 86400
-    os.utime(path, (date, date), follow_symlinks=False, **where)
+write_terms(months=1, store_per_bundle=2, recall_per_bundle=10)
 
 
 def make(path, days=1000, size=BLOCKS):

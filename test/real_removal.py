@@ -1,25 +1,18 @@
 #!/usr/bin/env python3
 """Surveys random trees on a real disk, removes the bundles, and asks the kernel what was freed."""
-import json
 import os
 import random
 import re
 import shutil
 import sys
-import time
 
 sys.dont_write_bytecode = True
-from program import sent, survey
+from program import age, sent, survey, write_terms
 
 FEE = 3000  # in cents
 
 # A byte saves a cent, so the report's money says exactly how much it counts as freed.
-with open("terms", "w") as terms:
-    json.dump({
-        "months": 10, "hot_per_gb_month": 1000000, "cold_per_gb_month": 0,
-        "store_per_bundle": FEE // 100, "recall_per_bundle": 0, "recall_per_gb": 0,
-        "recall_odds": [{"idle_days": 365, "odds": 0.1}],
-    }, terms)
+write_terms(months=10, store_per_bundle=FEE // 100, recall_per_bundle=0)
 
 
 def make_file(rng, path):
@@ -60,7 +53,7 @@ def make_tree(rng, top):
             os.link(names[0], name, follow_symlinks=False)
 
         days = rng.choice([1000] * 24 + [3] * 4 + [-2])
-        os.utime(names[0], (time.time() - days * 86400,) * 2, follow_symlinks=False)
+        age(names[0], days)
         handles.append(os.open(names[0], os.O_PATH | os.O_NOFOLLOW))
         held += [name for name in names
                  if not is_readable or days < 0 or (days < 365 and "/._" not in name)]

@@ -1,0 +1,48 @@
+// The tests in this folder run the real main on a simulated machine, whose clock says 2027-03-01.
+// This file sets that machine up, and surveys its folder lab.
+import server/scenarios { CommandResult, run_command, write_file }
+import ../dates { set_age }
+import ../main
+import ../prices { Prices, million }
+
+// A kB saves 1.00. A bundle costs 7.00 once it has been idle for 100 days, and 3.00 after 1,000.
+pub fn lab_prices() -> Prices {
+  Prices {
+    months: 1,
+    hot: million * million,
+    cold: 0,
+    store: 2 * million,
+    recall: 10 * million,
+    recall_per_gb: 0,
+    bands: [(100, 500_000), (1000, 100_000)],
+  }
+}
+
+// The terms of the owner's cases. A kB saves 36.00, and a bundle costs nothing once it has been
+// idle this long.
+pub fn owners_prices(idle_days: Int) -> Prices {
+  Prices { ..lab_prices(), months: 36, store: 0, recall: 0, bands: [(idle_days, 100_000)] }
+}
+
+pub fn write_terms(prices: Prices) { write_file("terms", prices.json()) }
+
+pub fn write_blocks(path: Str, blocks: Int, idle_days: Int) {
+  write_file(path, List.filled(blocks * 4096, u8(1)))
+  set_age(path, idle_days)
+}
+
+// Runs a scene on a machine with these files below lab. Each has a name, a size in blocks of 4,096
+// bytes, and the days since it was changed.
+pub fn with_lab(files: [(Str, Int, Int)], scene: fn()) {
+  scenarios.run(main.main, autostart: false, files: [("terms", lab_prices().json())], () => {
+    for (name, blocks, idle_days) in files { write_blocks("lab/{name}", blocks, idle_days) }
+    scene()
+  })
+}
+
+pub fn survey(options: Str = "") -> CommandResult { run_command("-t terms lab {options}") }
+
+pub fn answered(lines: Str, options: Str = "") -> CommandResult {
+  write_file("answers", lines)
+  survey("--answers answers {options}")
+}
