@@ -26,7 +26,7 @@ data Options {
   ctime: Bool,            // count copying a file in, renaming it or changing its mode as activity
 }
 
-type Show = summary | decisions | paths0
+pub type Show = summary | decisions | paths0
 
 Options is cli.Cli {
   folder as "FOLDER",

@@ -15,55 +15,6 @@ import ./scenes/lab {
   answered, lab_prices, owners_prices, survey, with_lab, write_blocks, write_terms,
 }
 
-test "bundles are listed with the best first, and then spoilers" with scenarios {
-  with_lab([("a/x", 5, 2000), ("b/c/y", 10, 200), ("b/z", 10, 300), ("d/new", 50, 1)], () => {
-    expect survey() == CommandResult {
-      stdout: """
-        Surveyed 4 files in 5 folders.
-
-        Send 2 bundles, to save 92.40 over 1 month:
-        SAVES    FREES   STORES  FILES  ODDS  LAST ACTIVE  BRANCH
-        74.92  81.9 kB  81.9 kB      2   0.5  2026-08-13   lab/b
-        17.48  20.5 kB  20.5 kB      1   0.1  2021-09-08   lab/a
-
-        Each of these branches could go whole, and save more, but for one recent file:
-        GAINS     FREES  FILE'S DATE  BRANCH  FILE
-         3.00  102.4 kB  2027-02-28   lab     lab/d/new
-
-        """,
-    }
-  })
-}
-
-test "the decision at each level, and the paths for a program" with scenarios {
-  files: [(Str, Int, Int); 7] = [
-    ("a/b/x", 5, 2000),
-    ("a/c/y", 1, 200),
-    ("a/new", 1, 1),
-    ("d/e/z", 5, 2000),
-    ("f/.DS_Store", 9, 2000),
-    ("g/h/new", 9, 1),
-    ("i/soon", 9, -1),
-  ]
-  with_lab(files, () => {
-    expect survey("--show paths0") == CommandResult { stdout: "lab/a/b\0lab/d\0" }
-    expect survey("--show decisions") == CommandResult {
-      stdout: """
-        SAVES    IF WHOLE  DECISION  LAST ACTIVE  BRANCH
-        34.96   held back  divide    2027-03-02   lab
-        17.48  too recent  divide    2027-02-28   lab/a
-        17.48       17.48  send      2021-09-08   lab/a/b
-         0.00       -2.91  leave     2026-08-13   lab/a/c
-        17.48       17.48  send      2021-09-08   lab/d
-         0.00     no date  leave     -            lab/f
-         0.00  too recent  leave     2027-02-28   lab/g
-         0.00   held back  leave     2027-03-02   lab/i
-
-        """,
-    }
-  })
-}
-
 test "the options say what counts as activity" with scenarios {
   with_lab([("x", 5, 2000), (".DS_Store", 0, 1), ("x.pek", 0, 1)], () => {
     expect survey().stdout.contains("No branch is worth sending")
@@ -73,28 +24,6 @@ test "the options say what counts as activity" with scenarios {
     set_date("lab/x", Moment.epoch(), accessed: Clock.now())
     expect survey("--litter *.pek").stdout.contains("Send 1 bundle")
     expect survey("--litter *.pek --atime").stdout.contains("No branch is worth sending")
-  })
-}
-
-test "data that's hard-linked outside a bundle saves nothing" with scenarios {
-  with_lab([("a/x", 5, 2000), ("a/big", 50, 2000), ("new", 1, 1)], () => {
-    file_details.make_hard_link("lab/a/big", "lab/a/again")
-    expect survey().stdout.contains("222.28  225.3 kB  225.3 kB      3")
-
-    file_details.make_hard_link("lab/a/big", system.any_path(each("lab/kept", "elsewhere")))
-    expect survey().stdout.contains("17.48  20.5 kB  225.3 kB      3")
-    expect survey().stdout.contains("204.8 kB stays hard-linked outside them, and saves nothing.\n")
-  })
-}
-
-test "data that's linked between bundles is reported apart from their savings" with scenarios {
-  with_lab([("a/x", 5, 2000), ("a/big", 50, 2000), ("b/y", 5, 2000), ("new", 1, 1)], () => {
-    file_details.make_hard_link("lab/a/big", "lab/b/big")
-    report = survey().stdout
-    expect report.contains("Send 2 bundles, to save 34.96")
-    expect report.contains(
-      "204.8 kB is hard-linked between these bundles. Sending them all saves 204.80 more.\n"
-    )
   })
 }
 
@@ -174,66 +103,6 @@ test "a path widens other lines of a report only if it's shown as 200 characters
   })
 }
 
-test "a dormant folder isn't shown with an active folder's name" with scenarios {
-  (name, spelled) = each(("data ", `data\x20`), ("da\u{200b}ta", `da\xe2\x80\x8bta`))
-  with_lab([("data/new", 1, 1), ("data/newer", 1, 0), ("{name}/x", 5, 2000)], () => {
-    expect survey().stdout.ends_with("  2021-09-08   lab/{spelled}\n")
-    expect survey("--show paths0") == CommandResult { stdout: "lab/{name}\0" }
-  })
-}
-
-test "every table spells such a name out" with scenarios {
-  files: [(Str, Int, Int); 4] = [
-    (" a/x", 5, 2000),
-    (" b/x", 5, 2000),
-    (" b/n ", 1, 1),
-    (" c/soon\u{ad}", 1, -1),
-  ]
-  with_lab(files, () => {
-    file_details.make_hard_link("lab/ b/n ", "lab/ b/o ")
-    tables = survey().stdout + survey("--show decisions").stdout
-    expect tables.words().filter(word => word.starts_with("lab/")) == [
-      `lab/\x20a`,
-      `lab/\x20b`,
-      `lab/\x20b/n\x20`,
-      `lab/\x20b/o\x20`,
-      `lab/\x20c/soon\xc2\xad`,
-      `lab/\x20a`,
-      `lab/\x20b`,
-      `lab/\x20c`,
-    ]
-  })
-}
-
-test "white space at the ends of the top's names is spelled out too" with scenarios {
-  (top, spelled) = each(
-    ("data ", `data\x20`),
-    ("my lab / old data", `my lab\x20/\x20old data`),
-    ("lab/da\u{200b}ta", `lab/da\xe2\x80\x8bta`),
-    ("lab/data\u{a0} ", `lab/data\xc2\xa0\x20`),
-    ("lab/  /data", `lab/\x20\x20/data`),
-    ("lab/café  au\u{a0}lait", "lab/café  au\u{a0}lait"),
-  )
-
-  with_lab([], () => {
-    write_file("{top}/.DS_Store", "x")
-    expect run_command("-t terms '{top}' --show decisions") == CommandResult {
-      stdout: """
-        SAVES  IF WHOLE  DECISION  LAST ACTIVE  BRANCH
-         0.00   no date  leave     -            {spelled}
-
-        """,
-    }
-  })
-}
-
-test "the paths for a program keep the top's exact bytes" with scenarios {
-  with_lab([("a /da\u{200b}ta /results.csv", 5, 2000)], () => {
-    top = "lab/a /da\u{200b}ta "
-    expect run_command("-t terms '{top}' --show paths0") == CommandResult { stdout: "{top}\0" }
-  })
-}
-
 test "an unreadable part is listed, and the exit code is 1" with scenarios {
   with_lab([("a/x", 5, 2000), ("a/secret/y", 5, 2000), ("b/z", 5, 2000), ("b/soon", 0, -3)], () => {
     file_details.chmod("lab/a/secret", 0)
@@ -252,18 +121,6 @@ test "an unreadable part is listed, and the exit code is 1" with scenarios {
 
         """,
     }
-  })
-}
-
-test "dates at the ends of time don't stop the survey" with scenarios {
-  with_lab([("early/x", 5, 1), ("late/y", 5, 1)], () => {
-    for (path, seconds) in [("lab/early/x", Int.min_value()), ("lab/late/y", Int.max_value())] {
-      date = FileTime.from_seconds(seconds)
-      file_details.set_times(system.any_path(path), date, date)
-    }
-
-    expect survey("--show paths0") == CommandResult { stdout: "lab/early\0" }
-    expect survey().stdout.ends_with("dated in the future: 9999-12-31  lab/late/y\n")
   })
 }
 
@@ -289,221 +146,6 @@ test "a reader that goes away ends the tool with 141" with scenarios {
     process = start_command("-t terms lab")
     process.close_output()
     expect process.wait_for_exit(1m) == 141
-  })
-}
-
-fn sent_with(lines: Str) -> List<Text> {
-  result = answered(lines, "--show paths0")
-  expect result.exit_code == 0 and result.stderr == ""
-  result.stdout.split('\0').filter(path => path != "").map(path => copy path)
-}
-
-test "nothing in a kept folder is sent, whatever else is said of it" with scenarios {
-  with_lab(
-    [("a/ref/x", 1, 2000), ("a/ref/sub/x", 1, 2000), ("a/ref2/x", 1, 2000), ("b/x", 1, 2000)],
-    () => {
-      expect sent_with("keep always lab/a/ref\nfinished 2027-03-01 lab/a/ref/sub\n")
-        == ["lab/a/ref2", "lab/b"]
-    },
-  )
-}
-
-test "a keep is in force to the end of its day, and then does nothing" with scenarios {
-  with_lab([("a/x", 1, 2000), ("b/x", 1, 2000)], () => {
-    expect sent_with("keep 2027-03-01 lab/a\n") == ["lab/b"]
-    expect sent_with("keep 2027-02-28 lab/a\n") == ["lab"]
-    expect sent_with(
-      "# from the spring round\r\n\r\nkeep 2020-02-29 lab/a\r\nkeep 2020-02-29 lab/gone\r\n"
-    ) == ["lab"]
-  })
-}
-
-test "a kept folder is named as the tables show it" with scenarios {
-  with_lab([("old data/x", 1, 2000), ("old data /x", 1, 2000)], () => {
-    expect sent_with("  keep\t2999-12-31   lab/old data\\x20/ \n") == ["lab/old data"]
-  })
-}
-
-test "the decisions say that a branch is kept, even if it has no date" with scenarios {
-  with_lab([("a/.DS_Store", 1, 0)], () => {
-    expect answered("keep always lab/a\n", "--show decisions") == CommandResult {
-      stdout: """
-        SAVES  IF WHOLE  DECISION  LAST ACTIVE  BRANCH
-         0.00      kept  leave     -            lab
-
-        """,
-    }
-  })
-}
-
-test "a finished folder is sent with its true date, and later work is a lone file" with scenarios {
-  with_lab(
-    [("a/x", 5, 1), ("a/b/y", 5, 200), ("c/x", 10, 1), ("c/later", 1, 0), ("new", 1, 1)],
-    () => {
-      expect answered("finished 2027-02-28 lab/a\nfinished 2027-02-28 lab/c\n").stdout
-        .starts_with("""
-          Surveyed 5 files in 4 folders.
-
-          Send 1 bundle, to save 37.96 over 1 month:
-          SAVES    FREES   STORES  FILES  ODDS  LAST ACTIVE  BRANCH
-          37.96  41.0 kB  41.0 kB      2   0.1  2027-02-28   lab/a
-
-          Each of these branches could go whole, and save more, but for one recent file:
-          GAINS    FREES  FILE'S DATE  BRANCH  FILE
-          37.96  41.0 kB  2027-03-01   lab/c   lab/c/later
-
-          """)
-    },
-  )
-}
-
-test "only files up to the finished day are finished, by the date that the options choose"
-    with scenarios {
-  with_lab([("a/x", 1, 5)], () => {
-    expect sent_with("finished 2020-01-01 lab\n").is_empty()
-    expect sent_with("finished 2027-02-28 lab\n") == ["lab"]
-    expect answered("finished 2027-02-28 lab\n", "--ctime --show paths0") == CommandResult {}
-  })
-}
-
-test "a file that's dated later today holds back a folder that was finished today" with scenarios {
-  with_lab([("a/x", 5, 0), ("b/x", 5, 0)], () => {
-    set_date("lab/a/x", Clock.now() + 1m)
-    expect sent_with("finished 2027-03-01 lab\n") == ["lab/b"]
-  })
-}
-
-test "the summary says what came of each answer" with scenarios {
-  with_lab([("a/x", 1, 0), ("b/x", 1, 0), ("c/.DS_Store", 1, 0)], () => {
-    write_terms(owners_prices(0))
-    lines = """
-      keep always lab/a
-      keep always lab/b
-      # asked twice
-      keep 2999-12-31 lab/b/
-      keep 2020-02-29 lab/gone
-      finished 2020-01-01 lab/a
-      finished 2020-01-01 lab/sent
-      finished 2020-01-01 lab/c
-
-      """
-    expect answered(lines) == CommandResult {
-      stdout: """
-        Surveyed 3 files in 4 folders.
-
-        No branch is worth sending.
-
-        The owners' answers:
-        LINE   COSTS  ANSWER               STATE       PATH
-           1  147.45  keep always          in force    lab/a
-           2    0.00  keep always          in force    lab/b
-           4    0.00  keep 2999-12-31      in force    lab/b
-           5       -  keep 2020-02-29      lapsed      lab/gone
-           6       -  finished 2020-01-01  newer work  lab/a
-           7       -  finished 2020-01-01  not found   lab/sent
-           8       -  finished 2020-01-01  in force    lab/c
-
-        """,
-    }
-  })
-}
-
-test "the answers come before the warnings, and count as found beneath one" with scenarios {
-  with_lab([("secret/x", 5, 2000)], () => {
-    file_details.chmod("lab/secret", 0)
-    result = answered("keep always lab/secret/any\\x20\nfinished 2027-03-01 lab/secret\n")
-    expect result.exit_code == 1 and result.stdout.ends_with("""
-      The owners' answers:
-      LINE  COSTS  ANSWER               STATE     PATH
-         1   0.00  keep always          in force  lab/secret/any\\x20
-         2      -  finished 2027-03-01  in force  lab/secret
-
-      No branch that holds one of these is sent:
-      WHY                           PATH
-      unreadable: access is denied  lab/secret
-
-      """)
-  })
-}
-
-test "a file with no answers in it changes nothing" with scenarios {
-  with_lab([("a/x", 5, 2000), ("new", 1, 1)], () => {
-    expect answered(each("# none yet\n", "# no answers yet\n\n", "\n")) == survey()
-  })
-}
-
-test "each keep of a typo, a file or a link is refused, whatever was to be shown" with scenarios {
-  with_lab([("a/x", 1, 2000), ("ref/x", 1, 2000)], () => {
-    file_details.make_symlink("/here/lab/a", "lab/link")
-    lines =
-      "keep always lab/a\nkeep always lab/refs\nkeep always lab/a/x\nkeep 2027-03-01 lab/link\n"
-    expect answered(lines, "--show {each(Show.all).name}") == CommandResult {
-      exit_code: 2,
-      stderr: """
-        coldsurvey: line 2 of the answers: the survey found no folder to keep at lab/refs
-        coldsurvey: line 3 of the answers: the survey found no folder to keep at lab/a/x
-        coldsurvey: line 4 of the answers: the survey found no folder to keep at lab/link
-
-        """,
-    }
-  })
-}
-
-test "answers that can't be read or understood stop the survey" with scenarios {
-  with_lab([("a/x", 1, 2000)], () => {
-    write_file("early", "# too early to say\n\nfinished 2999-12-31 lab/a\n")
-    write_file("bad", "keep lab/a\n")
-    write_file("good", "keep always lab/a\n")
-    for (files, message) in [
-      ("x", `"x": no such file or folder`),
-      ("early", "line 3 of the answers: the day that it was finished is after today"),
-      ("bad", "line 1 of the answers: expected keep or finished, then a day, and then a path"),
-      ("good --answers good", "--answers can only be given once"),
-      ("good --answers=good", "--answers can only be given once"),
-    ] {
-      expect survey("--answers {files}")
-        == CommandResult { exit_code: 2, stderr: "coldsurvey: {message}\n" }
-    }
-  })
-}
-
-test "a line that a keep was joined to is refused, whatever was to be shown" with scenarios {
-  (lines, line) = each(
-    ("finished 2020-01-01 lab/akeep always lab/b\n", 1),
-    ("# spring round\nkeep 2020-02-29 lab/a keep\t2999-12-31  lab/b\n", 2),
-    ("keep always lab/a\n\n# that is all from mekeep always lab/b\n", 3),
-    ("# keep always lab/a\u{2028}keep always lab/b\n", 1),
-  )
-
-  with_lab([("a/x", 1, 2000), ("b/x", 1, 2000)], () => {
-    expect answered(lines, "--show {each(Show.all).name}") == CommandResult {
-      exit_code: 2,
-      stderr: "coldsurvey: line {line} of the answers: a keep has to start its own line. "
-        + "If this is part of a folder's name, spell it \\x6beep\n",
-    }
-  })
-}
-
-test "a keep can still be commented out, or be part of a folder's name" with scenarios {
-  with_lab([("a/x", 1, 2000), ("keep always this/x", 1, 2000), ("keep always/x", 1, 2000)], () => {
-    expect sent_with(
-      "# keep always lab/a\n ## keep 2999-12-31 lab/a\n# please keep these\n"
-        + "keep always lab/\\x6beep always this\nkeep always lab/keep always\r\n"
-    ) == ["lab/a"]
-  })
-}
-
-test "answers that were cut short are refused" with scenarios {
-  unended = "the last line has no newline, so the file may have been cut short"
-  (lines, message) = each(
-    ("finished 2027-02-28 lab/", "line 1 of the answers: {unended}"),
-    ("keep always lab/a\nfinished 2020-01-01 lab/", "line 2 of the answers: {unended}"),
-    ("", "the answers file is empty, so it may have been cut short"),
-  )
-
-  with_lab([("a/x", 1, 4), ("old/x", 1, 4)], () => {
-    expect answered(lines, "--show {each(Show.all).name}")
-      == CommandResult { exit_code: 2, stderr: "coldsurvey: {message}\n" }
   })
 }
 
@@ -1246,13 +888,6 @@ test "a survey that outlasts the planned day still keeps to it" with scenarios {
     })
 
     expect result == CommandResult { stdout: "lab/b\0" }
-  })
-}
-
-test "a bundle isn't named by a symbolic link that leads to it" with scenarios {
-  with_lab([("x", 5, 2000)], () => {
-    file_details.make_symlink("/here/lab", "alias")
-    expect run_command("-t terms alias --show paths0") == CommandResult { stdout: "/here/lab\0" }
   })
 }
 
