@@ -7,12 +7,9 @@ import system { FileTime }
 import tasks
 import server/scenarios { CommandResult, run_command, start_command, write_file }
 import ./dates { moment, set_age, set_date }
-import ./disks { Seen, random_lab }
-import ./expected { lines_of }
-import ./model
-import ./prices { Prices, million }
+import ./scenes/random_files { change_at_random, write_random_files }
 import ./scenes/lab {
-  answered, lab_prices, owners_prices, survey, with_lab, write_blocks, write_terms,
+  answered, cents_in, lab_prices, owners_prices, survey, with_lab, write_blocks, write_terms,
 }
 
 test "the options say what counts as activity" with scenarios {
@@ -24,82 +21,6 @@ test "the options say what counts as activity" with scenarios {
     set_date("lab/x", Moment.epoch(), accessed: Clock.now())
     expect survey("--litter *.pek").stdout.contains("Send 1 bundle")
     expect survey("--litter *.pek --atime").stdout.contains("No branch is worth sending")
-  })
-}
-
-test "a hard-linked recent file gets one row, with all its names in the branch" with scenarios {
-  with_lab([("a/x", 10, 2000), ("b/x", 10, 2000), ("a/n", 1, 0)], () => {
-    file_details.make_hard_link("lab/a/n", "lab/b/n")
-    expect survey() == CommandResult {
-      stdout: """
-        Surveyed 4 files in 3 folders.
-
-        No branch is worth sending.
-
-        Each of these branches could go whole, and save more, but for one recent file:
-        GAINS    FREES  FILE'S DATE  BRANCH  FILE
-        78.92  81.9 kB  2027-03-01   lab     lab/a/n
-                                             lab/b/n
-
-        """,
-    }
-  })
-}
-
-// Gives the folder a dormant file, and a lone recent one.
-fn write_spoiled(folder: Str, blocks: Int) {
-  write_blocks("{folder}/x", blocks, 2000)
-  write_file("{folder}/n", "")
-}
-
-test "a very long path doesn't widen the other rows of lone files" with scenarios {
-  long = "lab/{"w".repeat(197)}"
-  with_lab([], () => {
-    write_spoiled("lab/short", 5)
-    write_spoiled(long, 10)
-    file_details.make_hard_link(system.any_path("{long}/n"), system.any_path("{long}/o"))
-    expect survey().stdout.ends_with("""
-      GAINS    FREES  FILE'S DATE  BRANCH     FILE
-      37.96  41.0 kB  2027-03-01   {long}  {long}/n
-                                              {long}/o
-      17.48  20.5 kB  2027-03-01   lab/short  lab/short/n
-
-      """)
-  })
-}
-
-// The limit is on the characters that are shown, which aren't bytes or a terminal's columns.
-test "a path widens other lines of a report only if it's shown as 200 characters or fewer"
-    with scenarios {
-  (piece, count, is_short) = each(
-    ("w", 194, true),
-    ("w", 195, false),
-    ("\u{1}", 48, true),
-    ("\u{1}", 49, false),
-    ("é", 120, true),
-    ("語", 80, true),
-    ("aaaa\u{301}", 39, false),
-  )
-
-  // Each table has a row for a plain path, and one for a path that's at least this long.
-  folder = "lab/a{piece.repeat(count)}a"
-  with_lab([("b/x", 5, 2000), ("c/x", 5, 2000), ("c/n", 0, 0), ("d/soon", 0, -1)], () => {
-    write_spoiled(folder, 10)
-    other = folder.replace("lab/a", "lab/e")
-    write_spoiled("{other}/sent", 1)
-    io.remove(system.any_path("{other}/sent/n"))
-    write_file("{other}/soon", "")
-    set_date("{other}/soon", moment("2090-01-01T00:00:00Z"))
-
-    lines = "keep always lab/d\nkeep 2020-01-01 {report.shown(other)}\n"
-    tables = answered(lines).stdout + answered(lines, "--show decisions").stdout
-    widest = tables.lines()
-        .filter(line => not line.contains("lab/a") and not line.contains("lab/e"))
-        .map(line => line.size)
-        .max()
-      else panic("it has headings")
-    expect (widest > 100) == is_short
-    expect tables.contains("  {report.shown(folder)}/n\n")
   })
 }
 
@@ -146,322 +67,6 @@ test "a reader that goes away ends the tool with 141" with scenarios {
     process = start_command("-t terms lab")
     process.close_output()
     expect process.wait_for_exit(1m) == 141
-  })
-}
-
-test "a plan for a later day has that day's odds, and the files' true dates" with scenarios {
-  with_lab([("a/x", 5, 900), ("b/x", 10, 1), ("c/x", 5, 900), ("c/n", 0, 0), ("d/n", 0, 0)], () => {
-    expect survey("--on 2027-06-08") == CommandResult {
-      stdout: """
-        Surveyed 5 files in 5 folders.
-        Planned for 2027-06-08.
-
-        Send 2 bundles, to save 47.44 over 1 month:
-        SAVES    FREES   STORES  FILES  ODDS  LAST ACTIVE  BRANCH
-        33.96  41.0 kB  41.0 kB      1   0.5  2027-02-28   lab/b
-        13.48  20.5 kB  20.5 kB      1   0.5  2024-09-12   lab/a
-
-        Each of these branches could go whole, and save more, but for one recent file:
-        GAINS    FREES  FILE'S DATE  BRANCH  FILE
-        13.48  20.5 kB  2027-03-01   lab/c   lab/c/n
-
-        """,
-    }
-
-    expect survey("--on 2027-06-08 --show paths0") == CommandResult { stdout: "lab/a\0lab/b\0" }
-    expect survey("--on 2027-06-09 --show decisions") == CommandResult {
-      stdout: """
-        SAVES  IF WHOLE  DECISION  LAST ACTIVE  BRANCH
-        74.92     74.92  send      2027-03-01   lab
-
-        """,
-    }
-  })
-}
-
-test "the hour at which a file was changed makes no difference to its age" with scenarios {
-  with_lab([("x", 5, 0)], () => {
-    write_terms(Prices { ..lab_prices(), bands: [(10, 500_000), (1000, 100_000)] })
-    _ = tasks.sleep(24h)
-    set_date("lab/x", moment("2027-03-01T{each("00:00:00", "12:00:00", "23:59:59.999999")}Z"))
-    expect survey("--on 2027-03-10 --show paths0") == CommandResult {}
-    expect survey("--on 2027-03-11 --show paths0") == CommandResult { stdout: "lab\0" }
-  })
-}
-
-test "a plan can be for today, and then counts to the end of it" with scenarios {
-  with_lab([("x", 5, 0)], () => {
-    set_date("lab/x", moment("2026-11-21T23:59:59Z"))
-    expect survey("--show paths0") == CommandResult {}
-    expect survey("--on 2027-03-01 --show paths0") == CommandResult { stdout: "lab\0" }
-    expect survey("--on 2027-03-01").stdout.lines()[1] == "Planned for 2027-03-01."
-    expect survey("--on 2090-01-01 --on 2027-03-01") == survey("--on 2027-03-01")
-  })
-}
-
-test "a day that's past, or isn't real, is refused" with scenarios {
-  with_lab([("x", 5, 2000)], () => {
-    expect survey("--on 2027-02-28") == CommandResult {
-      exit_code: 2,
-      stderr: "coldsurvey: --on can't be before today, which is 2027-03-01 in UTC\n",
-    }
-
-    for day in [
-      "2020-01-01",
-      "2090-02-30",
-      "2100-02-29",
-      "2090-1-1",
-      "20900101",
-      "12090-01-01",
-      "2090-01-01T00:00:00Z",
-      "'2090-01-01 '",
-      "tomorrow",
-      "''",
-      "",
-    ] {
-      result = survey("--on {day}")
-      expect result.exit_code == 2 and result.stdout == "" and result.stderr.contains("--on")
-    }
-  })
-}
-
-test "a keep is in force up to the planned day, and costs what it would then" with scenarios {
-  with_lab([("a/x", 5, 1), ("b/x", 10, 1)], () => {
-    lines = "keep 2090-01-01 lab/a\nkeep 2089-12-31 lab/b\nkeep 2089-12-31 lab/gone\n"
-    expect answered(lines, "--on 2090-01-01 --show paths0") == CommandResult { stdout: "lab/b\0" }
-    expect answered(lines, "--on 2090-01-01").stdout.ends_with("""
-      LINE  COSTS  ANSWER           STATE     PATH
-         1  20.48  keep 2090-01-01  in force  lab/a
-         2      -  keep 2089-12-31  lapsed    lab/b
-         3      -  keep 2089-12-31  lapsed    lab/gone
-
-      """)
-  })
-}
-
-test "a folder can be finished on the planned day, but no later" with scenarios {
-  with_lab([("a/x", 5, 0), ("b/x", 5, 0)], () => {
-    expect answered("finished 2027-03-05 lab/a\n", "--on 2027-03-05 --show paths0")
-      == CommandResult { stdout: "lab/a\0" }
-    expect answered("keep always lab/b\nfinished 2027-03-06 lab/a\n", "--on 2027-03-05")
-      == CommandResult {
-        exit_code: 2,
-        stderr: "coldsurvey: line 2 of the answers: "
-          + "the day that it was finished is after the day given to --on\n",
-      }
-  })
-}
-
-test "a date that hasn't come yet holds its branch back, whatever day is planned" with scenarios {
-  with_lab([("a/x", 5, 2000), ("b/x", 5, 2000), ("b/soon", 1, -1)], () => {
-    (lines, day) = (each("\n", "finished 2027-03-02 lab\n"), each("2027-03-02", "9999-12-31"))
-    expect answered(lines, "--on {day} --show paths0") == CommandResult { stdout: "lab/a\0" }
-    expect answered(lines, "--on {day}").stdout
-      .ends_with("dated in the future: 2027-03-02  lab/b/soon\n")
-  })
-}
-
-// The owner's cases have two new files.
-fn with_new_files(prices: Prices, scene: fn()) {
-  with_lab([("a/x", 1, 0), ("b/y", 1, 0)], () => {
-    write_terms(prices)
-    scene()
-  })
-}
-
-test "new files are dormant decades from now, if the terms allow" with scenarios {
-  with_new_files(owners_prices(365), () => {
-    expect survey("--on 2090-01-01 --show paths0") == CommandResult { stdout: "lab\0" }
-  })
-}
-
-test "and not if they ask for centuries" with scenarios {
-  with_new_files(owners_prices(100_000), () => {
-    expect survey("--on 2090-01-01") == CommandResult {
-      stdout: """
-        Surveyed 2 files in 3 folders.
-        Planned for 2090-01-01.
-
-        No branch is worth sending.
-
-        """,
-    }
-  })
-}
-
-test "a keep's cost goes by the odds that its branch would have on the planned day" with scenarios {
-  prices = Prices {
-    ..owners_prices(0),
-    recall: 100 * million,
-    bands: [(365, 500_000), (100_000, 100_000)],
-  }
-
-  with_new_files(prices, () => {
-    expect answered("keep always lab\nkeep 2399-12-31 lab/gone\n", "--on 2400-01-01")
-      == CommandResult {
-        stdout: """
-          Surveyed 2 files in 3 folders.
-          Planned for 2400-01-01.
-
-          No branch is worth sending.
-
-          The owners' answers:
-          LINE   COSTS  ANSWER           STATE     PATH
-             1  284.91  keep always      in force  lab
-             2       -  keep 2399-12-31  lapsed    lab/gone
-
-          """,
-      }
-
-    expect answered("keep 2090-01-01 lab\nfinished 2090-01-01 lab/a\n", "--on 2090-01-01")
-      == CommandResult {
-        stdout: """
-          Surveyed 2 files in 3 folders.
-          Planned for 2090-01-01.
-
-          No branch is worth sending.
-
-          The owners' answers:
-          LINE   COSTS  ANSWER               STATE     PATH
-             1  244.91  keep 2090-01-01      in force  lab
-             2       -  finished 2090-01-01  in force  lab/a
-
-          """,
-      }
-  })
-}
-
-fn check_summary(seen: Seen, has_day: Bool, report: Str) {
-  var sections = report.split_text("\n\n").map(section => lines_of(section))
-  expect sections.remove(0) == expected.heading_lines(seen.world, has_day)
-  expect sections.remove(0) == expected.bundle_lines(seen.world)
-
-  lone_files = expected.lone_file_lines(seen)
-  if lone_files.size > 0 { expect sections.remove(0)[2..] == lone_files }
-
-  if seen.answers.size > 0 {
-    expect sections.remove(0)[2..] == expected.answer_lines(seen)
-  }
-
-  if seen.troubles.size > 0 {
-    expect sections.remove(0)[2..].sorted() == expected.trouble_lines(seen)
-  }
-
-  expect sections.is_empty()
-}
-
-fn compare_with_model(seed: Int, has_answers: Bool = false, has_day: Bool = false) {
-  lab = random_lab(seed, has_answers, has_day)
-  seen = lab.seen()
-  scenarios.run(main, autostart: false, () => {
-    lab.write()
-    runs = Show.all.map(show => run_command("{lab.arguments()} --show {show.name}"))
-    refusals = expected.refusals(seen)
-    if refusals != "" {
-      expect runs.all(run => run == CommandResult { exit_code: 2, stderr: refusals })
-      return
-    }
-
-    [summary, decisions, paths] = runs else panic("each way to show a plan is checked below")
-    check_summary(seen, has_day, summary.stdout)
-    expect lines_of(decisions.stdout) == expected.decision_lines(seen.world)
-    expect paths.stdout
-      == seen.world.bundles().map(bundle => expected.shown(bundle) + "\0").join("")
-
-    denied = seen.troubles.count(trouble => trouble.1 is :denied)
-    complaint = "coldsurvey: {denied.with_noun("entry", "entries")} couldn't be read\n"
-    for run in runs {
-      expect (run.exit_code, run.stderr) == if denied > 0 { (1, complaint) } else { (0, "") }
-    }
-  })
-}
-
-const disk_count = 500
-
-test "500 random disks agree with the model" with scenarios {
-  compare_with_model(each(0..disk_count))
-}
-
-test "those disks have enough of everything for that to mean something" {
-  all_seen = List.filled_by(disk_count, seed => random_lab(seed).seen())
-  sending = all_seen.filter(seen => seen.world.bundles().size > 0)
-  expect sending.count(seen => seen.world.bundles().size > 1) > 20
-  expect sending.count(seen => seen.world.lone_files().size > 0) > 20
-  expect sending.count(seen => seen.troubles.any(trouble => trouble.1 is :denied)) > 20
-  expect sending.count(seen => seen.troubles.any(trouble => trouble.1 is :future(_))) > 20
-  expect sending.count(seen => seen.troubles.any(trouble => trouble.1 is :mount)) > 10
-  expect sending.count(seen => seen.world.after_sending(seen.world.bundles()).1 > 0) > 20
-}
-
-test "any other disk agrees with the model" (seed: u32) with scenarios { compare_with_model(seed) }
-
-test "so do those 500 with random answers" with scenarios {
-  compare_with_model(each(0..disk_count), has_answers: true)
-}
-
-test "those answers have enough of everything too" {
-  all_seen = List.filled_by(disk_count, seed => random_lab(seed, has_answers: true).seen())
-  accepted = all_seen.filter(seen => expected.refusals(seen) == "")
-  expect all_seen.size - accepted.size > 20
-  for state in ["in force", "lapsed", "not found", "newer work"] {
-    expect accepted.count(seen => seen.answers.any(said => expected.state(seen, said) == state))
-      > 20
-  }
-
-  worlds = accepted.map(seen => seen.world)
-  expect worlds.count(world => world.kept.any(folder => world.cost(folder) > 0)) > 20
-  expect worlds.count(world => world.kept.any(folder => not world.folders.has(folder))) > 20
-  expect worlds.count(world => world.bundles() != model.World { ..world, finished: [] }.bundles())
-    > 20
-}
-
-test "and so does any other disk with answers" (seed: u32) with scenarios {
-  compare_with_model(seed, has_answers: true)
-}
-
-test "so do 500 that are planned for a random day" with scenarios {
-  compare_with_model(each(0..disk_count), has_answers: each(false, true), has_day: true)
-}
-
-test "those days make enough of a difference" {
-  all_seen =
-    List.filled_by(disk_count, seed => random_lab(seed, has_answers: true, has_day: true).seen())
-  expect all_seen.count(seen => {
-    seen.world.bundles() != model.World { ..seen.world, days_ahead: 0 }.bundles()
-  }) > 20
-
-  expect all_seen.count(seen => seen.answers.any(said => {
-    said.is_keeping(model.World { ..seen.world, days_ahead: 0 }) and not said.is_keeping(seen.world)
-  })) > 20
-
-  expect all_seen.count(seen => seen.troubles.any(trouble => {
-    trouble.1 is :future(idle_days) and idle_days + seen.world.days_ahead >= 0
-  })) > 20
-}
-
-test "and so does any other disk on any such day" (seed: u32, has_answers: Bool) with scenarios {
-  compare_with_model(seed, has_answers, has_day: true)
-}
-
-test "a plan for a later day is the one that waiting for it gives" with scenarios {
-  lab = random_lab(each(0..disk_count), has_answers: true, has_day: true)
-
-  // Waiting makes a date from the future look right, so those are left to the model.
-  if lab.seen().troubles.any(trouble => trouble.1 is :future(-1)) { return }
-
-  scenarios.run(main, autostart: false, () => {
-    lab.write()
-    day = lab.planned_day() else panic("it has a day")
-    planned = Show.all.map(show => run_command("{lab.arguments()} --show {show.name}"))
-    plain = lab.arguments().replace(" --on {day}", "")
-    evening = time.parse("{day}T23:59:00Z") else panic("it's a real time")
-    _ = tasks.sleep(evening - Clock.now())
-
-    expect Show.all.map(show => run_command("{plain} --show {show.name}"))
-      == planned.map(run => CommandResult {
-        ..run,
-        stdout: run.stdout.replace("Planned for {day}.\n", ""),
-      })
   })
 }
 
@@ -532,45 +137,6 @@ test "a folder that's moved during the survey isn't counted twice" with scenario
   )
 }
 
-// Names are few, so that a move often replaces something, or two folders look alike.
-fn random_path(edit rng: random.Rng, depth: Int) -> Text {
-  List.filled_by(depth, _ => ["a", "b", "c"][rng.below(3)]).join("/")
-}
-
-// Writes files of many sizes below lab, of which some are recent or are also linked elsewhere.
-fn write_random_files(edit rng: random.Rng) {
-  io.make_folders("elsewhere")
-  for number in 0..2 + rng.below(5) {
-    name = "lab/{random_path(edit rng, 1 + rng.below(2))}/{["x", "y"][rng.below(2)]}"
-    write_blocks(name, 1 + rng.below(9), if rng.below(5) == 0 { 1 } else { 2000 })
-    if rng.below(5) == 0 {
-      file_details.make_hard_link(system.any_path(name), "elsewhere/{number}")
-    }
-  }
-}
-
-// Moves, swaps, removes or replaces some file or folder below lab.
-fn change_at_random(seed: Int) {
-  var rng = random.new(seed)
-  entries = io.walk("lab", _ => true)
-  [one, other] = List.filled_by(2, _ => entries[rng.below(entries.size)]) else panic("it has two")
-  {
-    match rng.below(6) {
-      0 => io.rename(one.path, system.any_path("lab/{random_path(edit rng, 1 + rng.below(3))}"))
-      1 => io.rename(one.path, system.any_path("lab/{other.name}/moved"))
-      2 => io.rename(one.path, other.path)
-      3 => { _ = io.swap(one.path, other.path) }
-      4 => io.remove_tree(one.path)
-      else => {
-        io.remove_tree(one.path)
-        write_file("lab/{one.name}{["", "/x"][rng.below(2)]}", "")
-      }
-    }
-  } catch io.Error(_) {
-    // The disk refuses some of these, such as moving a folder into itself.
-  }
-}
-
 // What each branch would save, and the whole plan, on a disk that's holding still.
 data Truth { savings: Map<Text, Int>, total: Int }
 
@@ -584,8 +150,6 @@ fn truth() -> Truth {
 
   Truth { savings, total: Int(chosen.saving_within(0)) }
 }
-
-fn cents_in(money: Str) -> Int? { money.replace(".", "").to_int() }
 
 // Returns the path and the saving of each bundle in a report of decisions.
 fn bundles_in(decisions: Str) -> List<(Text, Int)> {
@@ -890,62 +454,3 @@ test "a survey that outlasts the planned day still keeps to it" with scenarios {
     expect result == CommandResult { stdout: "lab/b\0" }
   })
 }
-
-// Gives lab a recent file with up to four names, which can be litter or be outside it.
-fn write_recent_file(edit rng: random.Rng, name: Str) {
-  source = system.any_path("elsewhere/{name}")
-  io.save(source, List.filled(4096 * rng.below(3), u8(1)))
-  set_age("elsewhere/{name}", [1, 200][rng.below(2)])
-  for number in 0..1 + rng.below(4) {
-    folder = "lab/{random_path(edit rng, 1 + rng.below(2))}"
-    io.make_folders(system.any_path(folder))
-    prefix = if rng.below(4) == 0 { "._" } else { "" }
-    file_details.make_hard_link(source, system.any_path("{folder}/{prefix}{name}{number}"))
-  }
-
-  if rng.below(4) > 0 { io.remove(source) }
-}
-
-data Advice { gain: Int, branch: Text, paths: List<Text> }
-
-fn advice_in(summary: Str) -> List<Advice> {
-  section = summary.cut_text("FILE\n").1 else return []
-  var rows = List<Advice>()
-  for line in section.lines() {
-    match line.words().list() {
-      [path] => rows[rows.size - 1].paths.push(path)
-      [gain, _, _, _, branch, path] => {
-        rows.push(Advice { gain: cents_in(gain) else panic("it's money"), branch, paths: [path] })
-      }
-      else => panic("a line has a whole row, or just a name")
-    }
-  }
-
-  rows
-}
-
-// Returns what a survey of just this branch saves, and what it would by sending it whole.
-fn savings_of(branch: Str) -> (Int, Int?) {
-  row = run_command("-t terms {branch} --show decisions").stdout.lines()[1].words().list()
-  (cents_in(row[0]) else panic("it's money"), cents_in(row[1]))
-}
-
-fn follow_advice(seed: Int) {
-  var rng = random.new(seed)
-  with_lab([], () => {
-    write_random_files(edit rng)
-    for number in 0..1 + rng.below(2) { write_recent_file(edit rng, "n{number}-") }
-    for row in advice_in(survey().stdout) {
-      (planned, _) = savings_of(row.branch)
-      for i, path in row.paths { io.rename(system.any_path(path), "elsewhere/moved{i}") }
-      expect savings_of(row.branch).1 is some(whole) and whole >= planned + row.gain
-      for i, path in row.paths { io.rename("elsewhere/moved{i}", system.any_path(path)) }
-    }
-  })
-}
-
-test "moving out the names in a row gains what the row says" with scenarios {
-  follow_advice(each(0..300))
-}
-
-test "and so it does on any other disk" (seed: u32) with scenarios { follow_advice(seed) }

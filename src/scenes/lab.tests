@@ -46,3 +46,5 @@ pub fn answered(lines: Str, options: Str = "") -> CommandResult {
   write_file("answers", lines)
   survey("--answers answers {options}")
 }
+
+pub fn cents_in(money: Str) -> Int? { money.replace(".", "").to_int() }
