@@ -1,5 +1,6 @@
 // The tests in this folder run the real main on a simulated machine, whose clock says 2027-03-01.
 // This file sets that machine up, and surveys its folder lab.
+import sim
 import server/scenarios { CommandResult, run_command, write_file }
 import ../dates { set_age }
 import ../main
@@ -48,3 +49,22 @@ pub fn answered(lines: Str, options: Str = "") -> CommandResult {
 }
 
 pub fn cents_in(money: Str) -> Int? { money.replace(".", "").to_int() }
+
+// Surveys lab, and makes the change just before the survey's `operation`th file operation. Returns
+// none if it didn't have that many.
+pub fn survey_during(operation: Int, options: Str, change: fn()) -> CommandResult? {
+  (result, changed) = sim.pause_at_file_operation(
+    operation,
+    1m,
+    () => survey(options),
+    _ => {
+      change()
+      true
+    },
+  )
+
+  if changed is none { none } else { result }
+}
+
+// A survey of a few files makes fewer file operations than this.
+pub const most_operations = 120

@@ -1,9 +1,12 @@
 // Surveys with --on.
+import file_details
 import tasks
-import server/scenarios { CommandResult }
+import time
+import server/scenarios { CommandResult, write_file }
 import ../dates { moment, set_date }
+import ../plan
 import ../prices { Prices, million }
-import ./lab { answered, lab_prices, owners_prices, survey, with_lab, write_terms }
+import ./lab { answered, lab_prices, owners_prices, survey, survey_during, with_lab, write_terms }
 
 test "a plan for a later day has that day's odds, and the files' true dates" with scenarios {
   with_lab([("a/x", 5, 900), ("b/x", 10, 1), ("c/x", 5, 900), ("c/n", 0, 0), ("d/n", 0, 0)], () => {
@@ -184,5 +187,18 @@ test "a keep's cost goes by the odds that its branch would have on the planned d
 
           """,
       }
+  })
+}
+
+test "a survey that outlasts the planned day still keeps to it" with scenarios {
+  with_lab([("a/x", 5, 2000), ("b/x", 5, 2000), ("c/x", 5, 2000)], () => {
+    _ = tasks.sleep(plan.last_second(time.date(Clock.now())) - Clock.now() - 1s)
+    write_file("answers", "keep 2027-03-01 lab/a\nfinished 2027-03-01 lab\n")
+    result = survey_during(12, "--on 2027-03-01 --answers answers --show paths0", () => {
+      _ = tasks.sleep(10s)
+      file_details.append("lab/c/x", "more", 0o644)
+    })
+
+    expect result == CommandResult { stdout: "lab/b\0" }
   })
 }

@@ -6,7 +6,6 @@ import ../disks { Seen, random_lab }
 import ../expected { lines_of }
 import ../main { Show }
 import ../model
-import ../report
 
 fn check_summary(seen: Seen, has_day: Bool, report: Str) {
   var sections = report.split_text("\n\n").map(section => lines_of(section))

@@ -2,7 +2,6 @@
 import file_details
 import system { FileTime }
 import server/scenarios { CommandResult }
-import ../report
 import ./lab { survey, with_lab }
 
 test "bundles are listed with the best first, and then spoilers" with scenarios {

@@ -1,0 +1,189 @@
+// Surveys during which a folder departs, which is to say that it moves or goes: the rows that it
+// gets, and what becomes of a keep of it.
+import file_details
+import io
+import random
+import system
+import tasks
+import server/scenarios { CommandResult, write_file }
+import ../dates { moment, set_date }
+import ./lab { most_operations, survey, survey_during, with_lab }
+import ./random_files { change_at_random, write_random_files }
+
+// Returns the paths in a summary's rows of "changed during the survey".
+fn changed_in(summary: Str) -> List<Text> {
+  summary.lines()
+    .filter_map(line => copy (try line.strip_prefix("changed during the survey")).trim())
+}
+
+// Returns the inode of each folder below lab, by its path.
+fn folder_inodes() -> Map<Text, Int> {
+  var inodes = Map<Text, Int>()
+  for entry in io.walk("lab", _ => true) {
+    details = file_details.metadata(entry.path, false) else panic("it was just listed")
+    if details.kind is :folder { inodes["lab/{entry.name}"] = details.inode }
+  }
+
+  inodes
+}
+
+fn check_rows_of_change(operation: Int, change: fn()) {
+  before = folder_inodes()
+  result = survey_during(operation, "", change) else return
+  after = folder_inodes()
+  for folder, inode in before {
+    if after.get(folder) == inode { continue }
+    expect changed_in(result.stdout).filter(path => path.starts_with("{folder}/")) == []
+  }
+}
+
+fn check_rows_of_random_change(seed: Int) {
+  var rng = random.new(seed)
+  with_lab([], () => {
+    write_random_files(edit rng)
+    check_rows_of_change(1 + rng.below(most_operations), () => change_at_random(seed))
+  })
+}
+
+test "no folder beneath one that has moved or gone is listed as changed" with scenarios {
+  check_rows_of_random_change(each(0..1000))
+}
+
+test "nor is it on any other disk" (seed: u32) with scenarios { check_rows_of_random_change(seed) }
+
+type Departure = renamed | removed | replaced | swapped
+
+test "nor at whatever point it leaves, and whatever takes its place" with scenarios {
+  (departure, operation) = (each(Departure.all), each(1..=most_operations))
+  with_lab([("a/b/x", 1, 2000), ("a/c/x", 2, 2000), ("z/b/x", 3, 2000)], () => {
+    check_rows_of_change(operation, () => match departure {
+      :renamed => io.rename("lab/a", "lab/e")
+      :removed => io.remove_tree("lab/a")
+      :replaced => {
+        io.rename("lab/a", "lab/e")
+        io.make_folders("lab/a/b/new")
+      }
+      :swapped => { _ = io.swap("lab/a", "lab/z") }
+    })
+  })
+}
+
+// The second listing treats each of these differently. The keep is of `folder` and then `below`.
+table Kept | folder: Str      | below: Str {
+  plain    | "lab/m/k"        | ""
+  future   | "lab/m/k"        | ""
+  litter   | "lab/m/@eaDir"   | ""
+  inside   | "lab/m/@eaDir/k" | ""
+  unlisted | "lab/m/k"        | ""
+  unseen   | "lab/m/k"        | "/sub"
+}
+
+fn Kept.path(self) -> Path { system.any_path(@folder) }
+
+// Makes the folder, always with the same names, sizes and files' dates.
+fn Kept.make(self) {
+  file = "{@folder}/sub/x"
+  write_file(file, "12345")
+  set_date(file, moment("{if self is :future { 2090 } else { 2020 }}-01-01T00:00:00Z"))
+  if self is :unlisted | :unseen { file_details.chmod(@path(), 0o300) }
+}
+
+const most_operations_with_keep = 190
+
+// Passes a survey's options to the scene, and each point of that survey in turn.
+fn with_kept(kept: Kept, scene: fn(Str, Int)) {
+  operation = each(1..=most_operations_with_keep)
+  with_lab([("a/x", 2, 2000), ("z/x", 3, 2000)], () => {
+    kept.make()
+    write_file("answers", "keep always {kept.folder}{kept.below}\n")
+    _ = tasks.sleep(1s)
+    scene("--answers answers", operation)
+  })
+}
+
+type Exit = moved_back | moved_ahead | carried | removed | copied | shut_out | parent_copied
+
+fn Exit.happen_to(self, kept: Kept) {
+  if self is :removed {
+    file_details.chmod(kept.path(), 0o700)
+    io.remove_tree(kept.path())
+  } else if self is :carried | :parent_copied {
+    io.rename("lab/m", "lab/z/moved")
+  } else {
+    io.rename(
+      kept.path(),
+      system.any_path(if self is :moved_back { "lab/a/moved" } else { "lab/z/moved" }),
+    )
+  }
+
+  if self is :copied | :shut_out | :parent_copied { kept.make() }
+  if self is :shut_out { file_details.chmod(kept.path(), 0) }
+}
+
+test "a keep is refused if its folder leaves at any point of the survey" with scenarios {
+  (kept, exit) = (each(Kept.all), each(Exit.all))
+  with_kept(kept, (options, operation) => {
+    before = survey(options)
+    result = survey_during(operation, options, () => {
+      exit.happen_to(kept)
+
+      // These change the first folder to be listed and the last. So a report can only be that of a
+      // still disk if the change came before both listings, or after them.
+      for name in ["lab/late", "lab/z/late"] { write_file(name, "") }
+    }) else return
+
+    expect operation < most_operations_with_keep  // So no operation is left out.
+
+    path = "{kept.folder}{kept.below}"
+    refusals = [
+      "the folder to keep at {path} moved or went during the survey",
+      "the survey found no folder to keep at {path}",  // It left before the walk got there.
+    ].map(why => CommandResult {
+      exit_code: 2,
+      stderr: "coldsurvey: line 1 of the answers: {why}\n",
+    })
+
+    expect refusals.has(result) or result == before or result == survey(options)
+  })
+}
+
+type Stir = filled | emptied | shut | parent_shut | parent_filled | neighbor_moved
+
+test "but not for any change that leaves its folder in place" with scenarios {
+  (kept, stir) = (each(Kept.plain, Kept.litter, Kept.unlisted), each(Stir.all))
+  with_kept(kept, (options, operation) => {
+    result = survey_during(operation, options, () => match stir {
+      :filled => write_file("{kept.folder}/new/x", "")
+      :emptied => io.rename(system.any_path("{kept.folder}/sub"), "lab/z/sub")
+      :shut => file_details.chmod(kept.path(), 0)
+      :parent_shut => file_details.chmod("lab/m", 0)
+      :parent_filled => write_file("lab/m/new", "")
+      :neighbor_moved => io.rename("lab/a", "lab/z/a")
+    }) else return
+
+    expect result.exit_code is 0 | 1 and result.stdout.contains("keep always  in force")
+  })
+}
+
+// At this depth the walk closes the folders near the top, and gives up on one that has changed.
+test "nor for a change above a very deep folder" with scenarios {
+  operation = 1 + 20 * each(0..60)
+  with_lab([("m/k/{"d/".repeat(80)}x", 1, 2000)], () => {
+    write_file("answers", "keep always lab/m/k\n")
+    _ = tasks.sleep(1s)
+    result =
+      survey_during(operation, "--answers answers", () => write_file("lab/m/new", "")) else return
+    expect result.exit_code is 0 | 1 and result.stdout.contains("keep always  in force")
+  })
+}
+
+test "nor is a lapsed keep, or a finished folder, that leaves" with scenarios {
+  with_kept(:plain, (options, operation) => {
+    write_file("answers", "keep 2027-03-01 lab/m/k\nfinished 2027-03-01 lab/m/k\n")
+    result = survey_during(operation, "{options} --on 2027-03-02", () => {
+      Exit.moved_ahead.happen_to(:plain)
+    }) else return
+
+    expect result.exit_code is 0 | 1 and result.stdout.contains("  lapsed  ")
+  })
+}
