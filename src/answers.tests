@@ -178,13 +178,13 @@ test "a path at or beneath something unreadable, or a mount point, counts as fou
   expect site_of("lab/a") == :folder(1)
 }
 
-test "no other path does" {
+test "a path that isn't a folder, and isn't beneath anything unseen, is missing" {
   expect site_of(each("lab/b", "lab/soon", "lab/c/x", "lab/disk2", "labc", "c", "/", "./lab/c"))
     == :missing
   expect site_of("lab", "lab/x") == :missing
 }
 
-test "nor does a typo in a folder that was read in full, though the one above it wasn't" {
+test "a typo in a folder that was read in full is missing, though the one above it wasn't read" {
   expect site_of("lab/a/b/x") == :missing
 }
 

@@ -12,7 +12,7 @@ test "a branch is sent whole, divided or left, whichever saves most" {
 
 test "a tie goes to the whole branch" { expect choose(family(9, 4, 5)).picks == [0] }
 
-test "the saving within each branch" {
+test "each branch's saving is that of the picks within it" {
   choice = choose(family(8, 4, 5))
   expect choice.saving_within(0, 3) == 9
   expect choice.saving_within(1, 2) == 4

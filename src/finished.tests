@@ -19,12 +19,12 @@ test "a date past the year 9999 is newer than the last day that can be planned f
   expect not is_newer(last, time.date(last)) and is_newer(last + 1s, time.date(last))
 }
 
-test "no other folder's files are, even if it has the same name" {
+test "no file outside a finished folder is finished, even in a folder of the same name" {
   lines = ["finished 2026-12-20 lab/a/b", "finished 2026-12-20 other", "keep 2026-12-20 lab"]
   expect not cover_of(lines, each("", "a", "b", "a bb", "a c b", "c a b")).includes(Moment.epoch())
 }
 
-test "the latest day counts, whichever line or folder has it" {
+test "the latest finished day counts, whichever line or folder has it" {
   (early, late) = (
     "finished 2020-01-01 {each("lab/a", "lab/a/b")}",
     "finished 2026-12-20 {each("lab/a", "lab/a/b")}",

@@ -55,6 +55,6 @@ test "each desktop's litter is known, as that desktop spells it" {
   }
 }
 
-test "the operator can name more" {
+test "the operator's patterns name more litter" {
   expect is_litter_file("a.pek", ["*.xmp", "*.pek"]) and not is_litter_file("a.wav", ["*.pek"])
 }

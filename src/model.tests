@@ -292,6 +292,10 @@ test "4,000 trees agree with the model" {
   expect counts.count(count => count.0 > 1) > 150 and counts.count(count => count.1 > 0) > 150
 }
 
-test "any other tree agrees with the model" (seed: u32, has_random_terms: Bool, has_answers: Bool) {
+test "any random tree agrees with the model" (
+  seed: u32,
+  has_random_terms: Bool,
+  has_answers: Bool,
+) {
   _ = compare(seed, has_random_terms, has_answers)
 }

@@ -52,7 +52,7 @@ test "a finished file has the last odds in every branch that holds it, and keeps
   expect make(found, patient, now).bundles.map(bundle => bundle.folder) == [1]
 }
 
-test "the other files count as usual, and finished litter gives no date" {
+test "the files beside a finished one count as usual, and finished litter gives no date" {
   expect sent(tree_of([finished(file(10, 5)), file(5, 200)])) == ["top 800"]
   expect sent(tree_of([finished(file(10, 5)), file(20, 7)])) == ["top/0 700"]
   expect sent(tree_of([File { ..finished(file(10, 5)), active: none }])).is_empty()

@@ -65,7 +65,7 @@ test "whoever retypes a shown path gets that very path" {
   }
 }
 
-test "and so it is with any bytes" (bytes: List<u8>) {
+test "a path of any bytes is retyped and read back as that very path" (bytes: List<u8>) {
   expect retyped(shown(system.decode_file_name(bytes))) == bytes
   expect answers.read_back(shown(system.decode_file_name(bytes))) == system.decode_file_name(bytes)
 }

@@ -263,7 +263,7 @@ test "a change beneath a folder that has only changed keeps its own row" {
   expect rows == changed(["top/a", "top/a/deep"])
 }
 
-test "rows for other reasons stay, and don't hide the move" {
+test "a moved folder's rows for other reasons stay, and don't hide the move" {
   make_sample()
   for name in ["top/a/y", "top/a/deep/x"] { file_details.chmod(system.any_path(name), 0) }
   io.make_folders("top/a/other")
@@ -287,7 +287,7 @@ test "a folder that can't be looked up again isn't taken to have moved" {
   expect rows == changed(["top/a/deep"])
 }
 
-test "nor is one that can't be listed again" {
+test "a folder that can't be listed again isn't taken to have moved" {
   make_sample()
   (rows, _) = after_change(() => file_details.chmod("top/a", 0))
   expect rows == ["top/a", "top/a/deep"].map(path => "unreadable: access is denied {path}")

@@ -24,7 +24,7 @@ test "a file is listed once, with the branch where it costs most" {
   expect listed(tree_of(files + [(3, file(40, 2000))])) == ["top/a/b/0 spoils top by 3000"]
 }
 
-test "each branch can have its own, and the costliest comes first" {
+test "each branch can have its own lone file, and the costliest comes first" {
   found = tree_of([(1, file(1, 5)), (1, file(10, 2000)), (3, file(1, 5)), (3, file(20, 2000))])
   expect listed(found) == ["top/c/2 spoils top/c by 1700", "top/a/0 spoils top/a by 700"]
 }

@@ -33,7 +33,8 @@ test "a folder that's renamed during the survey doesn't hide its recent file" wi
   )
 }
 
-test "nor does a folder that takes a file's place" with scenarios {
+test "a folder that takes a file's place during the survey doesn't hide its recent file"
+    with scenarios {
   whenever(
     [("a/x", 5, 2000), ("work", 1, 1)],
     () => {
@@ -44,7 +45,7 @@ test "nor does a folder that takes a file's place" with scenarios {
   )
 }
 
-test "nor does moving it over an old file of the same size" with scenarios {
+test "a recent file isn't hidden by moving it over an old one of the same size" with scenarios {
   whenever(
     [("a/x", 5, 2000), ("z/x", 5, 1)],
     () => io.rename("lab/z/x", "lab/a/x"),
@@ -181,8 +182,11 @@ fn check_changing_disk(seed: Int) {
   })
 }
 
-test "a disk that changes is promised only what was true before or after" with scenarios {
+test "1,500 disks that change are promised only what was true before or after" with scenarios {
   check_changing_disk(each(0..1500))
 }
 
-test "and so is any other" (seed: u32) with scenarios { check_changing_disk(seed) }
+test "any disk that changes is promised only what was true before or after" (seed: u32)
+    with scenarios {
+  check_changing_disk(seed)
+}

@@ -45,15 +45,19 @@ fn check_rows_of_random_change(seed: Int) {
   })
 }
 
-test "no folder beneath one that has moved or gone is listed as changed" with scenarios {
+test "on 1,000 changing disks, no folder beneath a departed one is listed as changed"
+    with scenarios {
   check_rows_of_random_change(each(0..1000))
 }
 
-test "nor is it on any other disk" (seed: u32) with scenarios { check_rows_of_random_change(seed) }
+test "on any changing disk, no folder beneath a departed one is listed as changed" (seed: u32)
+    with scenarios {
+  check_rows_of_random_change(seed)
+}
 
 type Departure = renamed | removed | replaced | swapped
 
-test "nor at whatever point it leaves, and whatever takes its place" with scenarios {
+test "however and whenever a folder departs, none beneath it is listed as changed" with scenarios {
   (departure, operation) = (each(Departure.all), each(1..=most_operations))
   with_lab([("a/b/x", 1, 2000), ("a/c/x", 2, 2000), ("z/b/x", 3, 2000)], () => {
     check_rows_of_change(operation, () => match departure {
@@ -149,7 +153,7 @@ test "a keep is refused if its folder leaves at any point of the survey" with sc
 
 type Stir = filled | emptied | shut | parent_shut | parent_filled | neighbor_moved
 
-test "but not for any change that leaves its folder in place" with scenarios {
+test "a keep isn't refused for any change that leaves its folder in place" with scenarios {
   (kept, stir) = (each(Kept.plain, Kept.litter, Kept.unlisted), each(Stir.all))
   with_kept(kept, (options, operation) => {
     result = survey_during(operation, options, () => match stir {
@@ -166,7 +170,7 @@ test "but not for any change that leaves its folder in place" with scenarios {
 }
 
 // At this depth the walk closes the folders near the top, and gives up on one that has changed.
-test "nor for a change above a very deep folder" with scenarios {
+test "a keep isn't refused for a change above a very deep folder" with scenarios {
   operation = 1 + 20 * each(0..60)
   with_lab([("m/k/{"d/".repeat(80)}x", 1, 2000)], () => {
     write_file("answers", "keep always lab/m/k\n")
@@ -177,7 +181,7 @@ test "nor for a change above a very deep folder" with scenarios {
   })
 }
 
-test "nor is a lapsed keep, or a finished folder, that leaves" with scenarios {
+test "a lapsed keep or a finished answer isn't refused when its folder departs" with scenarios {
   with_kept(:plain, (options, operation) => {
     write_file("answers", "keep 2027-03-01 lab/m/k\nfinished 2027-03-01 lab/m/k\n")
     result = survey_during(operation, "{options} --on 2027-03-02", () => {

@@ -138,8 +138,11 @@ fn follow_advice(seed: Int) {
   })
 }
 
-test "moving out the names in a row gains what the row says" with scenarios {
+test "on 300 disks, moving out a lone file's names gains what its row says" with scenarios {
   follow_advice(each(0..300))
 }
 
-test "and so it does on any other disk" (seed: u32) with scenarios { follow_advice(seed) }
+test "on any disk, moving out a lone file's names gains what its row says" (seed: u32)
+    with scenarios {
+  follow_advice(seed)
+}

@@ -11,7 +11,8 @@ test "a dormant folder isn't shown with an active folder's name" with scenarios 
   })
 }
 
-test "every table spells such a name out" with scenarios {
+test "every table spells out invisible characters, and white space at a name's ends"
+    with scenarios {
   files: [(Str, Int, Int); 4] = [
     (" a/x", 5, 2000),
     (" b/x", 5, 2000),
@@ -34,7 +35,7 @@ test "every table spells such a name out" with scenarios {
   })
 }
 
-test "white space at the ends of the top's names is spelled out too" with scenarios {
+test "white space at the ends of the top's names is spelled out" with scenarios {
   (top, spelled) = each(
     ("data ", `data\x20`),
     ("my lab / old data", `my lab\x20/\x20old data`),

@@ -134,7 +134,7 @@ test "new files are dormant decades from now, if the terms allow" with scenarios
   })
 }
 
-test "and not if they ask for centuries" with scenarios {
+test "new files aren't dormant decades from now, if the terms ask for centuries" with scenarios {
   with_new_files(owners_prices(100_000), () => {
     expect survey("--on 2090-01-01") == CommandResult {
       stdout: """

@@ -58,7 +58,7 @@ test "500 random disks agree with the model" with scenarios {
   compare_with_model(each(0..disk_count))
 }
 
-test "those disks have enough of everything for that to mean something" {
+test "the 500 random disks have enough bundles, lone files, doubts and hard links" {
   all_seen = List.filled_by(disk_count, seed => random_lab(seed).seen())
   sending = all_seen.filter(seen => seen.world.bundles().size > 0)
   expect sending.count(seen => seen.world.bundles().size > 1) > 20
@@ -69,13 +69,13 @@ test "those disks have enough of everything for that to mean something" {
   expect sending.count(seen => seen.world.after_sending(seen.world.bundles()).1 > 0) > 20
 }
 
-test "any other disk agrees with the model" (seed: u32) with scenarios { compare_with_model(seed) }
+test "any random disk agrees with the model" (seed: u32) with scenarios { compare_with_model(seed) }
 
-test "so do those 500 with random answers" with scenarios {
+test "500 random disks with random answers agree with the model" with scenarios {
   compare_with_model(each(0..disk_count), has_answers: true)
 }
 
-test "those answers have enough of everything too" {
+test "the 500 random disks' answers have enough of each state, and change enough plans" {
   all_seen = List.filled_by(disk_count, seed => random_lab(seed, has_answers: true).seen())
   accepted = all_seen.filter(seen => expected.refusals(seen) == "")
   expect all_seen.size - accepted.size > 20
@@ -91,15 +91,15 @@ test "those answers have enough of everything too" {
     > 20
 }
 
-test "and so does any other disk with answers" (seed: u32) with scenarios {
+test "any random disk with random answers agrees with the model" (seed: u32) with scenarios {
   compare_with_model(seed, has_answers: true)
 }
 
-test "so do 500 that are planned for a random day" with scenarios {
+test "500 random disks that are planned for a random day agree with the model" with scenarios {
   compare_with_model(each(0..disk_count), has_answers: each(false, true), has_day: true)
 }
 
-test "those days make enough of a difference" {
+test "the 500 random disks' days change enough plans, lapse enough keeps and pass future dates" {
   all_seen =
     List.filled_by(disk_count, seed => random_lab(seed, has_answers: true, has_day: true).seen())
   expect all_seen.count(seen => {
@@ -115,7 +115,10 @@ test "those days make enough of a difference" {
   })) > 20
 }
 
-test "and so does any other disk on any such day" (seed: u32, has_answers: Bool) with scenarios {
+test "any random disk that's planned for a random day agrees with the model" (
+  seed: u32,
+  has_answers: Bool,
+) with scenarios {
   compare_with_model(seed, has_answers, has_day: true)
 }
 

@@ -4,7 +4,7 @@ import system { FileTime }
 import server/scenarios { CommandResult }
 import ./lab { survey, with_lab }
 
-test "bundles are listed with the best first, and then spoilers" with scenarios {
+test "bundles are listed with the best first, and then lone files" with scenarios {
   with_lab([("a/x", 5, 2000), ("b/c/y", 10, 200), ("b/z", 10, 300), ("d/new", 50, 1)], () => {
     expect survey() == CommandResult {
       stdout: """
@@ -24,7 +24,7 @@ test "bundles are listed with the best first, and then spoilers" with scenarios 
   })
 }
 
-test "the decision at each level, and the paths for a program" with scenarios {
+test "the decisions list each level, and paths0 lists just the bundles" with scenarios {
   files: [(Str, Int, Int); 7] = [
     ("a/b/x", 5, 2000),
     ("a/c/y", 1, 200),
