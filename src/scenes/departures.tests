@@ -7,8 +7,42 @@ import system
 import tasks
 import server/scenarios { CommandResult, write_file }
 import ../dates { moment, set_date }
-import ./lab { most_operations, survey, survey_during, with_lab }
+import ./lab { most_operations, survey, survey_during, with_lab, write_blocks }
 import ./random_files { change_at_random, write_random_files }
+
+// The ways for lab/m, or a folder in it, to leave its place. The walk reaches lab/a before it, and
+// lab/z after it.
+type Departure =
+  | renamed
+  | moved_back
+  | moved_ahead
+  | removed
+  | swapped
+  | replaced        // by a folder that holds something else
+  | copied          // so that its place is taken by a folder that looks the same
+  | shut_out        // the same, but that folder is unreadable
+  | carried         // away with lab/m
+  | carried_copied  // the same, and then a folder that looks the same takes its place
+
+// `make` makes the folder again as it first was, with a subfolder called sub.
+fn Departure.happen_to(self, folder: Str, make: fn()) {
+  path = system.any_path(folder)
+  match self {
+    :renamed | :replaced => io.rename(path, system.any_path("{folder}2"))
+    :moved_back => io.rename(path, "lab/a/moved")
+    :moved_ahead | :copied | :shut_out => io.rename(path, "lab/z/moved")
+    :carried | :carried_copied => io.rename("lab/m", "lab/z/moved")
+    :swapped => { _ = io.swap(path, "lab/z") }
+    :removed => {
+      file_details.chmod(path, 0o700)
+      io.remove_tree(path)
+    }
+  }
+
+  if self is :replaced { io.make_folders(system.any_path("{folder}/sub/new")) }
+  if self is :copied | :shut_out | :carried_copied { make() }
+  if self is :shut_out { file_details.chmod(path, 0) }
+}
 
 // Returns the paths in a summary's rows of "changed during the survey".
 fn changed_in(summary: Str) -> List<Text> {
@@ -16,10 +50,10 @@ fn changed_in(summary: Str) -> List<Text> {
     .filter_map(line => copy (try line.strip_prefix("changed during the survey")).trim())
 }
 
-// Returns the inode of each folder below lab, by its path.
+// Returns the inode of each folder below lab, by its path. An unreadable one isn't entered.
 fn folder_inodes() -> Map<Text, Int> {
   var inodes = Map<Text, Int>()
-  for entry in io.walk("lab", _ => true) {
+  for entry in io.walk("lab", _ => true, on_failure: (_, e) => { expect e.reason is :denied }) {
     details = file_details.metadata(entry.path, false) else panic("it was just listed")
     if details.kind is :folder { inodes["lab/{entry.name}"] = details.inode }
   }
@@ -55,19 +89,20 @@ test "on any changing disk, no folder beneath a departed one is listed as change
   check_rows_of_random_change(seed)
 }
 
-type Departure = renamed | removed | replaced | swapped
+fn write_two_subfolders(folder: Str) {
+  write_blocks("{folder}/sub/x", 1, 2000)
+  write_blocks("{folder}/sub2/x", 2, 2000)
+}
 
 test "however and whenever a folder departs, none beneath it is listed as changed" with scenarios {
-  (departure, operation) = (each(Departure.all), each(1..=most_operations))
-  with_lab([("a/b/x", 1, 2000), ("a/c/x", 2, 2000), ("z/b/x", 3, 2000)], () => {
-    check_rows_of_change(operation, () => match departure {
-      :renamed => io.rename("lab/a", "lab/e")
-      :removed => io.remove_tree("lab/a")
-      :replaced => {
-        io.rename("lab/a", "lab/e")
-        io.make_folders("lab/a/b/new")
-      }
-      :swapped => { _ = io.swap("lab/a", "lab/z") }
+  (folder, departure) = (each("lab/m", "lab/m/k"), each(Departure.all))
+  operation = each(1..=most_operations)
+  with_lab([("z/sub/x", 3, 2000)], () => {
+    io.make_folders("lab/a")
+    write_two_subfolders(folder)
+    check_rows_of_change(operation, () => {
+      expect operation < most_operations  // So no operation is left out.
+      departure.happen_to(folder, () => write_two_subfolders(folder))
     })
   })
 }
@@ -105,31 +140,12 @@ fn with_kept(kept: Kept, scene: fn(Str, Int)) {
   })
 }
 
-type Exit = moved_back | moved_ahead | carried | removed | copied | shut_out | parent_copied
-
-fn Exit.happen_to(self, kept: Kept) {
-  if self is :removed {
-    file_details.chmod(kept.path(), 0o700)
-    io.remove_tree(kept.path())
-  } else if self is :carried | :parent_copied {
-    io.rename("lab/m", "lab/z/moved")
-  } else {
-    io.rename(
-      kept.path(),
-      system.any_path(if self is :moved_back { "lab/a/moved" } else { "lab/z/moved" }),
-    )
-  }
-
-  if self is :copied | :shut_out | :parent_copied { kept.make() }
-  if self is :shut_out { file_details.chmod(kept.path(), 0) }
-}
-
 test "a keep is refused if its folder leaves at any point of the survey" with scenarios {
-  (kept, exit) = (each(Kept.all), each(Exit.all))
+  (kept, departure) = (each(Kept.all), each(Departure.all))
   with_kept(kept, (options, operation) => {
     before = survey(options)
     result = survey_during(operation, options, () => {
-      exit.happen_to(kept)
+      departure.happen_to(kept.folder, () => kept.make())
 
       // These change the first folder to be listed and the last. So a report can only be that of a
       // still disk if the change came before both listings, or after them.
@@ -185,7 +201,7 @@ test "a lapsed keep or a finished answer isn't refused when its folder departs" 
   with_kept(:plain, (options, operation) => {
     write_file("answers", "keep 2027-03-01 lab/m/k\nfinished 2027-03-01 lab/m/k\n")
     result = survey_during(operation, "{options} --on 2027-03-02", () => {
-      Exit.moved_ahead.happen_to(:plain)
+      io.rename("lab/m/k", "lab/z/moved")
     }) else return
 
     expect result.exit_code is 0 | 1 and result.stdout.contains("  lapsed  ")
