@@ -84,9 +84,22 @@ test "browsing during the survey holds nothing back" with scenarios {
   )
 }
 
+// Whether a survey has opened this file by that operation. If it hasn't, it notices that the file's
+// permission is taken away.
+fn has_opened(path: Path, operation: Int) -> Bool {
+  locked = survey_during(operation, "", () => file_details.chmod(path, 0)) else return true
+  expect operation < most_operations  // So no operation is left out.
+  file_details.chmod(path, 0o644)
+  locked.exit_code == 0
+}
+
 test "a change holds back only the folders that it touched, and lists where it was" with scenarios {
   with_lab([("a/b/c/x", 5, 2000), ("a/d/x", 5, 2000), ("z/x", 5, 2000)], () => {
-    result = survey_during(45, "", () => io.rename("lab/a/b", "lab/a/e"))
+    // By then the first walk has opened all the files in lab/a, but not the one in lab/z.
+    operation = 45
+    expect has_opened("lab/a/d/x", operation) and not has_opened("lab/z/x", operation)
+
+    result = survey_during(operation, "", () => io.rename("lab/a/b", "lab/a/e"))
     expect result == CommandResult {
       stdout: """
         Surveyed 3 files in 6 folders.
@@ -120,12 +133,8 @@ test "whatever is done to a file before the survey has it open is in the report"
   (path, save) = (each("lab/a/x", "lab/a/b/y", "lab/z"), each(Save.all))
   (file, operation) = (system.any_path(path), each(1..=most_operations))
   with_lab([("a/x", 5, 2000), ("a/b/y", 5, 2000), ("z", 5, 2000)], () => {
-    // If taking its permission away at this point is noticed, the file isn't open yet.
-    locked = survey_during(operation, "", () => file_details.chmod(file, 0)) else return
-    expect operation < most_operations  // So no operation is left out.
-    if locked.exit_code == 0 { return }
+    if has_opened(file, operation) { return }
 
-    file_details.chmod(file, 0o644)
     during = survey_during(operation, "", () => match save {
       :appended => file_details.append(file, "more", 0o644)
       :truncated => io.open_to_write(file).resize(0)

@@ -194,7 +194,11 @@ test "a survey that outlasts the planned day still keeps to it" with scenarios {
   with_lab([("a/x", 5, 2000), ("b/x", 5, 2000), ("c/x", 5, 2000)], () => {
     _ = tasks.sleep(plan.last_second(time.date(Clock.now())) - Clock.now() - 1s)
     write_file("answers", "keep 2027-03-01 lab/a\nfinished 2027-03-01 lab\n")
-    result = survey_during(12, "--on 2027-03-01 --answers answers --show paths0", () => {
+
+    // By then the survey has read the clock and the answers, but hasn't opened lab/c/x. The result
+    // shows both, since otherwise the day would be refused as past, or lab/c would be sent.
+    operation = 12
+    result = survey_during(operation, "--on 2027-03-01 --answers answers --show paths0", () => {
       _ = tasks.sleep(10s)
       file_details.append("lab/c/x", "more", 0o644)
     })
