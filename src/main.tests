@@ -2,7 +2,8 @@
 import file_details
 import server/scenarios { CommandResult, run_command, start_command, write_file }
 import ./dates { set_date }
-import ./scenes/lab { survey, with_lab }
+import ./prices { Prices }
+import ./scenes/lab { answered, owners_prices, survey, with_lab, with_new_files }
 
 test "the options say what counts as activity" with scenarios {
   with_lab([("x", 5, 2000), (".DS_Store", 0, 1), ("x.pek", 0, 1)], () => {
@@ -13,6 +14,26 @@ test "the options say what counts as activity" with scenarios {
     set_date("lab/x", Moment.epoch(), accessed: Clock.now())
     expect survey("--litter *.pek").stdout.contains("Send 1 bundle")
     expect survey("--litter *.pek --atime").stdout.contains("No branch is worth sending")
+  })
+}
+
+test "a branch has no date if it holds only litter, whether that's known or named" with scenarios {
+  names = ["THUMBS.DB", "a/x.pek", "b/@eaDir/small.jpg", "c/y.xmp", "c/._y"]
+  with_new_files(owners_prices(0), names, () => {
+    expect survey("--litter *.pek --litter *.xmp --show decisions") == CommandResult {
+      stdout: """
+        SAVES  IF WHOLE  DECISION  LAST ACTIVE  BRANCH
+         0.00   no date  leave     -            lab
+
+        """,
+    }
+  })
+}
+
+test "a litter pattern matches no folder, and no name in another case" with scenarios {
+  with_new_files(owners_prices(0), ["a.pek/x", "b/X.PEK", "c/x.pek", "d/x"], () => {
+    expect answered("keep always lab/d\n", "--litter *.pek --show paths0")
+      == CommandResult { stdout: "lab/a.pek\0lab/b\0" }
   })
 }
 
@@ -51,6 +72,16 @@ test "a survey that can't start exits with 2" with scenarios {
     }
 
     expect run_command("lab").exit_code == 2
+  })
+}
+
+test "odds that aren't listed by rising age are refused" with scenarios {
+  prices = Prices { ..owners_prices(0), bands: [(1095, 100_000), (365, 500_000)] }
+  with_new_files(prices, ["a/x", "b/x"], () => {
+    expect survey("--show paths0") == CommandResult {
+      exit_code: 2,
+      stderr: "coldsurvey: terms: \"recall_odds\": idle_days has to rise\n",
+    }
   })
 }
 

@@ -1,9 +1,9 @@
 // Surveys with --answers.
 import file_details
-import server/scenarios { CommandResult, write_file }
+import server/scenarios { CommandResult, run_command, write_file }
 import ../dates { set_date }
 import ../main { Show }
-import ./lab { answered, owners_prices, survey, with_lab, write_terms }
+import ./lab { answered, owners_prices, survey, with_lab, with_new_files, write_terms }
 
 fn sent_with(lines: Str) -> List<Text> {
   result = answered(lines, "--show paths0")
@@ -34,6 +34,15 @@ test "a keep is in force to the end of its day, and then does nothing" with scen
 test "a kept folder is named as the tables show it" with scenarios {
   with_lab([("old data/x", 1, 2000), ("old data /x", 1, 2000)], () => {
     expect sent_with("  keep\t2999-12-31   lab/old data\\x20/ \n") == ["lab/old data"]
+  })
+}
+
+test "a final slash on the top makes no difference to a keep" with scenarios {
+  with_new_files(owners_prices(0), ["a/x", "b/x"], () => {
+    write_file("lab/c/empty", "")
+    write_file("answers", "keep always lab/a\n")
+    expect run_command("-t terms lab/ --answers answers --show paths0")
+      == CommandResult { stdout: "lab/b\0" }
   })
 }
 
@@ -162,6 +171,17 @@ test "each keep of a typo, a file or a link is refused, whatever was to be shown
   })
 }
 
+test "a keep whose path has .. in it is refused" with scenarios {
+  with_new_files(owners_prices(0), ["a/x", "b/x"], () => {
+    expect answered("keep always lab/a\nkeep always lab/a/../b\n", "--show paths0")
+      == CommandResult {
+        exit_code: 2,
+        stderr: "coldsurvey: line 2 of the answers: "
+          + "the survey found no folder to keep at lab/a/../b\n",
+      }
+  })
+}
+
 test "answers that can't be read or understood stop the survey" with scenarios {
   with_lab([("a/x", 1, 2000)], () => {
     write_file("early", "# too early to say\n\nfinished 2999-12-31 lab/a\n")
@@ -203,6 +223,12 @@ test "a keep can still be commented out, or be part of a folder's name" with sce
       "# keep always lab/a\n ## keep 2999-12-31 lab/a\n# please keep these\n"
         + "keep always lab/\\x6beep always this\nkeep always lab/keep always\r\n"
     ) == ["lab/a"]
+  })
+}
+
+test "a keep that follows nothing but # is a comment" with scenarios {
+  with_new_files(owners_prices(0), ["a/x", "b/x"], () => {
+    expect sent_with("keep always lab/a\n####keep always lab/b\n") == ["lab/b"]
   })
 }
 

@@ -41,6 +41,14 @@ pub fn with_lab(files: [(Str, Int, Int)], scene: fn()) {
   })
 }
 
+// The owner's cases have their own terms, and new files of one block.
+pub fn with_new_files(prices: Prices, names: [Str], scene: fn()) {
+  with_lab(names.map(name => (name, 1, 0)), () => {
+    write_terms(prices)
+    scene()
+  })
+}
+
 pub fn survey(options: Str = "") -> CommandResult { run_command("-t terms lab {options}") }
 
 pub fn answered(lines: Str, options: Str = "") -> CommandResult {

@@ -6,7 +6,9 @@ import server/scenarios { CommandResult, write_file }
 import ../dates { moment, set_date }
 import ../plan
 import ../prices { Prices, million }
-import ./lab { answered, lab_prices, owners_prices, survey, survey_during, with_lab, write_terms }
+import ./lab {
+  answered, lab_prices, owners_prices, survey, survey_during, with_lab, with_new_files, write_terms,
+}
 
 test "a plan for a later day has that day's odds, and the files' true dates" with scenarios {
   with_lab([("a/x", 5, 900), ("b/x", 10, 1), ("c/x", 5, 900), ("c/n", 0, 0), ("d/n", 0, 0)], () => {
@@ -120,22 +122,14 @@ test "a date that hasn't come yet holds its branch back, whatever day is planned
   })
 }
 
-// The owner's cases have two new files.
-fn with_new_files(prices: Prices, scene: fn()) {
-  with_lab([("a/x", 1, 0), ("b/y", 1, 0)], () => {
-    write_terms(prices)
-    scene()
-  })
-}
-
 test "new files are dormant decades from now, if the terms allow" with scenarios {
-  with_new_files(owners_prices(365), () => {
+  with_new_files(owners_prices(365), ["a/x", "b/y"], () => {
     expect survey("--on 2090-01-01 --show paths0") == CommandResult { stdout: "lab\0" }
   })
 }
 
 test "new files aren't dormant decades from now, if the terms ask for centuries" with scenarios {
-  with_new_files(owners_prices(100_000), () => {
+  with_new_files(owners_prices(100_000), ["a/x", "b/y"], () => {
     expect survey("--on 2090-01-01") == CommandResult {
       stdout: """
         Surveyed 2 files in 3 folders.
@@ -148,6 +142,13 @@ test "new files aren't dormant decades from now, if the terms ask for centuries"
   })
 }
 
+test "the last --on counts, even if it's the later day" with scenarios {
+  with_new_files(owners_prices(100_000), ["a/x", "b/x"], () => {
+    expect survey("--on 2090-01-01 --on 2400-01-01 --show paths0")
+      == CommandResult { stdout: "lab\0" }
+  })
+}
+
 test "a keep's cost goes by the odds that its branch would have on the planned day" with scenarios {
   prices = Prices {
     ..owners_prices(0),
@@ -155,7 +156,7 @@ test "a keep's cost goes by the odds that its branch would have on the planned d
     bands: [(365, 500_000), (100_000, 100_000)],
   }
 
-  with_new_files(prices, () => {
+  with_new_files(prices, ["a/x", "b/y"], () => {
     expect answered("keep always lab\nkeep 2399-12-31 lab/gone\n", "--on 2400-01-01")
       == CommandResult {
         stdout: """
