@@ -5,16 +5,7 @@
 part of scan
 
 // What a folder held, litter aside. It's kept as checksums, since there can be millions of files.
-data Listing {
-  stamp: (Int, system.FileTime),  // the folder's inode, and when it last changed
-  created: Int?,
-  names: u64 = 0,
-  files: u64 = 0,
-}
-
-fn Listing.new(folder: Metadata, created: Int? = none) -> Listing {
-  Listing { stamp: (folder.inode, folder.changed), created }
-}
+data Listing { mark: Mark, names: u64 = 0, files: u64 = 0 }
 
 fn Listing.add_name(edit self, name: Str, is_folder: Bool) {
   @names = xxh.xxh64(if is_folder { "{name}/" } else { name }, @names)
@@ -28,17 +19,9 @@ fn Listing.add_file(edit self, details: Metadata, date: Moment) {
   }
 }
 
-// No file can have been replaced in a folder that has the same stamp, so those aren't examined
-// again.
-fn Listing.matches(self, other: Listing) -> Bool {
-  @names == other.names and (@stamp == other.stamp or @files == other.files)
-}
-
-// Whether the entry's name still leads to the folder that this listing was made of.
-fn Listing.is_of(self, entry: WalkEntry) -> Bool {
-  opened = file_trees.open_entry(entry) else return false
-  file_details.metadata_of(opened).inode == @stamp.0
-    and identity_of(opened.handle, opened.name)?.created == @created
+// The files of a folder that's untouched aren't examined again, so those aren't compared.
+fn Listing.matches(self, later: Listing) -> Bool {
+  @names == later.names and (@mark.is_untouched(later.mark) or @files == later.files)
 }
 
 type Recheck {
@@ -59,13 +42,14 @@ fn Recheck.add_entry(edit self, entry: WalkEntry, is_folder: Bool, name: Str) ->
   @listings[parent].add_name(name, is_folder)
   if is_folder {
     folder = @subfolders.get((parent, name)) else return :skip
-    @listings[folder] = Listing.new(file_trees.metadata_of(entry) else return :skip)
+    details = file_trees.metadata_of(entry) else return :skip
+    @listings[folder] = Listing { mark: Mark.new(details) }
     @trail.push(folder)
     @unsettled[parent] += 1
     return :enter
   }
 
-  if @listings[parent].stamp != @first.listings[parent].stamp {
+  if not @first.listings[parent].mark.is_untouched(@listings[parent].mark) {
     details = file_trees.metadata_of(entry) else return :skip
     @listings[parent].add_file(details, @first.policy.date_of(details))
   }
@@ -88,12 +72,14 @@ fn Recheck.add_failure(edit self, depth: Int, name: Str, error: system.FsError) 
 fn Recheck.check_place(edit self, entry: WalkEntry) {
   folder = @trail[entry.depth]
   (before, again) = (@first.listings[folder], @listings[folder])
-  if @unsettled[folder] == 0 and again.stamp.1 == before.stamp.1 and again.matches(before) {
+  if @unsettled[folder] == 0
+      and before.mark.changed == again.mark.changed
+      and before.matches(again) {
     @unsettled[@first.tree.folders[folder].parent] -= 1
     @is_in_place[folder] = true
   } else {
     // If there's no telling, the folders beneath it keep their own rows.
-    @is_in_place[folder] = before.is_of(entry) catch _ { true }
+    @is_in_place[folder] = before.mark.is_found_at(entry) catch _ { true }
   }
 }
 
@@ -148,7 +134,7 @@ fn Recheck.doubts(edit self) -> List<Doubt> {
     if doubtful.has(folder) { continue }
     if @failures.get(folder) is some(error) {
       doubts.push(Doubt { folder, name: "", reason: :unreadable(error) })
-    } else if not (@listings.get(folder) is some(again) and again.matches(listing)) {
+    } else if not (@listings.get(folder) is some(again) and listing.matches(again)) {
       named = departed.get(folder) else folder
       if changed.add(named) {
         doubts.push(Doubt { folder: named, name: "", reason: :changed })
@@ -187,7 +173,7 @@ fn Scan.recheck(edit self, top: io.Folder) {
     is_in_place: List.filled_by(count, at => at == 0),
   }
 
-  second.listings[0] = Listing.new(file_details.metadata_of(top))
+  second.listings[0] = Listing { mark: Mark.new(file_details.metadata_of(top)) }
   file_trees.walk_in(top, entry => second.visit(entry))
   doubts = second.doubts()
   departed = @routes.keys().filter(names => {

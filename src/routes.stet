@@ -4,16 +4,6 @@
 // meet a folder that's replaced before the walk gets to it.
 part of scan
 
-// What tells a folder from another that takes its name. `created` needs it to be readable.
-data Mark { inode: Int, changed: system.FileTime, created: Int? = none }
-
-fn Mark.is_same(self, other: Mark) -> Bool {
-  // Some network disks keep renumbering, but a folder that has moved has a new `changed`.
-  if @changed == other.changed { return true }
-
-  @inode == other.inode and (@created is none or other.created is none or @created == other.created)
-}
-
 // The folders that lead down a path. They stop short if the next isn't there, or can't be seen.
 data Route { marks: List<Mark> = [], is_rest_unseen: Bool = false }
 
@@ -28,7 +18,7 @@ fn Scan.route_to(self, top: io.Folder, names: [Text]) -> Route {
       if details.kind is not :folder { break }
       if details.device != @device { fail Reason.mount_point }
 
-      route.marks.push(Mark { inode: details.inode, changed: details.changed })
+      route.marks.push(Mark.new(details))
       folder = parent.subfolder(name)
       identity = identity_of(folder.handle, folder.name)
       if identity?.mount != @mount { fail Reason.mount_point }

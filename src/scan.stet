@@ -1,5 +1,5 @@
 // Walks a folder on the disk. Whatever is there but can't be examined is recorded as a doubt.
-part recheck, routes
+part marks, recheck, routes
 
 import file_details
 import file_trees { WalkAction, WalkEntry }
@@ -132,7 +132,10 @@ fn Scan.add_entry(edit self, entry: WalkEntry, parent: Level, name: Str) -> Walk
   if is_folder {
     folder = @tree.add_folder(parent.folder, name)
     @trail.push(Level { folder, is_litter, cover: @policy.finished.enter(parent.cover, name) })
-    if not is_litter { @listings[folder] = Listing.new(details, identity?.created) }
+    if not is_litter {
+      @listings[folder] = Listing { mark: Mark.new(details, identity?.created) }
+    }
+
     @check_date(folder, "", details.modified.moment())
     return :enter
   }
@@ -181,7 +184,7 @@ fn Scan.new(top: io.Folder, name: Str, policy: Policy) -> Scan {
     policy,
     tree: Tree.new(name),
     trail: [Level { folder: 0, is_litter: false, cover: policy.finished.top() }],
-    listings: Map.of_pairs([(0, Listing.new(details))]),
+    listings: Map.of_pairs([(0, Listing { mark: Mark.new(details) })]),
     device: details.device,
     mount: identity_of(top.handle, top.name)?.mount,
     now: Clock.now(),

@@ -315,6 +315,13 @@ test "a disk that renumbers its folders hasn't replaced them, but one that reuse
   expect not mark.is_same(Mark { ..mark, changed: later, created: 2 })
 }
 
+test "a folder is untouched only if it has the same number, and hasn't changed" {
+  mark = Mark { inode: 7, changed: FileTime.from_seconds(1), created: 1 }
+  expect mark.is_untouched(Mark { ..mark, created: none })
+  expect not mark.is_untouched(Mark { ..mark, inode: 8 })
+  expect not mark.is_untouched(Mark { ..mark, changed: FileTime.from_seconds(2) })
+}
+
 test "a keep beneath a mount point isn't looked up there" {
   make_sample()
   Fs.mount("top/a")
