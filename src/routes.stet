@@ -16,12 +16,11 @@ fn Scan.route_to(self, top: io.Folder, names: [Text]) -> Route {
       parent = reached else top
       details = file_details.metadata_in(parent, name) else break
       if details.kind is not :folder { break }
-      if details.device != @device { fail Reason.mount_point }
+      @volume.check_before_opening(details)
 
       route.marks.push(Mark.new(details))
       folder = parent.subfolder(name)
-      identity = identity_of(folder.handle, folder.name)
-      if identity?.mount != @mount { fail Reason.mount_point }
+      identity = @volume.check_opened(folder.handle, folder.name)
       route.marks[route.marks.size - 1].created = identity?.created
       reached = folder
     }

@@ -49,8 +49,7 @@ type Scan {
   trail: List<Level>,
   listings: Map<Size, Listing>,            // for each folder that isn't litter
   routes: Map<List<Text>, Route> = Map(),  // to each kept folder, as they were before the walk
-  device: Int,
-  mount: Int?,
+  volume: Volume,
   now: Moment,
 }
   claim every level in @trail { @tree.is_open(level.folder) }
@@ -68,6 +67,22 @@ fn identity_of(handle: system.OpenFile, name: Str) -> FileIdentity? {
   }
 }
 
+// Where the top folder is. An entry that's anywhere else is a mount point. The test for that has
+// two halves, so that another device is known for what it is even if it can't be opened.
+data Volume { device: Int, mount: Int? }
+
+fn Volume.check_before_opening(self, details: Metadata) {
+  // On an overlay, files have other devices than their folders, so only folders are compared.
+  if details.kind is :folder and details.device != @device { fail Reason.mount_point }
+}
+
+// Returns the entry's identity, unless it's a mount point.
+fn Volume.check_opened(self, handle: system.OpenFile, name: Str) -> FileIdentity? {
+  identity = identity_of(handle, name)
+  if identity?.mount != @mount { fail Reason.mount_point }
+  identity
+}
+
 // A walk can take hours, and a file that's saved meanwhile isn't from the future. So the clock is
 // read again before a date is doubted.
 fn Scan.check_date(edit self, folder: Size, name: Str, date: Moment) {
@@ -82,16 +97,12 @@ fn Scan.check_date(edit self, folder: Size, name: Str, date: Moment) {
 fn Scan.examine(self, entry: WalkEntry) -> (Metadata, FileIdentity?) {
   {
     details = file_trees.metadata_of(entry) else fail Reason.unreadable(:missing)
-
-    // On an overlay, files have other devices than their folders, so only folders are compared.
-    if details.kind is :folder and details.device != @device { fail Reason.mount_point }
-
+    @volume.check_before_opening(details)
     if not (details.kind is :file | :folder) { return (details, none) }
 
     // Opening is the one sure test of permission. Nothing is read, so no file's dates change.
     opened = file_trees.open_entry(entry) else fail Reason.unreadable(:missing)
-    identity = identity_of(opened.handle, opened.name)
-    if identity?.mount != @mount { fail Reason.mount_point }
+    identity = @volume.check_opened(opened.handle, opened.name)
 
     // Opening a file waits for the holder of any lease, who may save its changes before letting go.
     (if details.kind is :file { file_details.metadata_of(opened) } else { details }, identity)
@@ -185,8 +196,7 @@ fn Scan.new(top: io.Folder, name: Str, policy: Policy) -> Scan {
     tree: Tree.new(name),
     trail: [Level { folder: 0, is_litter: false, cover: policy.finished.top() }],
     listings: Map.of_pairs([(0, Listing { mark: Mark.new(details) })]),
-    device: details.device,
-    mount: identity_of(top.handle, top.name)?.mount,
+    volume: Volume { device: details.device, mount: identity_of(top.handle, top.name)?.mount },
     now: Clock.now(),
   }
 
