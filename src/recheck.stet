@@ -119,34 +119,49 @@ fn Recheck.departed_above(self) -> Map<Size, Size> {
   departed
 }
 
-// Returns a doubt for each folder that has none yet, and wasn't found again as it was recorded. One
-// that has moved or gone is `changed` on behalf of those beneath it, even if it has another doubt.
-fn Recheck.doubts(edit self) -> List<Doubt> {
-  doubtful = Set.of(@first.tree.doubts.map(doubt => doubt.folder))
-  departed = @departed_above()
-  var doubts = List<Doubt>(), changed = Set<Size>()
-  for folder, listing in @first.listings {
-    // A folder can't be said to have changed if a failure kept the walk from it.
+// A folder can't be said to have changed if a failure kept the walk from it, so it shares that
+// failure.
+fn Recheck.pass_failures_down(edit self) {
+  for folder, _ in @first.listings {
     if not @listings.has(folder) and @failures.get(@first.tree.folders[folder].parent) is some(e) {
       @failures[folder] = e
     }
+  }
+}
 
+// Returns a doubt for each folder that has none yet, and wasn't found again as it was recorded.
+fn Recheck.doubts(self) -> List<Doubt> {
+  doubtful = Set.of(@first.tree.doubts.map(doubt => doubt.folder))
+  var doubts = List<Doubt>()
+  for folder, listing in @first.listings {
     if doubtful.has(folder) { continue }
     if @failures.get(folder) is some(error) {
       doubts.push(Doubt { folder, name: "", reason: :unreadable(error) })
     } else if not (@listings.get(folder) is some(again) and listing.matches(again)) {
-      named = departed.get(folder) else folder
-      if changed.add(named) {
-        doubts.push(Doubt { folder: named, name: "", reason: :changed })
-      }
-
-      if named != folder {
-        doubts.push(Doubt { folder, name: "", reason: :beneath_departed })
-      }
+      doubts.push(Doubt { folder, name: "", reason: :changed })
     }
   }
 
   doubts
+}
+
+// Chooses which changed folders get a row. One that has departed is `changed` on behalf of those
+// beneath it, even if it has another doubt. Those are still held back, as `beneath_departed`.
+fn Recheck.choose_rows(self, doubts: [Doubt]) -> List<Doubt> {
+  departed = @departed_above()
+  var chosen = List<Doubt>(), has_row = Set<Size>()
+  for doubt in doubts {
+    if doubt.reason is not :changed {
+      chosen.push(doubt)
+      continue
+    }
+
+    named = departed.get(doubt.folder) else doubt.folder
+    if has_row.add(named) { chosen.push(Doubt { ..doubt, folder: named }) }
+    if named != doubt.folder { chosen.push(Doubt { ..doubt, reason: :beneath_departed }) }
+  }
+
+  chosen
 }
 
 // Whether any folder that the first walk recorded on this path was found to have moved or gone.
@@ -175,7 +190,8 @@ fn Scan.recheck(edit self, top: io.Folder) {
 
   second.listings[0] = Listing { mark: Mark.new(file_details.metadata_of(top)) }
   file_trees.walk_in(top, entry => second.visit(entry))
-  doubts = second.doubts()
+  second.pass_failures_down()
+  doubts = second.choose_rows(second.doubts())
   departed = @routes.keys().filter(names => {
     second.has_lost(names) or @routes[names].is_broken_in(@route_to(top, names))
   })
