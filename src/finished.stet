@@ -2,6 +2,7 @@
 // tree keeps only each folder's totals.
 import time { Date }
 import ./answers { Answer }
+import ./sites
 
 // The finished folders' paths, as a tree of names in which node 0 is the top.
 pub type Finished {
@@ -22,7 +23,7 @@ pub fn Finished.new(answers: [Answer] = [], top: Str = "") -> Finished {
   for answer in answers {
     :finished(day) = answer.wish else continue
     var node: Size = 0
-    for name in answer.names_below(top) else continue {
+    for name in sites.names_below(top, answer.path) else continue {
       node = finished.children.get_or_insert((node, name), finished.days.size)
       if node == finished.days.size { finished.days.push(none) }
     }

@@ -11,6 +11,7 @@ import ./outcomes
 import ./plan
 import ./report
 import ./scan
+import ./sites
 import ./spoilers
 import ./terms
 
@@ -56,7 +57,7 @@ fn refuse_line(line: Int, why: Str) -> u8 {
   stop(cannot_start, "line {line} of the answers: {why}")
 }
 
-fn why_lost(keep: answers.Located) -> Text {
+fn why_lost(keep: sites.Located) -> Text {
   path = report.shown(keep.answer.path)
   if keep.site is :missing { return "the survey found no folder to keep at {path}" }
   "the folder to keep at {path} moved or went during the survey"
@@ -69,7 +70,7 @@ fn main() -> u8 {
   claim before plan.make(_, _, priced_at, keeps) {
     last cli.read<Options> returned asked
       and if asked.on is some(on) {
-        priced_at == plan.last_second(on) and last answers.kept_folders(_, on) returned keeps
+        priced_at == plan.last_second(on) and last sites.kept_folders(_, on) returned keeps
       }
   }
 
@@ -111,13 +112,13 @@ fn main() -> u8 {
     finished: Finished.new(given, top),
   }
 
-  kept_paths = answers.kept_paths(given, top, day)
+  kept_paths = sites.kept_paths(given, top, day)
   tree = scan.read_tree(options.folder.path(), top, policy, kept_paths) catch e {
     return stop(cannot_start, "{e}")
   }
 
-  located = answers.locate(tree, given)
-  kept = answers.kept_folders(located, day) catch lost {
+  located = sites.locate(tree, given)
+  kept = sites.kept_folders(located, day) catch lost {
     for keep in lost.keeps { _ = refuse_line(keep.answer.line, why_lost(keep)) }
     return cannot_start
   }

@@ -1,8 +1,8 @@
 // Says what came of each of the owners' answers.
 import time { Date }
-import ./answers { Located }
 import ./finished
 import ./plan { Plan }
+import ./sites { Located, Site }
 import ./terms { Cents }
 
 pub type State = in_force | lapsed | not_found | newer_work
@@ -10,7 +10,7 @@ pub type State = in_force | lapsed | not_found | newer_work
 // Only a keep that's in force has a cost.
 pub data Outcome { located: Located, state: State, cost: Cents? = none }
 
-fn state_of_finished(site: answers.Site, day: Date, plan: Plan) -> State {
+fn state_of_finished(site: Site, day: Date, plan: Plan) -> State {
   match site {
     :missing => :not_found
     :unseen => :in_force
