@@ -57,10 +57,12 @@ fn refuse_line(line: Int, why: Str) -> u8 {
   stop(cannot_start, "line {line} of the answers: {why}")
 }
 
-fn why_lost(keep: sites.Located) -> Text {
+fn why_lost(keep: sites.LostKeep) -> Text {
   path = report.shown(keep.answer.path)
-  if keep.site is :missing { return "the survey found no folder to keep at {path}" }
-  "the folder to keep at {path} moved or went during the survey"
+  match keep.loss {
+    :missing => "the survey found no folder to keep at {path}"
+    :departed => "the folder to keep at {path} moved or went during the survey"
+  }
 }
 
 fn main() -> u8 {
@@ -113,11 +115,16 @@ fn main() -> u8 {
   }
 
   kept_paths = sites.kept_paths(given, top, day)
-  tree = scan.read_tree(options.folder.path(), top, policy, kept_paths) catch e {
+  scan.Walk { tree, departed_keeps } = scan.walk(
+    options.folder.path(),
+    top,
+    policy,
+    kept_paths,
+  ) catch e {
     return stop(cannot_start, "{e}")
   }
 
-  located = sites.locate(tree, given)
+  located = sites.locate(tree, departed_keeps, given)
   kept = sites.kept_folders(located, day) catch lost {
     for keep in lost.keeps { _ = refuse_line(keep.answer.line, why_lost(keep)) }
     return cannot_start

@@ -12,7 +12,7 @@ pub data Outcome { located: Located, state: State, cost: Cents? = none }
 
 fn state_of_finished(site: Site, day: Date, plan: Plan) -> State {
   match site {
-    :missing => :not_found
+    :lost(_) => :not_found
     :unseen => :in_force
     :folder(at) => {
       last = plan.branches[at].activity?.last

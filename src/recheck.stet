@@ -2,6 +2,8 @@
 //
 // One walk can miss something that's moved, or meet it twice, and a folder's date can't tell that
 // from browsing. But a folder that holds the same things both times held them between the walks.
+//
+// A folder has departed if it has moved or gone, whether or not it's kept.
 part of scan
 
 // What a folder held, litter aside. It's kept as checksums, since there can be millions of files.
@@ -32,7 +34,7 @@ type Recheck {
   failures: Map<Size, system.FsError> = Map(),
   // For each folder, how many of its subfolders were entered, and haven't been left unchanged.
   unsettled: List<Int>,
-  is_in_place: List<Bool>,  // for each folder, whether it's known not to have moved or gone
+  is_in_place: List<Bool>,  // for each folder, whether it's known not to have departed
 }
 
 fn Recheck.add_entry(edit self, entry: WalkEntry, is_folder: Bool, name: Str) -> WalkAction {
@@ -104,7 +106,7 @@ fn Recheck.visit(edit self, entry: WalkEntry) -> WalkAction {
   }
 }
 
-// Returns the outermost folder that has moved or gone, for each folder that's beneath one.
+// Returns the outermost folder that has departed, for each folder that's beneath one.
 fn Recheck.departed_above(self) -> Map<Size, Size> {
   var departed = Map<Size, Size>()
   for folder, _ in @first.listings {
@@ -164,22 +166,8 @@ fn Recheck.choose_rows(self, doubts: [Doubt]) -> List<Doubt> {
   chosen
 }
 
-// Whether any folder that the first walk recorded on this path was found to have moved or gone.
-fn Recheck.has_lost(self, names: [Text]) -> Bool {
-  var at: Size = 0
-  for name in names {
-    at = @subfolders.get((at, name)) else return false
-
-    // There's no telling in litter, or at or beneath a folder where the walk failed.
-    if not @first.listings.has(at) or @failures.has(at) { return false }
-    if not @is_in_place[at] { return true }
-  }
-
-  false
-}
-
-// Records the folders that changed, and the kept ones that moved or went.
-fn Scan.recheck(edit self, top: io.Folder) {
+// Records a doubt for each folder that changed, and returns the kept paths that have departed.
+fn Scan.recheck(edit self, top: io.Folder) -> Set<List<Text>> {
   count = @tree.folders.size
   var second = Recheck {
     first: self,
@@ -192,10 +180,7 @@ fn Scan.recheck(edit self, top: io.Folder) {
   file_trees.walk_in(top, entry => second.visit(entry))
   second.pass_failures_down()
   doubts = second.choose_rows(second.doubts())
-  departed = @routes.keys().filter(names => {
-    second.has_lost(names) or @routes[names].is_broken_in(@route_to(top, names))
-  })
-
+  departed_keeps = second.departed_keeps(top)
   for doubt in doubts { @tree.add_doubt(doubt) }
-  @tree.departed = Set.of(departed)
+  departed_keeps
 }

@@ -1,7 +1,5 @@
-// Looks a kept folder up before the walk and after it, to tell whether it stayed in its place.
-//
-// The listings alone can't tell. They don't compare litter or anything unreadable, and they never
-// meet a folder that's replaced before the walk gets to it.
+// Tells whether each kept folder stayed in its place. Its path is looked up before the walk and
+// after it, and is also followed through the two listings.
 part of scan
 
 // The folders that lead down a path. They stop short if the next isn't there, or can't be seen.
@@ -39,4 +37,29 @@ fn Route.is_broken_in(self, later: Route) -> Bool {
   }
 
   false
+}
+
+// Whether any folder that the first walk recorded on this path was found to have departed.
+fn Recheck.has_lost(self, names: [Text]) -> Bool {
+  var at: Size = 0
+  for name in names {
+    at = @subfolders.get((at, name)) else return false
+
+    // There's no telling in litter, or at or beneath a folder where the walk failed.
+    if not @first.listings.has(at) or @failures.has(at) { return false }
+    if not @is_in_place[at] { return true }
+  }
+
+  false
+}
+
+// Returns the kept paths on which some folder has departed. Each of the two tests misses something:
+// - The listings don't compare litter or anything unreadable, and they never meet a folder that's
+//   replaced before the walk gets to it.
+// - The lookups agree about a folder that came and went between them, or that went and came back,
+//   though the walk may have recorded it somewhere else too.
+fn Recheck.departed_keeps(self, top: io.Folder) -> Set<List<Text>> {
+  Set.of(@first.routes.keys().filter(names => {
+    @has_lost(names) or @first.routes[names].is_broken_in(@first.route_to(top, names))
+  }))
 }

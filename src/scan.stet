@@ -204,19 +204,17 @@ fn Scan.new(top: io.Folder, name: Str, policy: Policy) -> Scan {
   scan
 }
 
+// `departed_keeps` has each of the kept paths whose folder moved or went during the survey.
+pub data Walk { tree: Tree, departed_keeps: Set<List<Text>> }
+
 // Walks the folder at `path`, which the tree calls `name`. It follows no link below it, and stays
 // on its file system. It fails only if that folder itself can't be listed. `kept` has the folders
 // that mustn't move meanwhile, each as the names that lead down to it.
-pub fn read_tree(
-  path: Path,
-  name: Str,
-  policy: Policy = Policy {},
-  kept: [List<Text>] = [],
-) -> Tree {
+pub fn walk(path: Path, name: Str, policy: Policy = Policy {}, kept: [List<Text>] = []) -> Walk {
   top = io.Folder.open_to_read(path)
   var scan = Scan.new(top, name, policy)
   scan.routes = Map.of(kept, names => (names, scan.route_to(top, names)))
   file_trees.walk_in(top, entry => scan.visit(entry))
-  scan.recheck(top)
-  scan.tree
+  departed_keeps = scan.recheck(top)
+  Walk { tree: take scan.tree, departed_keeps }
 }

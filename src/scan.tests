@@ -21,14 +21,16 @@ fn make_sample() {
 
 fn new_scan() -> Scan { Scan.new(io.Folder.open_to_read("top"), "top", Policy {}) }
 
+fn read_top(policy: Policy = Policy {}) -> Tree { walk("top", "top", policy).tree }
+
 fn doubts() -> List<(Text, Reason)> {
-  found = read_tree("top", "top")
+  found = read_top()
   found.doubts.map(doubt => (found.path(doubt.folder, doubt.name), doubt.reason))
 }
 
 test "files are counted in their own folders, whose dates are ignored" {
   make_sample()
-  found = read_tree("top", "top")
+  found = read_top()
   expect found.folders.map(folder => folder.name) == ["top", "a", "deep", "b"]
   expect found.folders.map(folder => folder.parent) == [0, 0, 1, 0]
   expect found.folders.map(folder => folder.space.stored) == [0, 5, 5, 5]
@@ -40,7 +42,7 @@ test "files are counted in their own folders, whose dates are ignored" {
 test "litter takes up space, but isn't activity" {
   make_sample()
   Fs.write_file("top/b/{each(".DS_Store", "@eaDir/z/small.jpg", "z.pek")}", "123")
-  found = read_tree("top", "top", Policy { litter_patterns: ["*.pek"] })
+  found = read_top(Policy { litter_patterns: ["*.pek"] })
   expect found.folders.sum(folder => folder.space.stored) == 18
   expect found.folders[3..].filter_map(folder => folder.activity?.last) == [Clock.now() - 24h * 30]
 }
@@ -48,7 +50,7 @@ test "litter takes up space, but isn't activity" {
 test "a folder that's named like a litter file isn't litter" {
   make_sample()
   Fs.write_file("top/b/Thumbs.db/paper", "123")
-  expect read_tree("top", "top").folders[4].activity?.last == Clock.now()
+  expect read_top().folders[4].activity?.last == Clock.now()
 }
 
 test "litter from the future is still a doubt" {
@@ -67,13 +69,13 @@ test "a file's other dates count only if they're asked for" {
     (Policy { counts_atime: true }, now - 5h),
     (Policy { counts_ctime: true }, now),
   )
-  expect read_tree("top", "top", policy).folders[3].activity?.last == expected
+  expect read_top(policy).folders[3].activity?.last == expected
 }
 
 test "a symbolic link isn't followed" {
   make_sample()
   file_details.make_symlink("../a", "top/b/link")
-  found = read_tree("top", "top")
+  found = read_top()
   expect found.folders.size == 4 and found.folders[3].files == 2
 }
 
@@ -98,8 +100,7 @@ test "a folder whose listing fails is a doubt itself" {
   // The walk tries a second way to list a subfolder if the first fails.
   FileInfo.read_names.answer_next(:failed(:other))
   FileInfo.read_folder.answer_next(:failed(:other))
-  expect read_tree("top", "top").doubts
-    == [Doubt { folder: 1, name: "", reason: :unreadable(:other) }]
+  expect read_top().doubts == [Doubt { folder: 1, name: "", reason: :unreadable(:other) }]
 }
 
 test "a folder that can't be looked up isn't confused with the one before it" {
@@ -119,7 +120,7 @@ test "whichever call fails, nothing is left out without a doubt" {
   make_sample()
   call = each(0..=100)
   Fs.failing_calls = [call]
-  found = read_tree("top", "top") catch _ { return }
+  found = read_top() catch _ { return }
   if call == 100 { expect found.doubts.is_empty() }  // It doesn't make that many.
   expect found.folders.sum(folder => folder.files) == 3 or found.doubts.size > 0
 
@@ -142,7 +143,7 @@ test "a file that vanishes during the walk is a doubt" {
 test "a folder that vanishes before it's reached is left out, since it holds nothing now" {
   io.make_folders("top")
   FileInfo.read_folder.answer_next(:ok([unix.Entry { name: "gone".bytes, kind: :folder }]))
-  found = read_tree("top", "top")
+  found = read_top()
   expect found.folders.size == 1 and found.doubts.is_empty()
 }
 
@@ -161,7 +162,7 @@ test "a disk whose listings don't give kinds hasn't changed" {
     })))
   }
 
-  expect doubts().is_empty() and read_tree("top", "top").folders.size == 4
+  expect doubts().is_empty() and read_top().folders.size == 4
 }
 
 test "an entry whose mount can't be told is a doubt" {
@@ -212,7 +213,7 @@ test "another disk isn't entered" {
   make_sample()
   Fs.mount("top/a")
   expect doubts() == [("top/a", :mount_point)]
-  expect read_tree("top", "top").folders.size == 2
+  expect read_top().folders.size == 2
 }
 
 test "a bind mount isn't entered" {
@@ -232,7 +233,7 @@ fn after_change(change: fn()) -> (List<Text>, List<Text>) {
   file_trees.walk_in(top, entry => scan.visit(entry))
   Fs.time += 1_000_000_000
   change()
-  scan.recheck(top)
+  _ = scan.recheck(top)
 
   chosen = plan.make(scan.tree, simple_terms(), Clock.now())
   summary = report.summary(scan.tree, chosen, simple_terms(), [], [])
@@ -304,8 +305,7 @@ test "a kept folder that the second listing misses has departed, though it came 
 
   has_left = each(false, true)
   if has_left { io.rename("top/a/late", "top/b/late") }
-  scan.recheck(top)
-  expect scan.tree.departed.has(names) == has_left
+  expect scan.recheck(top).has(names) == has_left
 }
 
 test "a disk that renumbers its folders hasn't replaced them, but one that reuses a number has" {

@@ -19,13 +19,17 @@ pub fn kept_paths(answers: [Answer], top: Str, today: Date) -> List<List<Text>> 
     .filter_map(answer => names_below(top, answer.path))
 }
 
+// Why the survey has no folder at an answer's path: it found none, or else the path is kept and its
+// folder moved or went meanwhile.
+pub type Loss = missing | departed
+
 // What the survey found at an answer's path. It's `unseen` if it's at or beneath something
 // unreadable or a mount point, which already holds back every branch around it.
-pub type Site = folder(Size) | unseen | missing
+pub type Site = folder(Size) | unseen | lost(Loss)
 
-pub data Located { answer: Answer, site: Site, has_departed: Bool = false }
+pub data Located { answer: Answer, site: Site }
 
-pub fn locate(tree: Tree, answers: [Answer]) -> List<Located> {
+pub fn locate(tree: Tree, departed_keeps: Set<List<Text>>, answers: [Answer]) -> List<Located> {
   if answers.is_empty() { return [] }
 
   subfolders = tree.subfolders()
@@ -36,12 +40,12 @@ pub fn locate(tree: Tree, answers: [Answer]) -> List<Located> {
 
   answers.map(answer => {
     names = names_below(tree.folders[0].name, answer.path)
-      else return Located { answer, site: :missing }
-    Located {
-      answer,
-      site: follow(names, subfolders, unseen),
-      has_departed: tree.departed.has(names),
-    }
+      else return Located { answer, site: :lost(:missing) }
+    site = follow(names, subfolders, unseen)
+
+    // A folder that left before the walk got there is simply missing.
+    has_departed = site is not :lost(_) and departed_keeps.has(names)
+    Located { answer, site: if has_departed { :lost(:departed) } else { site } }
   })
 }
 
@@ -50,20 +54,20 @@ fn follow(names: [Text], subfolders: Map<(Size, Text), Size>, unseen: Set<(Size,
   for name in names {
     // Only the last folder that's found matters. If that was read in full, it could be sent.
     is_unseen = unseen.has((at, "")) or unseen.has((at, name))
-    at = subfolders.get((at, name)) else return if is_unseen { :unseen } else { :missing }
+    at = subfolders.get((at, name)) else return if is_unseen { :unseen } else { :lost(:missing) }
   }
 
   :folder(at)
 }
 
-// The keeps in force whose folders weren't found, or didn't stay in place.
-pub data LostKeeps { keeps: List<Located> }
+pub data LostKeep { answer: Answer, loss: Loss }
+pub data LostKeeps { keeps: List<LostKeep> }
 
 // Returns the folder of each keep that's in force.
 pub fn kept_folders(located: [Located], today: Date) -> List<Size> {
   // No keep is dropped in silence, and nothing else is kept or refused.
   claim fails == any one in located {
-    one.answer.wish.is_keep_in_force(today) and (one.site is :missing or one.has_departed)
+    one.answer.wish.is_keep_in_force(today) and one.site is :lost(_)
   }
 
   claim if succeeds {
@@ -75,7 +79,10 @@ pub fn kept_folders(located: [Located], today: Date) -> List<Size> {
   }
 
   keeps = located.filter(one => one.answer.wish.is_keep_in_force(today))
-  lost = keeps.filter(keep => keep.site is :missing or keep.has_departed)
+  lost = keeps.filter_map(keep => {
+    if keep.site is :lost(loss) { LostKeep { answer: keep.answer, loss } } else { none }
+  })
+
   if lost.size > 0 { fail LostKeeps { keeps: lost } }
   keeps.filter_map(keep => if keep.site is :folder(at) { at } else { none })
 }

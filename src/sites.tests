@@ -6,7 +6,7 @@ const today = day("2027-03-01")
 
 // Makes a, a/b and c below the top, which also has a mount point, an unreadable file and a file
 // from the future. The listing of `a` failed partway, and `c` has changed.
-fn site_of(path: Str, top: Str = "lab") -> Site {
+fn site_of(path: Str, top: Str = "lab", departed_keeps: Set<List<Text>> = Set()) -> Site {
   var found = Tree.new(top)
   for (parent, name) in [(0, "a"), (1, "b"), (0, "c")] { _ = found.add_folder(parent, name) }
   found.add_doubt(Doubt { folder: 0, name: "disk", reason: :mount_point })
@@ -14,7 +14,7 @@ fn site_of(path: Str, top: Str = "lab") -> Site {
   found.add_doubt(Doubt { folder: 0, name: "soon", reason: :future_date(Moment.epoch()) })
   found.add_doubt(Doubt { folder: 1, name: "", reason: :unreadable(:other) })
   found.add_doubt(Doubt { folder: 3, name: "", reason: :changed })
-  locate(found, parse("keep always {path}\n", today))[0].site
+  locate(found, departed_keeps, parse("keep always {path}\n", today))[0].site
 }
 
 test "a path starts with the top as the tables show it" {
@@ -36,24 +36,30 @@ test "a path at or beneath something unreadable, or a mount point, counts as fou
 
 test "a path that isn't a folder, and isn't beneath anything unseen, is missing" {
   expect site_of(each("lab/b", "lab/soon", "lab/c/x", "lab/disk2", "labc", "c", "/", "./lab/c"))
-    == :missing
-  expect site_of("lab", "lab/x") == :missing
+    == :lost(:missing)
+  expect site_of("lab", "lab/x") == :lost(:missing)
 }
 
 test "a typo in a folder that was read in full is missing, though the one above it wasn't read" {
-  expect site_of("lab/a/b/x") == :missing
+  expect site_of("lab/a/b/x") == :lost(:missing)
 }
 
 test "a path can't count as found by leaving something unreadable again" {
-  expect site_of(each("lab/disk/../c", "lab/a/./b", "lab/a//b", "lab/a//")) == :missing
+  expect site_of(each("lab/disk/../c", "lab/a/./b", "lab/a//b", "lab/a//")) == :lost(:missing)
+}
+
+test "a kept folder that departed is lost, and is missing if the walk never found it" {
+  (name, loss) = each(("a", Loss.departed), ("secret", Loss.departed), ("b", Loss.missing))
+  names: List<Text> = [name]
+  expect site_of("lab/{name}", departed_keeps: Set.of([names])) == :lost(loss)
 }
 
 test "only a keep in force has to be found" {
   source = "keep 2027-02-28 lab/x\nfinished 2027-02-28 lab/x\nkeep 2027-03-01 lab\n"
-  expect kept_folders(locate(Tree.new("lab"), parse(source, today)), today) == [0]
+  expect kept_folders(locate(Tree.new("lab"), Set(), parse(source, today)), today) == [0]
 
   typo = parse("{source}keep 2027-03-01 lab/x\n", today)
-  expect kept_folders(locate(Tree.new("lab"), typo), today) fails LostKeeps {
-    keeps: [Located { answer: Answer { line: 4, .. }, .. }],
+  expect kept_folders(locate(Tree.new("lab"), Set(), typo), today) fails LostKeeps {
+    keeps: [LostKeep { answer: Answer { line: 4, .. }, loss: :missing }],
   }
 }

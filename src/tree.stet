@@ -67,7 +67,7 @@ pub type Reason =
   | future_date(Moment)
   | mount_point
   | changed
-  | beneath_departed  // changed too, but beneath a folder that has moved or gone and is `changed`
+  | beneath_departed  // changed too, but beneath a folder that has moved or gone, whose row will do
 
 // Something that stops every branch around it from being called dormant. `name` is an entry of
 // `folder`, or is empty for the folder itself.
@@ -100,8 +100,6 @@ pub type Tree {
   pub readonly folders: List<Folder>,
   pub readonly linked: Map<Inode, LinkedFile> = Map(),
   pub readonly doubts: List<Doubt> = [],
-  // The kept folders that moved or went during the survey, each as the names that led down to it.
-  pub departed: Set<List<Text>> = Set(),
   // Every name that was added. Only the totals above are stored, and claims tie them to this.
   pub readonly entries: ProofOnly<List<Entry>> = proof_only([]),
 }

@@ -151,7 +151,7 @@ test "whatever is done to a file before the survey has it open is in the report"
 data Truth { savings: Map<Text, Int>, total: Int }
 
 fn truth() -> Truth {
-  tree = scan.read_tree("lab", "lab")
+  tree = scan.walk("lab", "lab").tree
   chosen = plan.make(tree, terms.parse(lab_prices().json()), Clock.now())
   var savings = Map<Text, Int>()
   for folder, standing in chosen.standings {
