@@ -1,8 +1,8 @@
 // Reads what the folders' owners have said about them.
-import codec
 import system
 import time { Date }
 import unicode
+import ./spelling
 
 pub type Wish = keep_always | keep_until(Date) | finished(Date)
 
@@ -47,28 +47,6 @@ fn read_wish(word: Str, when: Str, today: Date) -> Wish {
   :finished(day)
 }
 
-// Returns the path that a table would show like this, or none if it has a stray backslash.
-pub fn read_back(shown: Str) -> Text? {
-  typed = system.raw_name_bytes(shown)
-  var bytes = List<u8>(), at = 0
-  while at < typed.size {
-    if typed[at..].starts_with(`\\`) {
-      bytes.push('\\')
-      at += 2
-    } else if typed[at..].starts_with(`\x`) {
-      bytes.extend(try codec.from_hex(try typed.slice(at + 2, at + 4)))
-      at += 4
-    } else if typed[at] == '\\' {
-      return none
-    } else {
-      bytes.push(typed[at])
-      at += 1
-    }
-  }
-
-  system.decode_file_name(bytes)
-}
-
 // Whether it has the form YYYY-MM-DD, even if there's no such day.
 fn looks_like_day(text: Str) -> Bool {
   text.bytes.map(byte => if byte.is_digit() { '0' } else { byte }) == "0000-00-00".bytes
@@ -104,7 +82,7 @@ fn read_line(line: Int, text: Str, today: Date) -> Answer? {
   if shown.is_empty() { fail Problem.missing_field }
 
   wish = read_wish(word, when, today)
-  path = read_back(shown) else fail Problem.bad_escape
+  path = spelling.read_back(shown) else fail Problem.bad_escape
   Answer { line, wish, path: if path == "/" { path } else { path.trim_suffix("/") } }
 }
 

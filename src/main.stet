@@ -12,6 +12,7 @@ import ./plan
 import ./report
 import ./scan
 import ./sites
+import ./spelling
 import ./spoilers
 import ./terms
 
@@ -58,7 +59,7 @@ fn refuse_line(line: Int, why: Str) -> u8 {
 }
 
 fn why_lost(keep: sites.LostKeep) -> Text {
-  path = report.shown(keep.answer.path)
+  path = spelling.shown(keep.answer.path)
   match keep.loss {
     :missing => "the survey found no folder to keep at {path}"
     :departed => "the folder to keep at {path} moved or went during the survey"

@@ -6,6 +6,7 @@ import unicode
 import ./answers { Wish }
 import ./outcomes { Outcome, State }
 import ./plan { Plan, Standing }
+import ./spelling { shown }
 import ./spoilers { Spoiler }
 import ./terms { Cents, Terms }
 import ./tree { Reason, Tree }
@@ -17,40 +18,6 @@ fn money(cents: Cents) -> Text {
 
 fn size(bytes: i128) -> Text {
   printf.format_size(Int.of(bytes) else return "{bytes} B", :decimal)
-}
-
-fn spell_out(edit text: Text, part: Str) {
-  for byte in system.raw_name_bytes(part) { text.add("\\x{Int(byte).hex(2)}") }
-}
-
-fn show_name(edit text: Text, name: Str) {
-  (leading, rest) = unicode.split_prefix_where(name, char => char.is_space())
-  (middle, trailing) = unicode.split_suffix_where(rest, char => char.is_space())
-  spell_out(edit text, leading)
-  for char in middle.chars {
-    if char == '\\' {
-      text.add(`\\`)
-    } else if char.is_unsafe_to_print() or unicode.is_default_ignorable(char) {
-      spell_out(edit text, "{char}")
-    } else {
-      text.push_char(char)
-    }
-  }
-
-  spell_out(edit text, trailing)
-}
-
-// Shows a path so that no name can forge a line, steer the terminal or hide part of itself. No two
-// are spelled the same, though some can look alike.
-pub fn shown(path: Str) -> Text {
-  var text = ""
-  for name in path.split('/') {
-    show_name(edit text, name)
-    text.push('/')
-  }
-
-  _ = text.pop()
-  text
 }
 
 // Lines up a table whose first `numbers` columns hold numbers.
@@ -236,7 +203,5 @@ pub fn summary(
 }
 
 expect money(5) == "0.05" and money(123_400) == "1234.00" and money(-5) == "-0.05"
-expect shown("é a\nb\\c\u{1b}") == `é a\x0ab\\c\x1b`
-expect shown(system.decode_file_name([0xff, 'a'])) == `\xffa`
 expect if_whole(:too_large) == "too large" and size(1 << 63) == "9223372036854775808 B"
 expect explain(:unreadable(:missing)) == "vanished during the survey"

@@ -5,7 +5,7 @@ import random
 import system
 import server/scenarios { CommandResult, run_command, write_file }
 import ../dates { moment, set_age, set_date }
-import ../report
+import ../spelling
 import ./lab { answered, cents_in, survey, with_lab, write_blocks }
 import ./random_files { random_path, write_random_files }
 
@@ -73,7 +73,7 @@ test "a path widens other lines of a report only if it's shown as 200 characters
     write_file("{other}/soon", "")
     set_date("{other}/soon", moment("2090-01-01T00:00:00Z"))
 
-    lines = "keep always lab/d\nkeep 2020-01-01 {report.shown(other)}\n"
+    lines = "keep always lab/d\nkeep 2020-01-01 {spelling.shown(other)}\n"
     tables = answered(lines).stdout + answered(lines, "--show decisions").stdout
     widest = tables.lines()
         .filter(line => not line.contains("lab/a") and not line.contains("lab/e"))
@@ -81,7 +81,7 @@ test "a path widens other lines of a report only if it's shown as 200 characters
         .max()
       else panic("it has headings")
     expect (widest > 100) == is_short
-    expect tables.contains("  {report.shown(folder)}/n\n")
+    expect tables.contains("  {spelling.shown(folder)}/n\n")
   })
 }
 

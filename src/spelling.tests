@@ -1,6 +1,3 @@
-import codec
-import ./answers
-
 // Unicode's Default_Ignorable_Code_Point, from DerivedCoreProperties.txt.
 fn is_invisible(char: Char) -> Bool {
   Int(char) is 0xad | 0x34f | 0x61c | 0x115f..=0x1160 | 0x17b4..=0x17b5 | 0x180b..=0x180f
@@ -59,7 +56,7 @@ test "whoever retypes a shown path gets that very path" {
       for fourth in pieces {
         path = start + second + third + fourth
         expect retyped(shown(path)) == system.raw_name_bytes(path)
-        expect answers.read_back(shown(path)) == path
+        expect read_back(shown(path)) == path
       }
     }
   }
@@ -67,7 +64,7 @@ test "whoever retypes a shown path gets that very path" {
 
 test "a path of any bytes is retyped and read back as that very path" (bytes: List<u8>) {
   expect retyped(shown(system.decode_file_name(bytes))) == bytes
-  expect answers.read_back(shown(system.decode_file_name(bytes))) == system.decode_file_name(bytes)
+  expect read_back(shown(system.decode_file_name(bytes))) == system.decode_file_name(bytes)
 }
 
 test "a character is spelled out only if it's unsafe, invisible or white space at an end" {
