@@ -7,13 +7,13 @@ import time
 import ./answers
 import ./costs
 import ./finished { Finished }
+import ./lone_files
 import ./outcomes
 import ./plan
 import ./report
 import ./scan
 import ./sites
 import ./spelling
-import ./spoilers
 import ./terms
 
 // Chooses dormant branches of a folder to send to cold storage. It changes nothing.
@@ -136,10 +136,10 @@ fn main() -> u8 {
   chosen = plan.make(tree, figures, now, kept)
   output = match options.show {
     :summary => {
-      lone_files = spoilers.find(tree, chosen, figures, now)
+      lone = lone_files.find(tree, chosen, figures, now)
       cost_of = costs.of_keeps(tree, chosen, figures, now, kept)
       answered = located.map(answer => outcomes.of(answer, chosen, cost_of, day))
-      report.summary(tree, chosen, figures, lone_files, answered, options.on).into_bytes()
+      report.summary(tree, chosen, figures, lone, answered, options.on).into_bytes()
     }
     :decisions => report.decisions(tree, chosen).into_bytes()
     :paths0 => report.raw_paths(tree, chosen)

@@ -2,10 +2,10 @@
 // paths, tries every set of bundles, and calls none of the survey's code.
 import random
 import ./costs
+import ./lone_files
 import ./plan
 import ./prices { Prices, random_prices, simple_prices }
 import ./samples { days_ago, gb, linked, now }
-import ./spoilers
 import ./terms
 import ./tree { Doubt, File, Tree }
 
@@ -124,7 +124,7 @@ pub fn World.cost(self, folder: Str) -> Int {
   freer.best_within(@folders[0]) - @best_within(@folders[0])
 }
 
-// Returns what's gained by moving this file out and sending the branch, if it's a spoiler there.
+// Returns what's gained by moving this file out and sending the branch, if it's lone there.
 pub fn World.gain(self, contents: Size, branch: Str) -> Int? {
   if not @names_in(branch).any(n => n.contents == contents and not n.is_litter) { return none }
   rest = @without(contents)
@@ -242,7 +242,7 @@ fn tree_of(world: World) -> Tree {
   found
 }
 
-// Returns how many bundles and spoilers there were.
+// Returns how many bundles and lone files there were.
 fn compare(seed: Int, has_random_terms: Bool, has_answers: Bool) -> (Int, Int) {
   var rng = random.new(seed)
   var world = random_world(edit rng)
@@ -273,11 +273,11 @@ fn compare(seed: Int, has_random_terms: Bool, has_answers: Bool) -> (Int, Int) {
   cost_of = costs.of_keeps(found, chosen, figures, now, kept_folders)
   expect kept_folders.map(at => Int(cost_of[at])) == world.kept.map(path => world.cost(path))
 
-  listed = spoilers.find(found, chosen, figures, now)
-  expect listed.map(spoiler => LoneFile {
-    contents: spoiler.places[0].name.cut('.').0.to_int() else panic("tree_of named it"),
-    branch: world.folders[spoiler.branch.folder],
-    gain: Int(spoiler.branch.gain),
+  listed = lone_files.find(found, chosen, figures, now)
+  expect listed.map(lone => LoneFile {
+    contents: lone.places[0].name.cut('.').0.to_int() else panic("tree_of named it"),
+    branch: world.folders[lone.folder],
+    gain: Int(lone.gain),
   }) == world.lone_files()
 
   (sent.size, listed.size)
@@ -288,7 +288,7 @@ test "4,000 trees agree with the model" {
   (has_random_terms, has_answers) = (each(false, true), each(false, true))
   counts = List.filled_by(4000, seed => compare(seed, has_random_terms, has_answers))
 
-  // Enough of them have several bundles, or a spoiler, for that to mean something.
+  // Enough of them have several bundles, or a lone file, for that to mean something.
   expect counts.count(count => count.0 > 1) > 150 and counts.count(count => count.1 > 0) > 150
 }
 

@@ -4,10 +4,10 @@ import system
 import time
 import unicode
 import ./answers { Wish }
+import ./lone_files { LoneFile }
 import ./outcomes { Outcome, State }
 import ./plan { Plan, Standing }
 import ./spelling { shown }
-import ./spoilers { Spoiler }
 import ./terms { Cents, Terms }
 import ./tree { Reason, Tree }
 
@@ -64,21 +64,21 @@ fn linked_data(tree: Tree, plan: Plan, terms: Terms) -> Text {
 // A path with more characters doesn't count toward its column's width, or it would pad every row.
 const longest_lined_up = 200
 
-fn lone_files(tree: Tree, found: [Spoiler]) -> Text {
-  branches = found.map(spoiler => shown(tree.path(spoiler.branch.folder)))
+fn lone_file_table(tree: Tree, lone: [LoneFile]) -> Text {
+  branches = lone.map(file => shown(tree.path(file.folder)))
   var width = "BRANCH".size
   for branch in branches {
     if branch.char_count() <= longest_lined_up { width = max(width, unicode.display_width(branch)) }
   }
 
   var rows = List<List<Text>>()
-  for at, Spoiler { branch, places } in found {
+  for at, LoneFile { date, freed, gain, places, .. } in lone {
     var paths = places.map(place => tree.path(place.folder, place.name))
     paths.sort_by(path => system.raw_name_bytes(path))
     rows.push([
-      money(branch.gain),
-      size(branch.quote.freed),
-      "{time.date(branch.date)}",
+      money(gain),
+      size(freed),
+      "{time.date(date)}",
       branch_and_file(branches[at], width, shown(paths[0])),
     ])
     for path in paths[1..] {
@@ -185,7 +185,7 @@ pub fn summary(
   tree: Tree,
   plan: Plan,
   terms: Terms,
-  found: [Spoiler],
+  lone: [LoneFile],
   answered: [Outcome],
   planned_for: time.Date? = none,
 ) -> Text {
@@ -195,7 +195,7 @@ pub fn summary(
   if planned_for is some(day) { heading.add("Planned for {day}.\n") }
 
   var sections: List<Text> = [heading, bundles(tree, plan, terms)]
-  if found.size > 0 { sections.push(lone_files(tree, found)) }
+  if lone.size > 0 { sections.push(lone_file_table(tree, lone)) }
   if answered.size > 0 { sections.push(owners_answers(tree, answered)) }
   if tree.doubts.size > 0 { sections.push(doubts(tree)) }
 

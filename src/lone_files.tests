@@ -10,9 +10,9 @@ fn tree_of(files: [(Size, File)]) -> Tree {
 }
 
 fn listed(found: Tree, kept: [Size] = []) -> List<Text> {
-  find(found, plan.make(found, simple_terms(), now, kept), simple_terms(), now).map(spoiler => {
-    paths = spoiler.places.map(place => found.path(place.folder, place.name)).join(" ")
-    "{paths} spoils {found.path(spoiler.branch.folder)} by {spoiler.branch.gain}"
+  find(found, plan.make(found, simple_terms(), now, kept), simple_terms(), now).map(lone => {
+    paths = lone.places.map(place => found.path(place.folder, place.name)).join(" ")
+    "{paths} spoils {found.path(lone.folder)} by {lone.gain}"
   })
 }
 
