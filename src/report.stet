@@ -64,36 +64,36 @@ fn linked_data(tree: Tree, plan: Plan, terms: Terms) -> Text {
 // A path with more characters doesn't count toward its column's width, or it would pad every row.
 const longest_lined_up = 200
 
-fn lone_file_table(tree: Tree, lone: [LoneFile]) -> Text {
-  branches = lone.map(file => shown(tree.path(file.folder)))
-  var width = "BRANCH".size
-  for branch in branches {
-    if branch.char_count() <= longest_lined_up { width = max(width, unicode.display_width(branch)) }
+// Pads a column's cells to one width, but leaves any that's too long as it is.
+fn padded(take cells: List<Text>) -> List<Text> {
+  var short = List<Size>(), width = 0
+  for at, cell in cells {
+    if cell.char_count() > longest_lined_up { continue }
+    short.push(at)
+    width = max(width, unicode.display_width(cell))
   }
+
+  for at in short { cells[at] = unicode.pad_end(cells[at], width) }
+  cells
+}
+
+// BRANCH and FILE share the table's last cell, which is the only one that `lined_up` never pads.
+fn lone_file_table(tree: Tree, lone: [LoneFile]) -> Text {
+  var cells: List<Text> = ["BRANCH", ""]
+  for file in lone { cells.push(shown(tree.path(file.folder))) }
+  column = padded(cells)
+  (heading, blank, branches) = (column[0], column[1], column[2..])
 
   var rows = List<List<Text>>()
   for at, LoneFile { date, freed, gain, places, .. } in lone {
     var paths = places.map(place => tree.path(place.folder, place.name))
     paths.sort_by(path => system.raw_name_bytes(path))
-    rows.push([
-      money(gain),
-      size(freed),
-      "{time.date(date)}",
-      branch_and_file(branches[at], width, shown(paths[0])),
-    ])
-    for path in paths[1..] {
-      rows.push(["", "", "", branch_and_file("", width, shown(path))])
-    }
+    rows.push([money(gain), size(freed), "{time.date(date)}", "{branches[at]}  {shown(paths[0])}"])
+    for path in paths[1..] { rows.push(["", "", "", "{blank}  {shown(path)}"]) }
   }
 
   "Each of these branches could go whole, and save more, but for one recent file:\n"
-    + lined_up(["GAINS", "FREES", "FILE'S DATE", branch_and_file("BRANCH", width, "FILE")], 2, rows)
-}
-
-// These two columns share a table's last cell, which is the only one that's never padded.
-fn branch_and_file(branch: Str, width: Int, file: Str) -> Text {
-  if branch.char_count() > longest_lined_up { return "{branch}  {file}" }
-  "{unicode.pad_end(branch, width)}  {file}"
+    + lined_up(["GAINS", "FREES", "FILE'S DATE", "{heading}  FILE"], 2, rows)
 }
 
 fn wish_text(wish: Wish) -> Text {
@@ -205,3 +205,8 @@ pub fn summary(
 expect money(5) == "0.05" and money(123_400) == "1234.00" and money(-5) == "-0.05"
 expect if_whole(:too_large) == "too large" and size(1 << 63) == "9223372036854775808 B"
 expect explain(:unreadable(:missing)) == "vanished during the survey"
+
+test "a cell that's too long to line up isn't padded, even if it's narrower than another" {
+  (wide, accented) = ("w".repeat(200), "a\u{301}".repeat(101))
+  expect padded(["", wide, accented]) == [" ".repeat(200), wide, accented]
+}
