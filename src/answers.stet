@@ -2,6 +2,7 @@
 import system
 import time { Date }
 import unicode
+import ./planned { PlannedDay }
 import ./spelling
 
 pub type Wish = keep_always | keep_until(Date) | finished(Date)
@@ -17,16 +18,17 @@ pub table Problem | message: Str {
   unknown_word    | "an answer has to start with keep or finished"
   bad_day         | "expected a real day as YYYY-MM-DD, or for a keep, always"
   bad_escape      | `a backslash has to begin \xNN or \\`
-  future_day      | "the day that it was finished is after today"
+  after_today     | "the day that it was finished is after today"
+  after_given_day | "the day that it was finished is after the day given to --on"
 }
 
 pub data Refusal { line: Int, problem: Problem }
 pub data EmptyFile {}
 
-pub fn Wish.is_keep_in_force(self, today: Date) -> Bool {
+pub fn Wish.is_keep_in_force(self, planned_day: PlannedDay) -> Bool {
   match self {
     :keep_always => true
-    :keep_until(day) => not today.is_after(day)
+    :keep_until(day) => not planned_day.date().is_after(day)
     :finished(_) => false
   }
 }
@@ -37,13 +39,16 @@ fn cut_field(text: Str) -> (Str, Str) {
   (field, unicode.split_prefix_where(rest, char => char is ' ' | '\t').1)
 }
 
-fn read_wish(word: Str, when: Str, today: Date) -> Wish {
+fn read_wish(word: Str, when: Str, planned_day: PlannedDay) -> Wish {
   if word != "keep" and word != "finished" { fail Problem.unknown_word }
   if word == "keep" and when == "always" { return :keep_always }
 
   day = Date.parse(when) else fail Problem.bad_day
   if word == "keep" { return :keep_until(day) }
-  if day.is_after(today) { fail Problem.future_day }
+  if day.is_after(planned_day.date()) {
+    fail if planned_day is :given(_) { Problem.after_given_day } else { Problem.after_today }
+  }
+
   :finished(day)
 }
 
@@ -71,7 +76,7 @@ fn has_joined_keep(text: Str) -> Bool {
 }
 
 // Returns none for a blank line or a comment.
-fn read_line(line: Int, text: Str, today: Date) -> Answer? {
+fn read_line(line: Int, text: Str, planned_day: PlannedDay) -> Answer? {
   // In a file whose lines end with just this, one comment would hide every keep after it.
   if text.has('\r') { fail Problem.carriage_return }
   if has_joined_keep(text) { fail Problem.joined_keep }
@@ -81,12 +86,12 @@ fn read_line(line: Int, text: Str, today: Date) -> Answer? {
   (when, shown) = cut_field(rest)
   if shown.is_empty() { fail Problem.missing_field }
 
-  wish = read_wish(word, when, today)
+  wish = read_wish(word, when, planned_day)
   path = spelling.read_back(shown) else fail Problem.bad_escape
   Answer { line, wish, path: if path == "/" { path } else { path.trim_suffix("/") } }
 }
 
-pub fn parse(source: [u8], today: Date) -> List<Answer> {
+pub fn parse(source: [u8], planned_day: PlannedDay) -> List<Answer> {
   // No part of a line is taken for all of it, and no lost file for one that has no answers.
   claim if succeeds { source.last() == '\n' }
 
@@ -96,7 +101,7 @@ pub fn parse(source: [u8], today: Date) -> List<Answer> {
   var answers = List<Answer>()
   for index, text in system.decode_file_name(source).lines().first_items(whole_lines) {
     line = index + 1
-    answer = read_line(line, unicode.trim(text), today) catch problem {
+    answer = read_line(line, unicode.trim(text), planned_day) catch problem {
       fail Refusal { line, problem }
     }
 

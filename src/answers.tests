@@ -1,6 +1,6 @@
 import ./dates { day }
 
-const today = day("2027-03-01")
+const today = PlannedDay.today(day("2027-03-01"))
 
 fn path_in(line: [u8]) -> List<u8> {
   system.raw_name_bytes(parse(concat([line, "\n"]), today)[0].path)
@@ -60,7 +60,7 @@ test "a malformed line is refused by its number" {
     ("# spring\rkeep always lab/a", Problem.carriage_return),
     ("keep always lab/keep always this", Problem.joined_keep),
     ("# springkeep 2027-02-30 lab/a", Problem.joined_keep),
-    ("finished 2027-03-02 lab/a", Problem.future_day),
+    ("finished 2027-03-02 lab/a", Problem.after_today),
   )
   expect parse("keep always a\n\n{text}\nnonsense", today) fails Refusal { line: 3, problem }
 }
@@ -73,11 +73,11 @@ test "a last line without a newline is refused for that, whatever it holds" {
 }
 
 test "today is a day to finish on, and the last that a keep until then is in force" {
-  expect parse("finished 2027-03-01 a\n", today)[0].wish == :finished(today)
-  expect Wish.keep_until(today).is_keep_in_force(today)
-  expect not Wish.keep_until(today).is_keep_in_force(day("2027-03-02"))
-  expect Wish.keep_always.is_keep_in_force(day("9999-12-31"))
-  expect not Wish.finished(today).is_keep_in_force(today)
+  expect parse("finished 2027-03-01 a\n", today)[0].wish == :finished(today.date())
+  expect Wish.keep_until(today.date()).is_keep_in_force(today)
+  expect not Wish.keep_until(today.date()).is_keep_in_force(:given(day("2027-03-02")))
+  expect Wish.keep_always.is_keep_in_force(:given(day("9999-12-31")))
+  expect not Wish.finished(today.date()).is_keep_in_force(today)
 }
 
 test "whatever follows a keep, it's read or the file is refused" (rest: List<u8>) {

@@ -9,14 +9,14 @@ pub fn of_keeps(
   tree: Tree,
   plan: Plan,
   terms: Terms,
-  now: Moment,
+  planned_at: Moment,
   kept: [Size],
 ) -> Map<Size, Cents> {
   var costs = Map.of(kept, folder => (folder, i128(0)))
   if kept.is_empty() { return costs }
 
   count = tree.folders.size
-  whole = plan.branches.map(branch => assess(branch, is_kept: false, terms, now).saving())
+  whole = plan.branches.map(branch => assess(branch, is_kept: false, terms, planned_at).saving())
   var own = List.filled(count, 0)  // the number of keeps of each folder
   for folder in kept { own[folder] += 1 }
 

@@ -1,8 +1,8 @@
 import ./dates { day, moment }
 
 fn cover_of(lines: [Str], path: Str) -> Cover {
-  today = day("2027-03-01")
-  finished = Finished.new(answers.parse(lines.join("\n") + "\n", today), "lab")
+  given = answers.parse(lines.join("\n") + "\n", :today(day("2027-03-01")))
+  finished = Finished.new(given, "lab")
   var cover = finished.top()
   for name in path.words() { cover = finished.enter(cover, name) }
   cover

@@ -50,7 +50,7 @@ fn candidates_by_file(
   tree: Tree,
   plan: Plan,
   terms: Terms,
-  now: Moment,
+  planned_at: Moment,
 ) -> Map<FileId, List<Candidate>> {
   var by_file = Map<FileId, List<Candidate>>(), homes = Map<Inode, Size?>()
   for folder, branch in plan.branches {
@@ -65,10 +65,11 @@ fn candidates_by_file(
     }
 
     rest = without_newest(branch, newest, is_freed)
-    :quoted(quote) = assess(rest, plan.standings[folder] is :kept, terms, now) else continue
+    :quoted(quote) = assess(rest, plan.standings[folder] is :kept, terms, planned_at) else continue
 
     // A file whose date doesn't make the odds any worse isn't recent.
-    if terms.odds_after(idle_days(newest.idle_since, now)) is some(odds) and odds <= quote.odds {
+    if terms.odds_after(idle_days(newest.idle_since, planned_at)) is some(odds)
+        and odds <= quote.odds {
       continue
     }
 
@@ -104,9 +105,9 @@ fn best_apart(plan: Plan, candidates: [Candidate]) -> List<Candidate> {
 }
 
 // Lists each file with the separate branches where it costs the most, and the costliest first.
-pub fn find(tree: Tree, plan: Plan, terms: Terms, now: Moment) -> List<LoneFile> {
+pub fn find(tree: Tree, plan: Plan, terms: Terms, planned_at: Moment) -> List<LoneFile> {
   var lone_files = List<LoneFile>()
-  for file, candidates in candidates_by_file(tree, plan, terms, now) {
+  for file, candidates in candidates_by_file(tree, plan, terms, planned_at) {
     places = file.places(tree).sorted_by(place => place.folder)
     for Candidate { folder, date, freed, gain } in best_apart(plan, candidates) {
       start = places.partition_point(place => place.folder < folder)

@@ -10,6 +10,7 @@ import ./finished { Finished }
 import ./lone_files
 import ./outcomes
 import ./plan
+import ./planned { PlannedDay }
 import ./report
 import ./scan
 import ./sites
@@ -70,10 +71,11 @@ fn main() -> u8 {
   claim never uses files except [files.read]
 
   // With --on, the plan is priced for that day, and is given the keeps that are in force on it.
-  claim before plan.make(_, _, priced_at, keeps) {
+  claim before plan.make(_, _, planned_at, keeps) {
     last cli.read<Options> returned asked
       and if asked.on is some(on) {
-        priced_at == plan.last_second(on) and last sites.kept_folders(_, on) returned keeps
+        planned_at == plan.last_second(on)
+          and last sites.kept_folders(_, PlannedDay.given(on)) returned keeps
       }
   }
 
@@ -86,20 +88,16 @@ fn main() -> u8 {
     return stop(cannot_start, "--answers can only be given once")
   }
 
-  today = time.date(Clock.now())
-  day = options.on else today
-  if day.is_before(today) {
-    return stop(cannot_start, "--on can't be before today, which is {today} in UTC")
+  planned_day = PlannedDay.new(options.on, time.date(Clock.now())) catch past {
+    return stop(cannot_start, "--on can't be before today, which is {past.today} in UTC")
   }
 
   given = if options.answers is some(file) {
     text = io.read(file.path()) catch e { return stop(cannot_start, "{e}") }
-    answers.parse(text, day) catch e {
+    answers.parse(text, planned_day) catch e {
       return match e {
         answers.EmptyFile(_) =>
           stop(cannot_start, "the answers file is empty, so it may have been cut short")
-        answers.Refusal { line, problem: :future_day } if options.on is not none =>
-          refuse_line(line, "the day that it was finished is after the day given to --on")
         answers.Refusal { line, problem } => refuse_line(line, problem.message)
       }
     }
@@ -115,7 +113,7 @@ fn main() -> u8 {
     finished: Finished.new(given, top),
   }
 
-  kept_paths = sites.kept_paths(given, top, day)
+  kept_paths = sites.kept_paths(given, top, planned_day)
   scan.Walk { tree, departed_keeps } = scan.walk(
     options.folder.path(),
     top,
@@ -126,20 +124,19 @@ fn main() -> u8 {
   }
 
   located = sites.locate(tree, departed_keeps, given)
-  kept = sites.kept_folders(located, day) catch lost {
+  kept = sites.kept_folders(located, planned_day) catch lost {
     for keep in lost.keeps { _ = refuse_line(keep.answer.line, why_lost(keep)) }
     return cannot_start
   }
 
-  // The walk went by the real clock, since a date that hasn't come yet is wrong on any day's plan.
-  now = if options.on is none { Clock.now() } else { plan.last_second(day) }
-  chosen = plan.make(tree, figures, now, kept)
+  planned_at = planned_day.moment(Clock.now())
+  chosen = plan.make(tree, figures, planned_at, kept)
   output = match options.show {
     :summary => {
-      lone = lone_files.find(tree, chosen, figures, now)
-      cost_of = costs.of_keeps(tree, chosen, figures, now, kept)
-      answered = located.map(answer => outcomes.of(answer, chosen, cost_of, day))
-      report.summary(tree, chosen, figures, lone, answered, options.on).into_bytes()
+      lone = lone_files.find(tree, chosen, figures, planned_at)
+      cost_of = costs.of_keeps(tree, chosen, figures, planned_at, kept)
+      answered = located.map(answer => outcomes.of(answer, chosen, cost_of, planned_day))
+      report.summary(tree, chosen, figures, lone, answered, planned_day).into_bytes()
     }
     :decisions => report.decisions(tree, chosen).into_bytes()
     :paths0 => report.raw_paths(tree, chosen)

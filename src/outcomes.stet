@@ -2,6 +2,7 @@
 import time { Date }
 import ./finished
 import ./plan { Plan }
+import ./planned { PlannedDay }
 import ./sites { Located, Site }
 import ./terms { Cents }
 
@@ -22,12 +23,19 @@ fn state_of_finished(site: Site, day: Date, plan: Plan) -> State {
 }
 
 // `costs` has each kept folder.
-pub fn of(located: Located, plan: Plan, costs: Map<Size, Cents>, today: Date) -> Outcome {
+pub fn of(
+  located: Located,
+  plan: Plan,
+  costs: Map<Size, Cents>,
+  planned_day: PlannedDay,
+) -> Outcome {
   if located.answer.wish is :finished(day) {
     return Outcome { located, state: state_of_finished(located.site, day, plan) }
   }
 
-  if not located.answer.wish.is_keep_in_force(today) { return Outcome { located, state: :lapsed } }
+  if not located.answer.wish.is_keep_in_force(planned_day) {
+    return Outcome { located, state: :lapsed }
+  }
 
   // What can't be seen holds the same branches back without its keep.
   cost = if located.site is :folder(at) { costs[at] } else { 0 }

@@ -21,10 +21,10 @@ pub data Quote {
 // Whether a branch can be sent whole, and if not, why.
 pub type Standing = quoted(Quote) | doubtful | kept | undated | recent | too_large
 
-pub fn idle_days(last_active: Moment, now: Moment) -> Int {
-  claim result * 86_400 <= now.seconds() - last_active.seconds() < (result + 1) * 86_400
+pub fn idle_days(last_active: Moment, planned_at: Moment) -> Int {
+  claim result * 86_400 <= planned_at.seconds() - last_active.seconds() < (result + 1) * 86_400
 
-  (now.seconds() - last_active.seconds()).floor_div(86_400)
+  (planned_at.seconds() - last_active.seconds()).floor_div(86_400)
 }
 
 pub fn last_second(day: Date) -> Moment {
@@ -39,19 +39,19 @@ pub fn last_second(day: Date) -> Moment {
 }
 
 // Whether the quote has the branch's own figures, and the saving that the terms give for them.
-pub spec fn Quote.is_right(self, branch: Branch, terms: Terms, now: Moment) -> Bool {
+pub spec fn Quote.is_right(self, branch: Branch, terms: Terms, planned_at: Moment) -> Bool {
   not branch.is_doubtful
     and branch.activity?.last == @last_active
-    and @last_active.seconds() <= now.seconds()
+    and @last_active.seconds() <= planned_at.seconds()
     and branch.activity?.idle_since == @idle_since
     and @stored == branch.space.stored
     and @freed == branch.space.freed
-    and terms.odds_after(idle_days(@idle_since, now)) == @odds
+    and terms.odds_after(idle_days(@idle_since, planned_at)) == @odds
     and @saving == terms.saving(@freed, @stored, @odds)
 }
 
-pub fn assess(branch: Branch, is_kept: Bool, terms: Terms, now: Moment) -> Standing {
-  claim if result is :quoted(quote) { not is_kept and quote.is_right(branch, terms, now) }
+pub fn assess(branch: Branch, is_kept: Bool, terms: Terms, planned_at: Moment) -> Standing {
+  claim if result is :quoted(quote) { not is_kept and quote.is_right(branch, terms, planned_at) }
 
   // A branch is passed over only for one of these reasons.
   claim match result {
@@ -60,8 +60,9 @@ pub fn assess(branch: Branch, is_kept: Bool, terms: Terms, now: Moment) -> Stand
     :kept => is_kept
     :undated => branch.activity is none
     :recent => branch.activity is some(activity)
-      and (activity.last.seconds() > now.seconds()
-        or every band in terms.recall_odds { idle_days(activity.idle_since, now) < band.idle_days })
+      and (activity.last.seconds() > planned_at.seconds() or every band in terms.recall_odds {
+        idle_days(activity.idle_since, planned_at) < band.idle_days
+      })
     :too_large => max(branch.space.stored, branch.space.freed) > Int.max_value()
   }
 
@@ -69,8 +70,10 @@ pub fn assess(branch: Branch, is_kept: Bool, terms: Terms, now: Moment) -> Stand
   if is_kept { return :kept }
   activity = branch.activity else return :undated
   (last_active, idle_since) = (activity.last, activity.idle_since)
-  if last_active.seconds() > now.seconds() { return :recent }  // even if that file is finished
-  odds = terms.odds_after(idle_days(idle_since, now)) else return :recent
+
+  // even if that file is finished
+  if last_active.seconds() > planned_at.seconds() { return :recent }
+  odds = terms.odds_after(idle_days(idle_since, planned_at)) else return :recent
   if max(branch.space.stored, branch.space.freed) > Int.max_value() { return :too_large }
 
   (stored, freed) = (Int(branch.space.stored), Int(branch.space.freed))
@@ -87,15 +90,15 @@ pub data Bundle { folder: Size, quote: Quote }
 
 // Whether the branch can be sent, and the quote says truly what that would do. This reads only the
 // files and doubts that the walk found, and none of the totals that the plan works out.
-pub spec fn Bundle.is_honest(self, tree: Tree, terms: Terms, now: Moment) -> Bool {
+pub spec fn Bundle.is_honest(self, tree: Tree, terms: Terms, planned_at: Moment) -> Bool {
   @folder < tree.folders.size
     and (every doubt in tree.doubts { not tree.is_within(doubt.folder, @folder) })
     and tree.was_last_active(@folder, @quote.last_active)
-    and @quote.last_active.seconds() <= now.seconds()
+    and @quote.last_active.seconds() <= planned_at.seconds()
     and tree.is_idle_since(@folder, @quote.idle_since)
     and @quote.stored == tree.bytes_in(@folder, :stored)
     and @quote.freed == tree.bytes_in(@folder, :freed)
-    and terms.odds_after(idle_days(@quote.idle_since, now)) == @quote.odds
+    and terms.odds_after(idle_days(@quote.idle_since, planned_at)) == @quote.odds
     and @quote.saving == terms.saving(@quote.freed, @quote.stored, @quote.odds)
 }
 
@@ -111,11 +114,11 @@ pub spec fn is_allowed(
   tree: Tree,
   kept: [Size],
   terms: Terms,
-  now: Moment,
+  planned_at: Moment,
   bundles: [Bundle],
 ) -> Bool {
   are_apart(tree, bundles) and every bundle in bundles {
-    bundle.is_honest(tree, terms, now) and respects(tree, kept, bundle.folder)
+    bundle.is_honest(tree, terms, planned_at) and respects(tree, kept, bundle.folder)
   }
 }
 
@@ -157,7 +160,7 @@ pub data Plan {
 }
 
 // `kept` has the folder of each keep that's in force.
-pub fn make(tree: Tree, terms: Terms, now: Moment, kept: [Size] = []) -> Plan {
+pub fn make(tree: Tree, terms: Terms, planned_at: Moment, kept: [Size] = []) -> Plan {
   require every folder in kept { folder < tree.folders.size }
   claim result.branches.size == tree.folders.size
 
@@ -174,7 +177,7 @@ pub fn make(tree: Tree, terms: Terms, now: Moment, kept: [Size] = []) -> Plan {
   // Every bundle saves at least a cent, under the terms.
   claim every bundle in result.bundles {
     bundle.folder < tree.folders.size
-      and bundle.quote.is_right(result.branches[bundle.folder], terms, now)
+      and bundle.quote.is_right(result.branches[bundle.folder], terms, planned_at)
       and bundle.quote.saving > 0
   }
 
@@ -196,11 +199,11 @@ pub fn make(tree: Tree, terms: Terms, now: Moment, kept: [Size] = []) -> Plan {
     }
   }
 
-  // Nothing in a bundle was active after the date that's shown for it, or after now.
+  // Nothing in a bundle was active after the date that's shown for it, or after the planned moment.
   claim every bundle in result.bundles {
     every at, folder in tree.folders {
       if tree.is_within(at, bundle.folder) and folder.activity?.last is some(active) {
-        active <= bundle.quote.last_active and active.seconds() <= now.seconds()
+        active <= bundle.quote.last_active and active.seconds() <= planned_at.seconds()
       }
     }
   }
@@ -222,27 +225,30 @@ pub fn make(tree: Tree, terms: Terms, now: Moment, kept: [Size] = []) -> Plan {
         or entry.file.is_finished
     }
 
-    if is_finished and now.seconds() >= 0 { terms.recall_odds.last()?.odds == bundle.quote.odds }
+    if is_finished and planned_at.seconds() >= 0 {
+      terms.recall_odds.last()?.odds == bundle.quote.odds
+    }
   }
 
   // Each bundle's date and sizes are those of its own files.
-  claim every bundle in result.bundles { bundle.is_honest(tree, terms, now) }
+  claim every bundle in result.bundles { bundle.is_honest(tree, terms, planned_at) }
 
   // The plan never promises more space than the disk will get back.
   claim result.bundles.sum(bundle => bundle.quote.freed) <= released(tree, result.bundles)
 
   // No other choice of whole branches that respects the keeps saves more, and this is such a
   // choice.
-  claim is_allowed(tree, kept, terms, now, result.bundles)
+  claim is_allowed(tree, kept, terms, planned_at, result.bundles)
   claim every other: List<Bundle> {
-    if is_allowed(tree, kept, terms, now, other) {
+    if is_allowed(tree, kept, terms, planned_at, other) {
       total_saving(other) <= total_saving(result.bundles)
     }
   }
 
   branches = summarize(tree)
   is_kept = keeps.blocked(tree, branches, kept)
-  standings = List.filled_by(branches.size, at => assess(branches[at], is_kept[at], terms, now))
+  standings =
+    List.filled_by(branches.size, at => assess(branches[at], is_kept[at], terms, planned_at))
   offers = List.filled_by(branches.size, at => {
     Offer { end: branches[at].end, saving: standings[at].saving() }
   })
@@ -276,11 +282,11 @@ pub fn make(tree: Tree, terms: Terms, now: Moment, kept: [Size] = []) -> Plan {
 
   prove total_saving(bundles) == choose.total(offers, choice.picks)
   prove every other: List<Bundle> {
-    if is_allowed(tree, kept, terms, now, other) {
+    if is_allowed(tree, kept, terms, planned_at, other) {
       total_saving(other) <= choose.total(offers, choice.picks)
     }
   } by {
-    is_on_offer(tree, branches, kept, terms, now, offers, other)
+    is_on_offer(tree, branches, kept, terms, planned_at, offers, other)
   }
 
   proof nothing_is_freed_twice(tree, bundles)

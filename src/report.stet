@@ -7,6 +7,7 @@ import ./answers { Wish }
 import ./lone_files { LoneFile }
 import ./outcomes { Outcome, State }
 import ./plan { Plan, Standing }
+import ./planned { PlannedDay }
 import ./spelling { shown }
 import ./terms { Cents, Terms }
 import ./tree { Reason, Tree }
@@ -187,12 +188,12 @@ pub fn summary(
   terms: Terms,
   lone: [LoneFile],
   answered: [Outcome],
-  planned_for: time.Date? = none,
+  planned_day: PlannedDay,
 ) -> Text {
   files = plan.branches[0].files.with_noun("file", "files")
   folders = tree.folders.size.with_noun("folder", "folders")
   var heading = "Surveyed {files} in {folders}.\n"
-  if planned_for is some(day) { heading.add("Planned for {day}.\n") }
+  if planned_day is :given(day) { heading.add("Planned for {day}.\n") }
 
   var sections: List<Text> = [heading, bundles(tree, plan, terms)]
   if lone.size > 0 { sections.push(lone_file_table(tree, lone)) }

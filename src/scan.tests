@@ -1,5 +1,6 @@
 import system { FakeDisk, FileTime }
 import tasks
+import time
 import unix { FileControl }
 import ./branches
 import ./dates { set_age, set_date }
@@ -236,7 +237,8 @@ fn after_change(change: fn()) -> (List<Text>, List<Text>) {
   _ = scan.recheck(top)
 
   chosen = plan.make(scan.tree, simple_terms(), Clock.now())
-  summary = report.summary(scan.tree, chosen, simple_terms(), [], [])
+  summary =
+    report.summary(scan.tree, chosen, simple_terms(), [], [], :today(time.date(Clock.now())))
   rows = (summary.cut_text("PATH\n").1 else "").lines().map(row => row.words().list().join(" "))
   var clear = List<Text>()
   for at, branch in chosen.branches {

@@ -1,6 +1,6 @@
 // Finds the folders that the owners' answers are about.
-import time { Date }
 import ./answers { Answer }
+import ./planned { PlannedDay }
 import ./tree { Tree }
 
 // Returns the names that lead from the top folder down to an answer's path, or none if no table of
@@ -13,9 +13,9 @@ pub fn names_below(top: Str, path: Str) -> List<Text>? {
 }
 
 // Returns the names that lead down to the folder of each keep in force.
-pub fn kept_paths(answers: [Answer], top: Str, today: Date) -> List<List<Text>> {
+pub fn kept_paths(answers: [Answer], top: Str, planned_day: PlannedDay) -> List<List<Text>> {
   answers
-    .filter(answer => answer.wish.is_keep_in_force(today))
+    .filter(answer => answer.wish.is_keep_in_force(planned_day))
     .filter_map(answer => names_below(top, answer.path))
 }
 
@@ -64,21 +64,21 @@ pub data LostKeep { answer: Answer, loss: Loss }
 pub data LostKeeps { keeps: List<LostKeep> }
 
 // Returns the folder of each keep that's in force.
-pub fn kept_folders(located: [Located], today: Date) -> List<Size> {
+pub fn kept_folders(located: [Located], planned_day: PlannedDay) -> List<Size> {
   // No keep is dropped in silence, and nothing else is kept or refused.
   claim fails == any one in located {
-    one.answer.wish.is_keep_in_force(today) and one.site is :lost(_)
+    one.answer.wish.is_keep_in_force(planned_day) and one.site is :lost(_)
   }
 
   claim if succeeds {
     every folder: Size {
       result.has(folder) == any one in located {
-        one.answer.wish.is_keep_in_force(today) and one.site == :folder(folder)
+        one.answer.wish.is_keep_in_force(planned_day) and one.site == :folder(folder)
       }
     }
   }
 
-  keeps = located.filter(one => one.answer.wish.is_keep_in_force(today))
+  keeps = located.filter(one => one.answer.wish.is_keep_in_force(planned_day))
   lost = keeps.filter_map(keep => {
     if keep.site is :lost(loss) { LostKeep { answer: keep.answer, loss } } else { none }
   })

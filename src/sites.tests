@@ -2,7 +2,7 @@ import ./answers { parse }
 import ./dates { day }
 import ./tree { Doubt }
 
-const today = day("2027-03-01")
+const today = PlannedDay.today(day("2027-03-01"))
 
 // Makes a, a/b and c below the top, which also has a mount point, an unreadable file and a file
 // from the future. The listing of `a` failed partway, and `c` has changed.

@@ -5,11 +5,11 @@ proof fn honest_quote_is_found(
   tree: Tree,
   branches: [Branch],
   terms: Terms,
-  now: Moment,
+  planned_at: Moment,
   bundle: Bundle,
 ) {
-  require summarizes(tree, branches), bundle.is_honest(tree, terms, now)
-  claim assess(branches[bundle.folder], false, terms, now) == :quoted(bundle.quote)
+  require summarizes(tree, branches), bundle.is_honest(tree, terms, planned_at)
+  claim assess(branches[bundle.folder], false, terms, planned_at) == :quoted(bundle.quote)
 
   date_is_exact(tree, branches, bundle.folder, bundle.quote.last_active)
   date_is_exact(tree, branches, bundle.folder, bundle.quote.idle_since)
@@ -21,7 +21,7 @@ proof fn is_on_offer(
   branches: [Branch],
   kept: [Size],
   terms: Terms,
-  now: Moment,
+  planned_at: Moment,
   offers: [Offer],
   bundles: [Bundle],
 ) {
@@ -29,16 +29,16 @@ proof fn is_on_offer(
   require every at, offer in offers {
     offer.end == branches[at].end
       and if respects(tree, kept, at) {
-        offer.saving == assess(branches[at], false, terms, now).saving()
+        offer.saving == assess(branches[at], false, terms, planned_at).saving()
       }
   }
 
-  require is_allowed(tree, kept, terms, now, bundles)
+  require is_allowed(tree, kept, terms, planned_at, bundles)
   claim choose.is_choice(offers, bundles.map(bundle => bundle.folder))
   claim total_saving(bundles) == choose.total(offers, bundles.map(bundle => bundle.folder))
 
   prove every bundle in bundles { bundle.quote.saving == offers[bundle.folder].saving } by {
-    honest_quote_is_found(tree, branches, terms, now, bundle)
+    honest_quote_is_found(tree, branches, terms, planned_at, bundle)
   }
 
   prove every inner in bundles {
