@@ -4,18 +4,16 @@ import file_details
 import io
 import system
 import time
-import ./answers
-import ./costs
+import ./answers { Answer }
 import ./finished { Finished }
-import ./lone_files
-import ./outcomes
 import ./plan
 import ./planned { PlannedDay }
+import ./refusals
 import ./report
-import ./scan
+import ./scan { Walk }
 import ./sites
-import ./spelling
-import ./terms
+import ./survey { Survey }
+import ./terms { Terms }
 
 // Chooses dormant branches of a folder to send to cold storage. It changes nothing.
 data Options {
@@ -48,6 +46,21 @@ fn stop(exit_code: u8, message: Str) -> u8 {
   io.report(exit_code, "coldsurvey: {system.unquoted_line(message)}")
 }
 
+fn read_terms(file: cli.File) -> Terms {
+  source = io.read(file.path())
+  terms.parse(source) catch e { fail refusals.because("{file.text()}: {e}") }
+}
+
+fn read_answers(file: cli.File?, planned_day: PlannedDay) -> List<Answer> {
+  source = io.read((file else return []).path())
+  answers.parse(source, planned_day) catch e {
+    fail match e {
+      answers.EmptyFile(_) => refusals.empty_answers()
+      answers.Refusal { line, problem } => refusals.bad_line(line, problem)
+    }
+  }
+}
+
 // Returns what the report calls the top folder. A link's own name won't do, since tar or mv would
 // take the link and leave the data.
 fn name_of(folder: cli.File) -> Text {
@@ -55,16 +68,48 @@ fn name_of(folder: cli.File) -> Text {
   if is_link { io.real_path(folder.path()) } else { folder.text() }
 }
 
-fn refuse_line(line: Int, why: Str) -> u8 {
-  stop(cannot_start, "line {line} of the answers: {why}")
+fn walk_folder(options: Options, given: [Answer], planned_day: PlannedDay) -> Walk {
+  top = name_of(options.folder)
+  policy = scan.Policy {
+    litter_patterns: options.litter,
+    counts_atime: options.atime,
+    counts_ctime: options.ctime,
+    finished: Finished.new(given, top),
+  }
+
+  scan.walk(options.folder.path(), top, policy, sites.kept_paths(given, top, planned_day))
 }
 
-fn why_lost(keep: sites.LostKeep) -> Text {
-  path = spelling.shown(keep.answer.path)
-  match keep.loss {
-    :missing => "the survey found no folder to keep at {path}"
-    :departed => "the folder to keep at {path} moved or went during the survey"
+fn run_survey(options: Options) -> Survey {
+  figures = read_terms(options.terms)
+
+  // Taking just the last, as for other options, would drop the first one's keeps in silence.
+  if Env.args().count(arg => arg.cut('=').0 == "--answers") > 1 { fail refusals.repeated_answers() }
+
+  today = time.date(Clock.now())
+  planned_day = PlannedDay.new(options.on, today) catch past { fail refusals.past_day(past) }
+  given = read_answers(options.answers, planned_day)
+  walk = walk_folder(options, given, planned_day)
+  Survey.new(walk, figures, given, planned_day, Clock.now()) catch lost {
+    fail refusals.lost_keeps(lost)
   }
+}
+
+// Returns the exit code.
+fn print_report(done: Survey, show: Show) -> u8 {
+  output = match show {
+    :summary => done.summary().into_bytes()
+    :decisions => report.decisions(done.tree, done.plan).into_bytes()
+    :paths0 => report.raw_paths(done.tree, done.plan)
+  }
+
+  io.with_stdout(print => print(output)) catch e {
+    return stop(output_lost, "the output is incomplete: {e}")
+  }
+
+  unreadable = done.tree.doubts.count(doubt => doubt.reason is :unreadable(_))
+  if unreadable == 0 { return 0 }
+  stop(partly_unreadable, "{unreadable.with_noun("entry", "entries")} couldn't be read")
 }
 
 fn main() -> u8 {
@@ -80,73 +125,14 @@ fn main() -> u8 {
   }
 
   options = cli.read<Options>("coldsurvey") catch e { return cli.report(e) }
-  source = io.read(options.terms.path()) catch e { return stop(cannot_start, "{e}") }
-  figures = terms.parse(source) catch e { return stop(cannot_start, "{options.terms.text()}: {e}") }
-
-  // Taking just the last, as for other options, would drop the first one's keeps in silence.
-  if Env.args().count(arg => arg.cut('=').0 == "--answers") > 1 {
-    return stop(cannot_start, "--answers can only be given once")
-  }
-
-  planned_day = PlannedDay.new(options.on, time.date(Clock.now())) catch past {
-    return stop(cannot_start, "--on can't be before today, which is {past.today} in UTC")
-  }
-
-  given = if options.answers is some(file) {
-    text = io.read(file.path()) catch e { return stop(cannot_start, "{e}") }
-    answers.parse(text, planned_day) catch e {
-      return match e {
-        answers.EmptyFile(_) =>
-          stop(cannot_start, "the answers file is empty, so it may have been cut short")
-        answers.Refusal { line, problem } => refuse_line(line, problem.message)
-      }
+  done = run_survey(options) catch e {
+    match e {
+      io.Error(reason) => { _ = stop(cannot_start, "{reason}") }
+      refusals.Refused { messages } => for message in messages { _ = stop(cannot_start, message) }
     }
-  } else {
-    List<answers.Answer>()
-  }
 
-  top = name_of(options.folder) catch e { return stop(cannot_start, "{e}") }
-  policy = scan.Policy {
-    litter_patterns: options.litter,
-    counts_atime: options.atime,
-    counts_ctime: options.ctime,
-    finished: Finished.new(given, top),
-  }
-
-  kept_paths = sites.kept_paths(given, top, planned_day)
-  scan.Walk { tree, departed_keeps } = scan.walk(
-    options.folder.path(),
-    top,
-    policy,
-    kept_paths,
-  ) catch e {
-    return stop(cannot_start, "{e}")
-  }
-
-  located = sites.locate(tree, departed_keeps, given)
-  kept = sites.kept_folders(located, planned_day) catch lost {
-    for keep in lost.keeps { _ = refuse_line(keep.answer.line, why_lost(keep)) }
     return cannot_start
   }
 
-  planned_at = planned_day.moment(Clock.now())
-  chosen = plan.make(tree, figures, planned_at, kept)
-  output = match options.show {
-    :summary => {
-      lone = lone_files.find(tree, chosen, figures, planned_at)
-      cost_of = costs.of_keeps(tree, chosen, figures, planned_at, kept)
-      answered = located.map(answer => outcomes.of(answer, chosen, cost_of, planned_day))
-      report.summary(tree, chosen, figures, lone, answered, planned_day).into_bytes()
-    }
-    :decisions => report.decisions(tree, chosen).into_bytes()
-    :paths0 => report.raw_paths(tree, chosen)
-  }
-
-  io.with_stdout(print => print(output)) catch e {
-    return stop(output_lost, "the output is incomplete: {e}")
-  }
-
-  unreadable = tree.doubts.count(doubt => doubt.reason is :unreadable(_))
-  if unreadable == 0 { return 0 }
-  stop(partly_unreadable, "{unreadable.with_noun("entry", "entries")} couldn't be read")
+  print_report(done, options.show)
 }
