@@ -109,19 +109,6 @@ proof fn one_more_bundle(tree: Tree, earlier: [Bundle], later: [Bundle], branch:
       })
 }
 
-proof fn kept_folders_stay(tree: Tree, kept: [Size], bundles: [Bundle]) {
-  require every bundle in bundles { respects(tree, kept, bundle.folder) }
-  claim every keep in kept {
-    every folder in 0..tree.folders.size {
-      every bundle in bundles {
-        not (tree.is_within(folder, keep) and tree.is_within(folder, bundle.folder))
-      }
-    }
-  } by {
-    overlap_only_by_nesting(tree, folder, keep, bundle.folder)
-  }
-}
-
 proof fn overlap_only_by_nesting(tree: Tree, folder: Int, one: Int, other: Int) {
   claim if tree.is_within(folder, one) and tree.is_within(folder, other) {
     tree.is_within(one, other) or tree.is_within(other, one)
