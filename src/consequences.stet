@@ -17,8 +17,6 @@ pub proof fn no_folder_is_in_two_bundles(
           and tree.is_within(folder, bundles[j].folder))
       }
     }
-  } by {
-    overlap_only_by_nesting(tree, folder, bundles[i].folder, bundles[j].folder)
   }
 }
 
@@ -35,9 +33,7 @@ pub proof fn nothing_in_a_kept_folder_is_sent(
       if tree.is_within(folder, keep) { not is_sent(tree, bundles, folder) }
     }
   } by {
-    prove every bundle in bundles { not tree.is_within(folder, bundle.folder) } by {
-      overlap_only_by_nesting(tree, folder, keep, bundle.folder)
-    }
+    prove every bundle in bundles { not tree.is_within(folder, bundle.folder) }
   }
 }
 
@@ -118,7 +114,6 @@ pub proof fn no_more_space_is_promised_than_is_released(
   require is_allowed(tree, kept, terms, planned_at, bundles)
   claim bundles.sum(bundle => bundle.quote.freed) <= released(tree, bundles)
 
-  no_folder_is_in_two_bundles(tree, kept, terms, planned_at, bundles)
   nothing_is_freed_twice(tree, bundles)
 }
 

@@ -108,15 +108,3 @@ proof fn one_more_bundle(tree: Tree, earlier: [Bundle], later: [Bundle], branch:
         0
       })
 }
-
-proof fn overlap_only_by_nesting(tree: Tree, folder: Int, one: Int, other: Int) {
-  claim if tree.is_within(folder, one) and tree.is_within(folder, other) {
-    tree.is_within(one, other) or tree.is_within(other, one)
-  }
-
-  decreases folder
-
-  if 0 < folder < tree.folders.size {
-    overlap_only_by_nesting(tree, tree.folders[folder].parent, one, other)
-  }
-}
